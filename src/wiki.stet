@@ -1,0 +1,97 @@
+// The encyclopedia's history: each page's revisions, inclusions and renderings. A template is just
+// a page that another one includes.
+import ./timeline { Change, Timeline }
+
+pub type PageId = Size  // A position in `Wiki.pages`.
+pub data Revision { name: Text, is_faulty: Bool }
+
+// A template that a page has included at some time, and when it did.
+pub data Inclusion { template: PageId, is_included: Timeline<Bool> }
+
+pub data Page {
+  title: Text,
+  revisions: Timeline<Revision>,
+  inclusions: List<Inclusion>,  // In order of title, which settles ties between chains.
+  rendered_at: List<Moment>,    // In order, with no repeats.
+}
+
+pub type Wiki { pub readonly pages: List<Page>, ids: Map<Text, PageId> }
+
+pub fn Wiki.find(self, title: Str) -> PageId? { @ids.get(title) }
+
+pub fn Inclusion.stands_at(self, moment: Moment) -> Bool {
+  claim result == (@is_included.value_at(moment) == true)
+
+  @is_included.value_at(moment) else false
+}
+
+// A page with no revision on record isn't known to be faulty.
+pub fn Page.is_faulty_at(self, moment: Moment) -> Bool {
+  @revisions.value_at(moment) is some(revision) and revision.is_faulty
+}
+
+// Collects the history in any order.
+pub type Builder {
+  drafts: List<Draft> = [],
+  ids: Map<Text, PageId> = Map(),
+  verdicts: Map<(PageId, Text), Bool> = Map(),
+}
+
+type Draft {
+  title: Text,
+  revisions: List<Change<Revision>> = [],
+  inclusions: List<(PageId, Change<Bool>)> = [],
+  rendered_at: List<Moment> = [],
+}
+
+// The same revision was given as both faulty and clean.
+pub data Contradiction {}
+
+pub fn Builder.new() -> Builder { Builder {} }
+
+fn Builder.id_of(edit self, title: Str) -> PageId {
+  if @ids.get(title) is some(id) { return id }
+  id = @drafts.size
+  @drafts.push(Draft { title })
+  @ids[title] = id
+  id
+}
+
+// A revision may be given more than once, as when it's restored by a revert.
+pub fn Builder.add_revision(edit self, at: Moment, title: Str, take revision: Revision) {
+  id = @id_of(title)
+  is_faulty = @verdicts.get_or_insert((id, revision.name), revision.is_faulty)
+  if is_faulty != revision.is_faulty { fail Contradiction {} }
+  @drafts[id].revisions.push(Change { at, value: revision })
+}
+
+pub fn Builder.set_inclusion(edit self, at: Moment, title: Str, template: Str, is_included: Bool) {
+  id = @id_of(title)
+  template_id = @id_of(template)
+  @drafts[id].inclusions.push((template_id, Change { at, value: is_included }))
+}
+
+pub fn Builder.add_rendering(edit self, at: Moment, title: Str) {
+  id = @id_of(title)
+  @drafts[id].rendered_at.push(at)
+}
+
+pub fn Builder.finish(take self) -> Wiki {
+  titles = @drafts.map(draft => draft.title)
+  var pages = List<Page>()
+  for draft in take @drafts { pages.push(draft.finish(titles)) }
+
+  Wiki { pages, ids: @ids }
+}
+
+fn Draft.finish(take self, titles: [Text]) -> Page {
+  @inclusions.sort_by(((template, _)) => titles[template][..])
+  inclusions = @inclusions.chunks_by(((template, _)) => template).map(rows => Inclusion {
+    template: rows[0].0,
+    is_included: Timeline.of(rows.map(((_, change)) => change)),
+  })
+
+  @rendered_at.sort()
+  @rendered_at.dedup()
+  Page { title: @title, revisions: Timeline.of(@revisions), inclusions, rendered_at: @rendered_at }
+}
