@@ -1,0 +1,176 @@
+// Works out what went into one rendering of a page, and which faults it carried.
+import ./wiki { PageId, Wiki }
+
+// A page that went into a rendering. `parent` is the position of the part that included it, and is
+// none for the rendered page itself.
+pub data Part { page: PageId, parent: Size? }
+
+// A faulty revision in a rendering. The chain leads from the rendered page to the revision's.
+pub data Fault { revision: Text, chain: List<PageId> } where chain.size > 0
+
+pub fn Fault.template(self) -> PageId { @chain[@chain.size - 1] }
+
+pub spec fn includes(wiki: Wiki, page: Int, template: Int, moment: Moment) -> Bool {
+  0 <= page < wiki.pages.size and any inclusion in wiki.pages[page].inclusions {
+    inclusion.template == template and inclusion.stands_at(moment)
+  }
+}
+
+// Whether the chain starts at `page`, and each of its pages included the next at that moment.
+pub spec fn is_chain(wiki: Wiki, page: PageId, chain: [PageId], moment: Moment) -> Bool {
+  chain.size > 0
+    and chain[0] == page
+    and every i in 1..chain.size { includes(wiki, chain[i - 1], chain[i], moment) }
+}
+
+// Whether the first part is `page`, and each of the others was included by an earlier one.
+pub spec fn is_tree(wiki: Wiki, page: PageId, parts: [Part], moment: Moment) -> Bool {
+  parts.size > 0 and parts[0] == Part { page, parent: none } and every i in 1..parts.size {
+    parts[i].parent is some(parent)
+      and parent < i
+      and includes(wiki, parts[parent].page, parts[i].page, moment)
+  }
+}
+
+pub spec fn lists(parts: [Part], page: Int) -> Bool {
+  any part in parts { part.page == page }
+}
+
+pub spec fn is_faulty(wiki: Wiki, page: Int, moment: Moment) -> Bool {
+  0 <= page < wiki.pages.size and wiki.pages[page].is_faulty_at(moment)
+}
+
+// Whether the chain leads from `page` to a page whose revision was the one named, and was faulty.
+pub spec fn is_true_fault(wiki: Wiki, page: PageId, fault: Fault, moment: Moment) -> Bool {
+  is_chain(wiki, page, fault.chain, moment)
+    and is_faulty(wiki, fault.template(), moment)
+    and wiki.pages[fault.template()].revisions.value_at(moment) is some(revision)
+    and revision.name == fault.revision
+}
+
+// Lists the page and all that it included at that moment, directly or not. The search is breadth
+// first, so each template is reached by its shortest chain.
+pub fn parts_of(wiki: Wiki, page: PageId, moment: Moment) -> List<Part> {
+  claim is_tree(wiki, page, result, moment)
+
+  // Nothing that a part included is left out.
+  claim every part in result, template: PageId {
+    if includes(wiki, part.page, template, moment) { lists(result, template) }
+  }
+
+  // Nothing is listed twice.
+  claim every i in 0..result.size, j in 0..i { result[i].page != result[j].page }
+
+  var parts: List<Part> = [Part { page, parent: none }], seen = Set.of([page]), next = 0
+  while next < parts.size {
+    invariant every id: PageId { seen.has(id) == lists(parts, id) }
+    invariant every i in 0..next, template: PageId {
+      if includes(wiki, parts[i].page, template, moment) { seen.has(template) }
+    }
+
+    inclusions = wiki.pages[parts[next].page].inclusions
+    spec parts_before = parts
+    spec seen_before = seen
+    for done, inclusion in inclusions {
+      invariant every id: PageId { seen.has(id) == lists(parts, id) }
+      invariant parts.size >= parts_before.size
+      invariant every i in 0..parts_before.size { parts[i] == parts_before[i] }
+      invariant every id: PageId {
+        if seen_before.has(id) { seen.has(id) }
+      }
+
+      invariant every earlier in inclusions[..done] {
+        if earlier.stands_at(moment) { seen.has(earlier.template) }
+      }
+
+      if inclusion.stands_at(moment) and seen.add(inclusion.template) {
+        parts.push(Part { page: inclusion.template, parent: next })
+      }
+    }
+
+    next += 1
+  }
+
+  parts
+}
+
+fn chain_to(parts: [Part], index: Size) -> List<PageId> {
+  require index < parts.size
+  claim result.size > 0 and result[result.size - 1] == parts[index].page
+  claim every wiki: Wiki, page: PageId, moment: Moment {
+    if is_tree(wiki, page, parts, moment) { is_chain(wiki, page, result, moment) }
+  }
+
+  var chain: List<PageId> = [parts[index].page], at = index
+  while parts[at].parent is some(parent) {
+    invariant chain.size > 0 and chain[0] == parts[index].page
+    invariant at < parts.size and chain[chain.size - 1] == parts[at].page
+    invariant every wiki: Wiki, page: PageId, moment: Moment {
+      if is_tree(wiki, page, parts, moment) {
+        every i in 1..chain.size { includes(wiki, chain[i], chain[i - 1], moment) }
+      }
+    }
+
+    chain.push(parts[parent].page)
+    at = parent
+  }
+
+  chain.reversed()
+}
+
+// Returns one fault for each faulty revision that a rendering at this moment used, nearest first.
+pub fn faults_of(wiki: Wiki, page: PageId, moment: Moment) -> List<Fault> {
+  // No page is blamed wrongly.
+  claim every fault in result { is_true_fault(wiki, page, fault, moment) }
+
+  // No fault is missed, whatever chain carried it.
+  claim every chain: List<PageId> {
+    if is_chain(wiki, page, chain, moment) and is_faulty(wiki, chain[chain.size - 1], moment) {
+      any fault in result { fault.template() == chain[chain.size - 1] }
+    }
+  }
+
+  parts = parts_of(wiki, page, moment)
+  var faults = List<Fault>()
+  for index, part in parts {
+    invariant every fault in faults { is_true_fault(wiki, page, fault, moment) }
+    invariant every earlier in parts[..index] {
+      if is_faulty(wiki, earlier.page, moment) {
+        any fault in faults { fault.template() == earlier.page }
+      }
+    }
+
+    if wiki.pages[part.page].revisions.value_at(moment) is some(revision) and revision.is_faulty {
+      faults.push(Fault { revision: revision.name, chain: chain_to(parts, index) })
+    }
+  }
+
+  prove every chain: List<PageId> {
+    if is_chain(wiki, page, chain, moment) { lists(parts, chain[chain.size - 1]) }
+  } by {
+    chain_stays_within(wiki, page, parts, chain, chain.size - 1, moment)
+  }
+
+  faults
+}
+
+// A chain can't leave a list of parts that has all that its members included.
+proof fn chain_stays_within(
+  wiki: Wiki,
+  page: PageId,
+  parts: [Part],
+  chain: [PageId],
+  index: Int,
+  moment: Moment,
+) {
+  require lists(parts, page) and is_chain(wiki, page, chain, moment) and 0 <= index < chain.size
+  require every part in parts, template: PageId {
+    if includes(wiki, part.page, template, moment) { lists(parts, template) }
+  }
+
+  claim lists(parts, chain[index])
+
+  if index > 0 {
+    chain_stays_within(wiki, page, parts, chain, index - 1, moment)
+  }
+}
