@@ -1,0 +1,148 @@
+// The spells for which one page was broken, and the views that fell in them.
+import ./chains { Fault }
+
+pub data Rendering { at: Moment, faults: List<Fault> }
+
+pub fn Rendering.is_faulty(self) -> Bool { not @faults.is_empty() }
+
+pub data Spell {
+  from: Moment,
+  until: Moment?,  // The clean rendering that ended it, if there has been one.
+  // The rendering that began it, and each later one whose faults or chains were different.
+  stages: List<Rendering>,
+  views: Int = 0,
+}
+
+pub fn Spell.covers(self, moment: Moment) -> Bool {
+  @from <= moment and not (@until is some(until) and until <= moment)
+}
+
+pub type Spells { pub readonly list: List<Spell> }
+  // Spells are in order and never overlap.
+  claim are_apart(@list)
+
+pub spec fn are_apart(spells: [Spell]) -> Bool {
+  (every spell in spells {
+    if spell.until is some(until) { spell.from < until }
+  })
+    and every j in 0..spells.size, i in 0..j {
+      spells[i].until is some(until) and until < spells[j].from
+    }
+}
+
+pub spec fn any_covers(spells: [Spell], moment: Moment) -> Bool {
+  any spell in spells { spell.covers(moment) }
+}
+
+// The spec's rule: the page was rendered with a faulty revision, and hasn't been cleanly since.
+pub spec fn is_broken(renderings: [Rendering], moment: Moment) -> Bool {
+  any bad in renderings {
+    bad.is_faulty() and bad.at <= moment and every later in renderings {
+      if bad.at < later.at <= moment { later.is_faulty() }
+    }
+  }
+}
+
+pub fn Spells.of(renderings: [Rendering]) -> Spells {
+  require every i in 1..renderings.size { renderings[i - 1].at < renderings[i].at }
+  claim every moment: Moment {
+    any_covers(result.list, moment) == is_broken(renderings, moment)
+  }
+
+  claim result.is_ongoing() == (renderings.last() is some(last) and last.is_faulty())
+  claim every spell in result.list { spell.views == 0 }
+
+  var list = List<Spell>()
+  for done, rendering in renderings {
+    invariant are_apart(list)
+    invariant if done == 0 { list.is_empty() } else { end_by(list, renderings[done - 1].at) }
+    invariant (list.last() is some(last) and last.until is none)
+      == (done > 0 and renderings[done - 1].is_faulty())
+    invariant every spell in list { spell.views == 0 }
+    invariant every moment: Moment {
+      any_covers(list, moment) == is_broken(renderings[..done], moment)
+    }
+
+    add_rendering(edit list, rendering)
+    prove every moment: Moment {
+      any_covers(list, moment) == is_broken(renderings[..done + 1], moment)
+    } by {
+      one_more_rendering(renderings, done, moment)
+    }
+  }
+
+  Spells { list }
+}
+
+// Whether no spell begins or ends after this moment.
+spec fn end_by(spells: [Spell], moment: Moment) -> Bool {
+  every spell in spells {
+    spell.from <= moment and if spell.until is some(until) { until <= moment }
+  }
+}
+
+fn add_rendering(edit list: List<Spell>, rendering: Rendering) {
+  proved require are_apart(list)
+  proved require every spell in list {
+    spell.from < rendering.at and if spell.until is some(until) { until < rendering.at }
+  }
+
+  claim are_apart(list) and end_by(list, rendering.at)
+  claim (list.last() is some(last) and last.until is none) == rendering.is_faulty()
+  claim if every spell in old list { spell.views == 0 } {
+    every spell in list { spell.views == 0 }
+  }
+
+  claim every moment: Moment {
+    any_covers(list, moment)
+      == if moment < rendering.at { any_covers(old list, moment) } else { rendering.is_faulty() }
+  }
+
+  if edit list.last() is some(spell) and spell.until is none {
+    if not rendering.is_faulty() {
+      spell.until = rendering.at
+    } else if spell.stages.last()?.faults != rendering.faults {
+      spell.stages.push(rendering)
+    }
+  } else if rendering.is_faulty() {
+    list.push(Spell { from: rendering.at, until: none, stages: [rendering] })
+  }
+}
+
+// A rendering decides what's shown from its moment on, and changes nothing before that.
+proof fn one_more_rendering(renderings: [Rendering], index: Int, moment: Moment) {
+  require 0 <= index < renderings.size
+  require every i in 1..renderings.size { renderings[i - 1].at < renderings[i].at }
+  claim is_broken(renderings[..index + 1], moment)
+    == if moment < renderings[index].at {
+      is_broken(renderings[..index], moment)
+    } else {
+      renderings[index].is_faulty()
+    }
+
+  prove every i in 0..index { renderings[i].at < renderings[index].at }
+  prove renderings[..index + 1][index] == renderings[index]
+}
+
+pub fn Spells.is_ongoing(self) -> Bool { @list.last() is some(last) and last.until is none }
+
+// Counts views of the page, and returns whether they saw it broken.
+pub fn Spells.add_views(edit self, moment: Moment, count: Int) -> Bool {
+  claim result == any_covers(old @list, moment)
+
+  // They go to the spell that they fell in, and nothing else changes.
+  claim @list.size == old @list.size
+  claim every i, before in old @list {
+    @list[i]
+      == Spell { ..before, views: before.views + if before.covers(moment) { count } else { 0 } }
+  }
+
+  // They count once.
+  claim @list.sum(spell => spell.views)
+    == (old @list).sum(spell => spell.views) + if result { count } else { 0 }
+
+  started = @list.partition_point(spell => spell.from <= moment)
+  if started == 0 or not @list[started - 1].covers(moment) { return false }
+  @list[started - 1].views += count
+  true
+}
