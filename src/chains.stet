@@ -40,6 +40,13 @@ pub spec fn is_faulty(wiki: Wiki, page: Int, moment: Moment) -> Bool {
   0 <= page < wiki.pages.size and wiki.pages[page].is_faulty_at(moment)
 }
 
+// Whether any chain led from `page` to a faulty revision at that moment.
+pub spec fn reaches_fault(wiki: Wiki, page: PageId, moment: Moment) -> Bool {
+  any chain: List<PageId> {
+    is_chain(wiki, page, chain, moment) and is_faulty(wiki, chain[chain.size - 1], moment)
+  }
+}
+
 // Whether the chain leads from `page` to a page whose revision was the one named, and was faulty.
 pub spec fn is_true_fault(wiki: Wiki, page: PageId, fault: Fault, moment: Moment) -> Bool {
   is_chain(wiki, page, fault.chain, moment)
@@ -130,6 +137,8 @@ pub fn faults_of(wiki: Wiki, page: PageId, moment: Moment) -> List<Fault> {
     }
   }
 
+  claim result.is_empty() == not reaches_fault(wiki, page, moment)
+
   parts = parts_of(wiki, page, moment)
   var faults = List<Fault>()
   for index, part in parts {
@@ -150,6 +159,8 @@ pub fn faults_of(wiki: Wiki, page: PageId, moment: Moment) -> List<Fault> {
   } by {
     chain_stays_within(wiki, page, parts, chain, chain.size - 1, moment)
   }
+
+  prove if faults.size > 0 { is_true_fault(wiki, page, faults[0], moment) }
 
   faults
 }

@@ -15,7 +15,11 @@ pub data Page {
   rendered_at: List<Moment>,    // In order, with no repeats.
 }
 
-pub type Wiki { pub readonly pages: List<Page>, ids: Map<Text, PageId> }
+pub type Wiki {
+  pub readonly pages: List<Page>,
+  pub readonly ends_at: Moment?,  // The time of the last event, if there's any.
+  ids: Map<Text, PageId>,
+}
 
 pub fn Wiki.find(self, title: Str) -> PageId? { @ids.get(title) }
 
@@ -35,6 +39,7 @@ pub type Builder {
   drafts: List<Draft> = [],
   ids: Map<Text, PageId> = Map(),
   verdicts: Map<(PageId, Text), Bool> = Map(),
+  ends_at: Moment? = none,
 }
 
 type Draft {
@@ -57,23 +62,28 @@ fn Builder.id_of(edit self, title: Str) -> PageId {
   id
 }
 
+fn Builder.extend_to(edit self, at: Moment) { @ends_at = max(@ends_at else at, at) }
+
 // A revision may be given more than once, as when it's restored by a revert.
 pub fn Builder.add_revision(edit self, at: Moment, title: Str, take revision: Revision) {
   id = @id_of(title)
   is_faulty = @verdicts.get_or_insert((id, revision.name), revision.is_faulty)
   if is_faulty != revision.is_faulty { fail Contradiction {} }
   @drafts[id].revisions.push(Change { at, value: revision })
+  @extend_to(at)
 }
 
 pub fn Builder.set_inclusion(edit self, at: Moment, title: Str, template: Str, is_included: Bool) {
   id = @id_of(title)
   template_id = @id_of(template)
   @drafts[id].inclusions.push((template_id, Change { at, value: is_included }))
+  @extend_to(at)
 }
 
 pub fn Builder.add_rendering(edit self, at: Moment, title: Str) {
   id = @id_of(title)
   @drafts[id].rendered_at.push(at)
+  @extend_to(at)
 }
 
 pub fn Builder.finish(take self) -> Wiki {
@@ -81,7 +91,7 @@ pub fn Builder.finish(take self) -> Wiki {
   var pages = List<Page>()
   for draft in take @drafts { pages.push(draft.finish(titles)) }
 
-  Wiki { pages, ids: @ids }
+  Wiki { pages, ends_at: @ends_at, ids: @ids }
 }
 
 fn Draft.finish(take self, titles: [Text]) -> Page {

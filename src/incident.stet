@@ -1,0 +1,117 @@
+// How far the breakage spread: every page's spells, the views that saw them, and what's left to do.
+import ./chains { Fault, faults_of, is_true_fault, reaches_fault }
+import ./spells { Rendering, Spells, any_covers, is_broken }
+import ./wiki { PageId, Wiki }
+
+pub type Count = Int where it >= 0
+
+pub type Incident {
+  pub readonly wiki: Wiki,
+  pub readonly spells: List<Spells>,  // One for each of the wiki's pages.
+  pub readonly ends_at: Moment?,      // The time of the last event or view, if there's any.
+  pub readonly views: Count = 0,
+  pub readonly affected_views: Count = 0,
+  // Views of a page before its first logged rendering, which may have shown anything.
+  pub readonly unknown_views: Count = 0,
+}
+  claim @spells.size == @wiki.pages.size
+  claim every page, spells in @spells { are_true_spells(@wiki, page, spells) }
+
+// The spec's rule: the page was rendered with a faulty revision, and hasn't been cleanly since.
+pub spec fn was_broken(wiki: Wiki, page: PageId, moment: Moment) -> Bool {
+  page < wiki.pages.size and any bad in wiki.pages[page].rendered_at {
+    reaches_fault(wiki, page, bad)
+      and bad <= moment
+      and every later in wiki.pages[page].rendered_at {
+        if bad < later <= moment { reaches_fault(wiki, page, later) }
+      }
+  }
+}
+
+pub spec fn was_last_rendered_faulty(wiki: Wiki, page: PageId) -> Bool {
+  page < wiki.pages.size
+    and wiki.pages[page].rendered_at.last() is some(last)
+    and reaches_fault(wiki, page, last)
+}
+
+pub spec fn are_true_spells(wiki: Wiki, page: PageId, spells: Spells) -> Bool {
+  spells.is_ongoing() == was_last_rendered_faulty(wiki, page) and every moment: Moment {
+    any_covers(spells.list, moment) == was_broken(wiki, page, moment)
+  }
+}
+
+fn spells_of(wiki: Wiki, page: PageId) -> Spells {
+  claim are_true_spells(wiki, page, result)
+
+  times = wiki.pages[page].rendered_at
+  renderings = times.map(at => Rendering { at, faults: faults_of(wiki, page, at) })
+  prove every i in 0..times.size {
+    renderings[i].at == times[i]
+      and renderings[i].is_faulty() == reaches_fault(wiki, page, times[i])
+  }
+
+  prove every moment: Moment {
+    is_broken(renderings, moment) == was_broken(wiki, page, moment)
+  }
+
+  Spells.of(renderings)
+}
+
+// Replays the renderings. The views are added afterward, so that they needn't be kept in memory.
+pub fn Incident.of(take wiki: Wiki) -> Incident {
+  claim identical(result.wiki, old wiki) and result.affected_views == 0
+
+  spells = List.filled_by(wiki.pages.size, page => spells_of(wiki, page))
+  Incident { ends_at: wiki.ends_at, spells, wiki }
+}
+
+// The views add up to more than an Int holds.
+pub data TooManyViews {}
+
+pub fn Incident.add_views(edit self, at: Moment, title: Str, count: Count) {
+  claim fails == (old @views + count > Int.max_value())
+  claim identical(@wiki, old @wiki)
+
+  // The views count once if the page was broken, and otherwise not at all.
+  claim if succeeds {
+    @affected_views
+      == old @affected_views
+        + if @wiki.find(title) is some(page) and was_broken(@wiki, page, at) { count } else { 0 }
+  }
+
+  @views = @views.checked_add(count) else fail TooManyViews {}
+  @ends_at = max(@ends_at else at, at)
+  if @wiki.find(title) is some(page) {
+    if @spells[page].add_views(at, count) { @affected_views += count }
+  }
+
+  if not was_rendered_by(@wiki, title, at) { @unknown_views += count }
+}
+
+fn was_rendered_by(wiki: Wiki, title: Str, moment: Moment) -> Bool {
+  page = wiki.find(title) else return false
+  wiki.pages[page].rendered_at.first() is some(first) and first <= moment
+}
+
+pub type Refresh =
+  | not_needed
+  | would_mend
+  | blocked_by(List<Fault>)  // The page is broken, and rendering it again would use these.
+
+// Says whether the page is still broken when the logs end, and whether a refresh then would help.
+pub fn Incident.refresh_for(self, page: PageId) -> Refresh {
+  claim (result is :not_needed) == not was_last_rendered_faulty(@wiki, page)
+  claim if result is :would_mend {
+    @ends_at is some(end) and not reaches_fault(@wiki, page, end)
+  }
+
+  claim if result is :blocked_by(faults) {
+    @ends_at is some(end)
+      and faults.size > 0
+      and every fault in faults { is_true_fault(@wiki, page, fault, end) }
+  }
+
+  if not @spells[page].is_ongoing() { return :not_needed }
+  faults = faults_of(@wiki, page, @ends_at else panic("the logs have this page's rendering"))
+  if faults.is_empty() { :would_mend } else { :blocked_by(faults) }
+}
