@@ -16,6 +16,7 @@ pub type Incident {
 }
   claim @spells.size == @wiki.pages.size
   claim every page, spells in @spells { are_true_spells(@wiki, page, spells) }
+  claim every page, spells in @spells { have_true_faults(@wiki, page, spells) }
 
 // The spec's rule: the page was rendered with a faulty revision, and hasn't been cleanly since.
 pub spec fn was_broken(wiki: Wiki, page: PageId, moment: Moment) -> Bool {
@@ -40,8 +41,15 @@ pub spec fn are_true_spells(wiki: Wiki, page: PageId, spells: Spells) -> Bool {
   }
 }
 
+pub spec fn have_true_faults(wiki: Wiki, page: PageId, spells: Spells) -> Bool {
+  every spell in spells.list, stage in spell.stages, fault in stage.faults {
+    is_true_fault(wiki, page, fault, stage.at)
+  }
+}
+
 fn spells_of(wiki: Wiki, page: PageId) -> Spells {
   claim are_true_spells(wiki, page, result)
+  claim have_true_faults(wiki, page, result)
 
   times = wiki.pages[page].rendered_at
   renderings = times.map(at => Rendering { at, faults: faults_of(wiki, page, at) })

@@ -51,6 +51,7 @@ pub fn Spells.of(renderings: [Rendering]) -> Spells {
 
   claim result.is_ongoing() == (renderings.last() is some(last) and last.is_faulty())
   claim every spell in result.list { spell.views == 0 }
+  claim every spell in result.list, stage in spell.stages { renderings.has(stage) }
 
   var list = List<Spell>()
   for done, rendering in renderings {
@@ -59,6 +60,7 @@ pub fn Spells.of(renderings: [Rendering]) -> Spells {
     invariant (list.last() is some(last) and last.until is none)
       == (done > 0 and renderings[done - 1].is_faulty())
     invariant every spell in list { spell.views == 0 }
+    invariant every spell in list, stage in spell.stages { renderings.has(stage) }
     invariant every moment: Moment {
       any_covers(list, moment) == is_broken(renderings[..done], moment)
     }
