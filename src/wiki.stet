@@ -23,6 +23,16 @@ pub type Wiki {
 
 pub fn Wiki.find(self, title: Str) -> PageId? { @ids.get(title) }
 
+// Lists the pages that were ever rendered, in order of title.
+pub fn Wiki.rendered_pages(self) -> List<PageId> {
+  var rendered = List<PageId>()
+  for id, page in @pages {
+    if not page.rendered_at.is_empty() { rendered.push(id) }
+  }
+
+  rendered.sorted_by(id => @pages[id].title[..])
+}
+
 pub fn Inclusion.stands_at(self, moment: Moment) -> Bool {
   claim result == (@is_included.value_at(moment) == true)
 

@@ -1,0 +1,89 @@
+// Reads the four CSV files that describe an incident, a row at a time.
+import csv
+import io
+import system
+import ./incident { Count, Incident }
+import ./wiki { Builder, Revision, Wiki }
+
+type Name = Text where not it.is_blank(), "can't be blank"
+pub type Status = clean | faulty
+type Action = add | remove
+
+data RevisionRow { time: Moment, template: Name, revision: Name, status: Status }
+data InclusionRow { time: Moment, page: Name, change: Action, template: Name }
+data RenderingRow { time: Moment, page: Name }
+data ViewRow { time: Moment, page: Name, count: Count = 1 }
+
+RevisionRow is csv.Csv
+InclusionRow is csv.Csv
+RenderingRow is csv.Csv
+ViewRow is csv.Csv
+
+const optional_columns: [Str; 1] = ["count"]
+
+// A mistake in a log. The message names the file and the line.
+pub data BadLog { message: Text }
+
+// A row that's well formed, but can't be accepted.
+data Refusal { reason: Text }
+
+pub fn read_wiki(folder: Path) -> Wiki {
+  var builder = Builder.new()
+  each_row<RevisionRow>(folder, "revisions.csv", row => {
+    revision = Revision { name: row.revision, is_faulty: row.status == :faulty }
+    builder.add_revision(row.time, row.template, revision) catch _ {
+      fail Refusal { reason: "{row.template} revision {row.revision} is both faulty and clean" }
+    }
+  })
+
+  each_row<InclusionRow>(folder, "inclusions.csv", row => {
+    builder.set_inclusion(row.time, row.page, row.template, row.change == :add)
+  })
+
+  each_row<RenderingRow>(folder, "renderings.csv", row => builder.add_rendering(row.time, row.page))
+  builder.finish()
+}
+
+pub fn read_incident(folder: Path) -> Incident {
+  var assessed = Incident.of(read_wiki(folder))
+  each_row<ViewRow>(folder, "views.csv", row => {
+    assessed.add_views(row.time, row.page, row.count) catch _ {
+      fail Refusal { reason: "the views add up to more than {Int.max_value()}" }
+    }
+  })
+
+  assessed
+}
+
+fn bad_line(name: Str, line: Int, reason: Str) -> BadLog {
+  BadLog { message: "{name}: line {line}: {reason}" }
+}
+
+fn describe(error: csv.RecordError) -> Text {
+  hint = if error.hint.is_empty() { "" } else { " ({error.hint})" }
+  "{error.column}: {error.message}{hint}"
+}
+
+fn each_row<T: csv.Csv + Owned>(folder: Path, name: Str, accept: fn(T) fails Refusal) {
+  options = csv.RecordOptions { trim_cells: true, allow_missing: optional_columns }
+  var rows = csv.named_line_reader(',')
+  rows.max_row_bytes = system.no_limit
+  io.reader("{folder}/{name}").each_line(line => match rows.add_line(line) {
+    :need_input => {}
+    :invalid(kind) => fail bad_line(name, rows.error_line(), "{kind.message()}")
+    :row => {
+      row = rows.decode<T>(options) catch e { fail bad_line(name, rows.line, describe(e)) }
+      accept(row) catch e { fail bad_line(name, rows.line, e.reason) }
+    }
+  })
+
+  if rows.end() is :invalid(kind) { fail bad_line(name, rows.error_line(), "{kind.message()}") }
+
+  // Decoding checks the header only if a row follows it. Without this, an empty file or a lone row
+  // with no header would pass for a log in which nothing happened.
+  for column in csv.column_names<T>() {
+    if not optional_columns.has(column) and not rows.names.any(given => given.trim() == column) {
+      fail BadLog { message: "{name}: the header has no column called {column}" }
+    }
+  }
+}
