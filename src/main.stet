@@ -4,10 +4,13 @@ import io
 import system
 import ./listing
 import ./logs { BadLog }
+import ./prose
+import ./report { Report }
 
 // Reconstructs when pages displayed a faulty template. FOLDER holds revisions.csv, inclusions.csv,
 // renderings.csv and views.csv.
 type Command =
+  | report(folder: cli.File)  // report broken spells, affected views and pages to refresh
   | renderings(folder: cli.File, Renderings)  // list the revisions that went into each rendering
 
 data Renderings {
@@ -18,6 +21,11 @@ Command is cli.Cli
 Renderings is cli.Cli { page as "--page TITLE" }
 
 data NeverRendered { title: Text }
+
+fn print_report(folder: Path) {
+  findings = Report.of(logs.read_incident(folder))
+  io.with_stdout(add => prose.write(findings, add))
+}
 
 fn list_renderings(folder: Path, title: Text?) {
   wiki = logs.read_wiki(folder)
@@ -34,6 +42,7 @@ fn list_renderings(folder: Path, title: Text?) {
 
 fn run(command: Command) {
   match command {
+    :report(folder) => print_report(folder.path())
     :renderings(folder, options) => list_renderings(folder.path(), options.page)
   }
 }

@@ -17,6 +17,56 @@ fn refused(message: Str, exit_code: u8 = 1) -> CommandResult {
 
 const noon = "2026-03-01T12:00:00Z"
 
+const example_report: [u8] = embed "../example/report.txt"
+
+test "reports the example" with scenarios {
+  with_example(() => {
+    expect run_command("report logs") == CommandResult { stdout: example_report.utf8_lossy() }
+  })
+}
+
+fn empty_the_logs() {
+  write_file("logs/revisions.csv", "time,template,revision,status\n")
+  write_file("logs/inclusions.csv", "time,page,change,template\n")
+  write_file("logs/renderings.csv", "time,page\n")
+  write_file("logs/views.csv", "time,page\n")
+}
+
+test "reports logs in which nothing happened" with scenarios {
+  with_example(() => {
+    empty_the_logs()
+    expect run_command("report logs") == CommandResult { stdout: "The logs are empty.\n" }
+  })
+}
+
+test "without a count, each row is one view" with scenarios {
+  with_example(() => {
+    write_file("logs/views.csv", "time,page\n{noon},Lyon\n{noon},Lyon\n{noon},Paris\n")
+    expect run_command("report logs").stdout.contains("Views affected:    2 of 3\n")
+  })
+}
+
+test "a title can't control the terminal or forge a line" with scenarios {
+  title = "\"A\u{1b}[2J\nB\""
+  with_example(() => {
+    empty_the_logs()
+    write_file("logs/revisions.csv", "time,template,revision,status\n{noon},{title},1,faulty\n")
+    write_file("logs/renderings.csv", "time,page\n{noon},{title}\n")
+    expect run_command("report logs").stdout.lines().last() == "  A\u{fffd}[2J\u{fffd}B, revision 1"
+  })
+}
+
+test "a bad count is refused, and no report is printed" with scenarios {
+  (count, message) = each(
+    ("-1", "count: must be at least 0"),
+    ("{Int.max_value()}", "the views add up to more than 9223372036854775807"),
+  )
+  with_example(() => {
+    write_file("logs/views.csv", "time,page,count\n{noon},Lyon,1\n{noon},Rome,{count}\n")
+    expect run_command("report logs") == refused("views.csv: line 3: {message}")
+  })
+}
+
 test "lists the revisions in a page's renderings" with scenarios {
   expected = """
     time,page,template,revision,status,included_by

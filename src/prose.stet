@@ -1,0 +1,67 @@
+// Writes the report for people to read.
+import printf
+import ./report { BrokenPage, Cause, Report, Spell }
+import ./words { counted, duration, timestamp }
+
+pub fn write<E>(findings: Report, add: fn([u8]) fails E) {
+  each_line(findings, line => {
+    // Titles are other people's text, which mustn't control the terminal or forge a line.
+    add(printf.replace_control_chars(line))
+    add("\n")
+  })
+}
+
+fn each_line<E>(findings: Report, say: fn(Str) fails E) {
+  logs_end = findings.logs_end else return say("The logs are empty.")
+  pages = findings.broken_pages
+  say("Logs end:          {timestamp(logs_end)}")
+  say("Pages broken:      {share(pages.size, findings.rendered_pages)} rendered")
+  say("Still broken:      {pages.count(page => page.refresh != :not_needed).with_commas()}")
+  say("Views affected:    {share(findings.affected_views, findings.views)}")
+  if findings.unknown_views > 0 {
+    say(
+      "Views not judged:  {findings.unknown_views.with_commas()}, with no earlier rendering logged"
+    )
+  }
+
+  for page in pages {
+    say("")
+    write_page(page, logs_end, say)
+  }
+
+  if pages.any(page => page.refresh == :would_mend) {
+    say("")
+    say("Refresh now:")
+    for page in pages {
+      if page.refresh == :would_mend { say("  {page.title}") }
+    }
+  }
+
+  if pages.any(page => page.refresh == :blocked) {
+    say("")
+    say("Refresh once these faults are mended:")
+    for page in pages {
+      for cause in page.blocked_by { say("  {describe(cause)}") }
+    }
+  }
+}
+
+fn write_page<E>(page: BrokenPage, logs_end: Moment, say: fn(Str) fails E) {
+  say("{page.title}: {counted(page.affected_views, "affected view")}")
+  for spell in page.spells {
+    say("  Broken {span(spell, logs_end)}, {counted(spell.affected_views, "view")}")
+    for stage in spell.stages {
+      for cause in stage.faults { say("    {timestamp(stage.rendered_at)}  {describe(cause)}") }
+    }
+  }
+}
+
+fn share(part: Int, whole: Int) -> Text { "{part.with_commas()} of {whole.with_commas()}" }
+
+fn span(spell: Spell, logs_end: Moment) -> Text {
+  from = timestamp(spell.from)
+  until = spell.until else return "since {from} ({duration(logs_end - spell.from)} so far)"
+  "from {from} until {timestamp(until)} ({duration(until - spell.from)})"
+}
+
+fn describe(cause: Cause) -> Text { "{cause.chain.join(" > ")}, revision {cause.revision}" }
