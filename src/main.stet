@@ -1,6 +1,7 @@
 // The command line: reads a folder of logs, and prints what they show.
 import cli
 import io
+import json
 import system
 import ./listing
 import ./logs { BadLog }
@@ -10,8 +11,12 @@ import ./report { Report }
 // Reconstructs when pages displayed a faulty template. FOLDER holds revisions.csv, inclusions.csv,
 // renderings.csv and views.csv.
 type Command =
-  | report(folder: cli.File)  // report broken spells, affected views and pages to refresh
+  | report(folder: cli.File, Format)  // report broken spells, affected views and pages to refresh
   | renderings(folder: cli.File, Renderings)  // list the revisions that went into each rendering
+
+data Format {
+  json: Bool,  // print the report as JSON
+}
 
 data Renderings {
   page: Text?,  // list only this page's renderings
@@ -22,9 +27,14 @@ Renderings is cli.Cli { page as "--page TITLE" }
 
 data NeverRendered { title: Text }
 
-fn print_report(folder: Path) {
+fn print_report(folder: Path, format: Format) {
   findings = Report.of(logs.read_incident(folder))
-  io.with_stdout(add => prose.write(findings, add))
+  io.with_stdout(add => if format.json {
+    add(json.encode(findings))
+    add("\n")
+  } else {
+    prose.write(findings, add)
+  })
 }
 
 fn list_renderings(folder: Path, title: Text?) {
@@ -42,7 +52,7 @@ fn list_renderings(folder: Path, title: Text?) {
 
 fn run(command: Command) {
   match command {
-    :report(folder) => print_report(folder.path())
+    :report(folder, format) => print_report(folder.path(), format)
     :renderings(folder, options) => list_renderings(folder.path(), options.page)
   }
 }

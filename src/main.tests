@@ -39,6 +39,26 @@ test "reports logs in which nothing happened" with scenarios {
   })
 }
 
+test "reports as JSON" with scenarios {
+  expected = [
+    `{"logs_end":NOON,"rendered_pages":1,"views":1,"affected_views":1,"unknown_views":0,`,
+    `"broken_pages":[{"title":"Seine","affected_views":1,`,
+    `"spells":[{"from":NOON,"until":null,"affected_views":1,`,
+    `"stages":[{"rendered_at":NOON,"faults":[CAUSE]}]}],`,
+    `"refresh":"blocked","blocked_by":[CAUSE]}]}`,
+    "\n",
+  ].join("")
+    .replace("NOON", `"2026-03-01T12:00:00.000Z"`)
+    .replace("CAUSE", `{"template":"Map","revision":"7","chain":["Seine","Map"]}`)
+  with_example(() => {
+    write_file("logs/revisions.csv", "time,template,revision,status\n{noon},Map,7,faulty\n")
+    write_file("logs/inclusions.csv", "time,page,change,template\n{noon},Seine,add,Map\n")
+    write_file("logs/renderings.csv", "time,page\n{noon},Seine\n")
+    write_file("logs/views.csv", "time,page\n{noon},Seine\n")
+    expect run_command("report logs --json") == CommandResult { stdout: expected }
+  })
+}
+
 test "without a count, each row is one view" with scenarios {
   with_example(() => {
     write_file("logs/views.csv", "time,page\n{noon},Lyon\n{noon},Lyon\n{noon},Paris\n")

@@ -1,4 +1,5 @@
 // What the report says about an incident, with titles in place of page ids.
+import json { Json }
 import ./chains { Fault }
 import ./incident { Incident }
 import ./wiki { PageId, Wiki }
@@ -24,6 +25,9 @@ pub type Refresh = not_needed | would_mend | blocked
 pub data Spell { from: Moment, until: Moment?, affected_views: Int, stages: List<Stage> }
 pub data Stage { rendered_at: Moment, faults: List<Cause> }
 pub data Cause { template: Text, revision: Text, chain: List<Text> }
+
+pub Report is Json { writes_null = true }
+pub Spell is Json { writes_null = true }
 
 pub fn Report.of(assessed: Incident) -> Report {
   rendered = assessed.wiki.rendered_pages()
