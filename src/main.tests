@@ -1,5 +1,7 @@
 // These tests run the real main on a simulated machine, which starts with the logs in example/.
+import random
 import server/scenarios { CommandResult, run_command, write_file }
+import ./model { Action, Event, Title, World, logs_of }
 
 const example = embed "../example/"
 
@@ -167,5 +169,59 @@ test "a log that can't be read, or a wrong command line, exits with 2" with scen
     expect run_command("renderings elsewhere")
       == refused("elsewhere/revisions.csv: no such file or folder", 2)
     expect run_command("renderings").exit_code == 2
+  })
+}
+
+fn expect_the_model_agrees(events: [Event]) {
+  world = World.after(events)
+  scenarios.run(main, autostart: false, () => {
+    for (name, contents) in logs_of(events) { write_file("logs/{name}", contents) }
+
+    expect run_command("report logs --json")
+      == CommandResult { stdout: "{json.encode(world.report())}\n" }
+    expect run_command("renderings logs") == CommandResult { stdout: world.listing() }
+  })
+}
+
+test "matches the model" (events: List<Event>) with scenarios { expect_the_model_agrees(events) }
+
+// A generated list is seldom long enough for a page to break, recover and break again.
+test "matches the model in a busy wiki" (seed: u64) with scenarios {
+  var rng = random.new(seed), events = List<Event>()
+  for _ in 0..120 {
+    other = Title.all[rng.below(5)]
+    action: Action = match rng.below(8) {
+      0 => :save(u8(rng.below(3)))
+      1 | 2 => :include(other)
+      3 => :exclude(other)
+      4 | 5 => :render
+      else => :view(u8(rng.below(100)))
+    }
+
+    events.push(Event { second: rng.below(10), page: Title.all[rng.below(5)], action })
+  }
+
+  expect_the_model_agrees(events)
+}
+
+test "a damaged log gives a report or a refusal, and never a crash" (
+  file: u8,
+  position: u16,
+  new_byte: u8?,
+) with scenarios {
+  logs = example.filter(((name, _)) => name.ends_with(".csv"))
+  (name, contents) = logs[Int(file) % logs.size]
+  var damaged = copy contents
+  index = Int(position) % damaged.size
+  if new_byte is some(byte) { damaged[index] = byte } else { damaged.truncate(index) }
+  with_example(() => {
+    write_file("logs/{name}", damaged)
+    result = run_command("report logs")
+    if result.exit_code == 0 {
+      expect result.stdout.starts_with("Logs end:") and result.stderr == ""
+    } else {
+      expect result.exit_code == 1 and result.stdout == ""
+      expect result.stderr.starts_with("breakage: {name}: ")
+    }
   })
 }
