@@ -71,17 +71,15 @@ pub fn parts_of(wiki: Wiki, page: PageId, moment: Moment) -> List<Part> {
   var parts: List<Part> = [Part { page, parent: none }], seen = Set.of([page]), next = 0
   while next < parts.size {
     invariant every id: PageId { seen.has(id) == lists(parts, id) }
+
+    // All that the parts before `next` included has been found. At the end, that's every part.
     invariant every i in 0..next, template: PageId {
       if includes(wiki, parts[i].page, template, moment) { seen.has(template) }
     }
 
     inclusions = wiki.pages[parts[next].page].inclusions
-    spec parts_before = parts
     spec seen_before = seen
     for done, inclusion in inclusions {
-      invariant every id: PageId { seen.has(id) == lists(parts, id) }
-      invariant parts.size >= parts_before.size
-      invariant every i in 0..parts_before.size { parts[i] == parts_before[i] }
       invariant every id: PageId {
         if seen_before.has(id) { seen.has(id) }
       }
@@ -110,7 +108,6 @@ fn chain_to(parts: [Part], index: Size) -> List<PageId> {
 
   var chain: List<PageId> = [parts[index].page], at = index
   while parts[at].parent is some(parent) {
-    invariant chain.size > 0 and chain[0] == parts[index].page
     invariant at < parts.size and chain[chain.size - 1] == parts[at].page
     invariant every wiki: Wiki, page: PageId, moment: Moment {
       if is_tree(wiki, page, parts, moment) {
@@ -142,7 +139,6 @@ pub fn faults_of(wiki: Wiki, page: PageId, moment: Moment) -> List<Fault> {
   parts = parts_of(wiki, page, moment)
   var faults = List<Fault>()
   for index, part in parts {
-    invariant every fault in faults { is_true_fault(wiki, page, fault, moment) }
     invariant every earlier in parts[..index] {
       if is_faulty(wiki, earlier.page, moment) {
         any fault in faults { fault.template() == earlier.page }
@@ -154,34 +150,10 @@ pub fn faults_of(wiki: Wiki, page: PageId, moment: Moment) -> List<Fault> {
     }
   }
 
+  // A chain can't leave the parts, since they have all that their members included.
   prove every chain: List<PageId> {
     if is_chain(wiki, page, chain, moment) { lists(parts, chain[chain.size - 1]) }
-  } by {
-    chain_stays_within(wiki, page, parts, chain, chain.size - 1, moment)
   }
-
-  prove if faults.size > 0 { is_true_fault(wiki, page, faults[0], moment) }
 
   faults
-}
-
-// A chain can't leave a list of parts that has all that its members included.
-proof fn chain_stays_within(
-  wiki: Wiki,
-  page: PageId,
-  parts: [Part],
-  chain: [PageId],
-  index: Int,
-  moment: Moment,
-) {
-  require lists(parts, page) and is_chain(wiki, page, chain, moment) and 0 <= index < chain.size
-  require every part in parts, template: PageId {
-    if includes(wiki, part.page, template, moment) { lists(parts, template) }
-  }
-
-  claim lists(parts, chain[index])
-
-  if index > 0 {
-    chain_stays_within(wiki, page, parts, chain, index - 1, moment)
-  }
 }

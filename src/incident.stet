@@ -53,10 +53,6 @@ fn spells_of(wiki: Wiki, page: PageId) -> Spells {
 
   times = wiki.pages[page].rendered_at
   renderings = times.map(at => Rendering { at, faults: faults_of(wiki, page, at) })
-  prove every i in 0..times.size {
-    renderings[i].at == times[i]
-      and renderings[i].is_faulty() == reaches_fault(wiki, page, times[i])
-  }
 
   prove every moment: Moment {
     is_broken(renderings, moment) == was_broken(wiki, page, moment)

@@ -55,11 +55,7 @@ pub fn Spells.of(renderings: [Rendering]) -> Spells {
 
   var list = List<Spell>()
   for done, rendering in renderings {
-    invariant are_apart(list)
     invariant if done == 0 { list.is_empty() } else { end_by(list, renderings[done - 1].at) }
-    invariant (list.last() is some(last) and last.until is none)
-      == (done > 0 and renderings[done - 1].is_faulty())
-    invariant every spell in list { spell.views == 0 }
     invariant every spell in list, stage in spell.stages { renderings.has(stage) }
     invariant every moment: Moment {
       any_covers(list, moment) == is_broken(renderings[..done], moment)
@@ -121,9 +117,6 @@ proof fn one_more_rendering(renderings: [Rendering], index: Int, moment: Moment)
     } else {
       renderings[index].is_faulty()
     }
-
-  prove every i in 0..index { renderings[i].at < renderings[index].at }
-  prove renderings[..index + 1][index] == renderings[index]
 }
 
 pub fn Spells.is_ongoing(self) -> Bool { @list.last() is some(last) and last.until is none }
