@@ -13,3 +13,18 @@
 5. A view is affected exactly when its page was broken, and counts once however many chains carried the fault.
 6. A page is listed as needing a refresh exactly when its last rendering was faulty.
 7. A row that can't be read stops the command. It's never skipped to give a report that looks complete.
+
+## Other rules
+- A template with no revision on record at that moment isn't faulty. `renderings` gives its status as `unknown`.
+- A page's own revision counts too, so a faulty template's own page breaks when it's rendered.
+- A rendering expands every template afresh. A template's own stored rendering plays no part.
+- If a faulty rendering follows another, the spell goes on, even if the fault is a different one.
+- A revision's name belongs to its template. It may be given again, as for a revert, but not as both faulty and clean.
+- Adding an inclusion that stands, or removing one that doesn't, changes nothing. One `remove` undoes any number of `add` rows.
+- Renderings of a page at the same instant are one rendering. Repeated rows of views all count.
+- A `count` is a whole number from 0 up, and a blank one is 1. Logs whose views add up to more than 2^63 - 1 are refused.
+- Spaces around an unquoted cell or a column's name are dropped. A blank title or revision is refused.
+- Times are kept to the microsecond, and printed in UTC. Lengths of time are rounded down to the second.
+- The logs end at the latest time in any of the four files. `renderings` doesn't read views.csv.
+- The report lists pages with the most affected views first, and then by title. `renderings` goes by title, and then by time. Titles are ordered by their bytes.
+- The text report shows control characters in a name as U+FFFD. JSON and CSV keep names exactly.
