@@ -22,8 +22,8 @@
 - A revision's name belongs to its template. It may be given again, as for a revert, but not as both faulty and clean.
 - Adding an inclusion that stands, or removing one that doesn't, changes nothing. One `remove` undoes any number of `add` rows.
 - Renderings of a page at the same instant are one rendering. Repeated rows of views all count.
-- A `count` is a whole number from 0 up, and a blank one is 1. Logs whose views add up to more than 2^63 - 1 are refused.
-- Spaces around an unquoted cell or a column's name are dropped. A blank title or revision is refused.
+- A `count` is a whole number from 0 up, and can't be blank. Logs whose views add up to more than 2^63 - 1 are refused.
+- Spaces around a cell or a column's name are dropped. A blank title or revision is refused.
 - Times are kept to the microsecond, and printed in UTC. Lengths of time are rounded down to the second.
 - The logs end at the latest time in any of the four files. `renderings` doesn't read views.csv.
 - The report lists pages with the most affected views first, and then by title. `renderings` goes by title, and then by time. Titles are ordered by their bytes.

@@ -80,6 +80,7 @@ test "a title can't control the terminal or forge a line" with scenarios {
 
 test "a bad count is refused, and no report is printed" with scenarios {
   (count, message) = each(
+    ("", "count: is empty, but must be a whole number"),
     ("-1", "count: must be at least 0"),
     ("{Int.max_value()}", "the views add up to more than 9223372036854775807"),
   )
@@ -112,7 +113,7 @@ test "reads CSV as spreadsheets and databases write it" with scenarios {
   with_example(() => {
     write_file(
       "logs/renderings.csv",
-      "\u{feff}page,note, time\r\n\r\n\"Paris, Texas\",\"two\r\nlines\", 2026-03-01T13:00:00.5+01:00",
+      "\u{feff}page,note, time\r\n\r\n\" Paris, Texas \",\"two\r\nlines\", 2026-03-01T13:00:00.5+01:00",
     )
     expect run_command("renderings logs").stdout.lines()[1..]
       == [`2026-03-01T12:00:00.500Z,"Paris, Texas","Paris, Texas",,unknown,`]
