@@ -178,6 +178,7 @@ fn expect_the_model_agrees(events: [Event]) {
   scenarios.run(main, autostart: false, () => {
     for (name, contents) in logs_of(events) { write_file("logs/{name}", contents) }
 
+    expect run_command("report logs") == CommandResult { stdout: world.text() }
     expect run_command("report logs --json")
       == CommandResult { stdout: "{json.encode(world.report())}\n" }
     expect run_command("renderings logs") == CommandResult { stdout: world.listing() }

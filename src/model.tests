@@ -192,3 +192,65 @@ pub fn World.listing(self) -> Text {
   "time,page,template,revision,status,included_by\n"
     + @pages.map((_, page) => page.listing).join("")
 }
+
+fn amount(number: Int) -> Text {
+  if number < 1000 { "{number}" } else { "{amount(number / 1000)},{(number % 1000).zero_pad(3)}" }
+}
+
+fn view_count(number: Int, kind: Str = "") -> Text {
+  if number == 1 { "1 {kind}view" } else { "{amount(number)} {kind}views" }
+}
+
+fn printed(moment: Moment) -> Text { stamp(moment.seconds()) }
+
+fn elapsed(from: Moment, to: Moment) -> Text { "{to.seconds() - from.seconds()}s" }
+
+fn cause_line(prefix: Str, cause: Cause) -> Text {
+  "{prefix}{cause.chain.join(" > ")}, revision {cause.revision}"
+}
+
+fn spell_lines(spell: Spell, end: Moment) -> List<Text> {
+  span = match spell.until {
+    some(until) =>
+      "from {printed(spell.from)} until {printed(until)} ({elapsed(spell.from, until)})"
+    none => "since {printed(spell.from)} ({elapsed(spell.from, end)} so far)"
+  }
+
+  var lines: List<Text> = ["  Broken {span}, {view_count(spell.affected_views)}"]
+  for stage in spell.stages {
+    lines.append(stage.faults.map(cause => cause_line("    {printed(stage.rendered_at)}  ", cause)))
+  }
+
+  lines
+}
+
+// The text report, which is a list of paragraphs.
+pub fn World.text(self) -> Text {
+  end = @last_event else return "The logs are empty.\n"
+  found = @report()
+  var summary: List<Text> = [
+    "Logs end:          {printed(end)}",
+    "Pages broken:      {found.broken_pages.size} of {found.rendered_pages} rendered",
+    "Still broken:      {@pages.count((_, page) => page.is_broken())}",
+    "Views affected:    {amount(@affected_views)} of {amount(@views)}",
+  ]
+  if @unknown_views != 0 {
+    summary.push("Views not judged:  {amount(@unknown_views)}, with no earlier rendering logged")
+  }
+
+  var paragraphs: List<List<Text>> = [summary]
+  var ready: List<Text> = ["Refresh now:"]
+  var waiting: List<Text> = ["Refresh once these faults are mended:"]
+  for page in found.broken_pages {
+    var lines: List<Text> = ["{page.title}: {view_count(page.affected_views, "affected ")}"]
+    for spell in page.spells { lines.append(spell_lines(spell, end)) }
+
+    paragraphs.push(lines)
+    if page.refresh == :would_mend { ready.push("  {page.title}") }
+    waiting.append(page.blocked_by.map(cause => cause_line("  ", cause)))
+  }
+
+  if ready.size > 1 { paragraphs.push(ready) }
+  if waiting.size > 1 { paragraphs.push(waiting) }
+  paragraphs.map(lines => lines.map(line => "{line}\n").join("")).join("\n")
+}
