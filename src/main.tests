@@ -1,7 +1,7 @@
 // These tests run the real main on a simulated machine, which starts with the logs in example/.
-import random
 import server/scenarios { CommandResult, run_command, write_file }
-import ./model { Action, Event, Title, World, logs_of }
+import ./histories { Event, History }
+import ./model { World }
 
 const example = embed "../example/"
 
@@ -173,37 +173,45 @@ test "a log that can't be read, or a wrong command line, exits with 2" with scen
   })
 }
 
-fn expect_the_model_agrees(events: [Event]) {
-  world = World.after(events)
+fn expect_the_model_agrees(history: History) {
+  world = World.after(history)
   scenarios.run(main, autostart: false, () => {
-    for (name, contents) in logs_of(events) { write_file("logs/{name}", contents) }
+    for (name, contents) in history.logs() { write_file("logs/{name}", contents) }
 
     expect run_command("report logs") == CommandResult { stdout: world.text() }
     expect run_command("report logs --json")
       == CommandResult { stdout: "{json.encode(world.report())}\n" }
-    expect run_command("renderings logs") == CommandResult { stdout: world.listing() }
+    expect run_command("renderings logs") == CommandResult { stdout: world.listing(history.titles) }
   })
 }
 
-test "matches the model" (events: List<Event>) with scenarios { expect_the_model_agrees(events) }
+test "matches the model" (events: List<Event>, seed: u64) with scenarios {
+  expect_the_model_agrees(History.of(events, seed))
+}
 
-// A generated list is seldom long enough for a page to break, recover and break again.
 test "matches the model in a busy wiki" (seed: u64) with scenarios {
-  var rng = random.new(seed), events = List<Event>()
-  for _ in 0..120 {
-    other = Title.all[rng.below(5)]
-    action: Action = match rng.below(8) {
-      0 => :save(u8(rng.below(3)))
-      1 | 2 => :include(other)
-      3 => :exclude(other)
-      4 | 5 => :render
-      else => :view(u8(rng.below(100)))
-    }
+  expect_the_model_agrees(History.busy(seed))
+}
 
-    events.push(Event { second: rng.below(10), page: Title.all[rng.below(5)], action })
-  }
+// A quick run tries few seeds, so these are always tried, and are known to fill every part of a
+// report.
+const steady_seeds = 40
 
-  expect_the_model_agrees(events)
+test "matches the model on the steady seeds" with scenarios {
+  expect_the_model_agrees(History.busy(u64(each(0..steady_seeds))))
+}
+
+test "the steady seeds reach the rarer parts of a report" {
+  reports = List.filled_by(steady_seeds, seed => World.after(History.busy(u64(seed))).report())
+  pages =
+    reports.filter(found => found.broken_pages.size >= 4).flat_map(found => found.broken_pages)
+  spells = pages.flat_map(page => page.spells)
+  expect pages.any(page => page.refresh == :not_needed)
+  expect pages.any(page => page.refresh == :would_mend)
+  expect pages.any(page => page.blocked_by.size > 1)
+  expect pages.any(page => page.spells.size > 1)
+  expect spells.any(spell => spell.stages.size > 2)
+  expect spells.any(spell => spell.stages.any(stage => stage.faults.size > 2))
 }
 
 test "a damaged log gives a report or a refusal, and never a crash" (

@@ -1,51 +1,10 @@
-// A slow, plain model of the spec. It lives through the events a second at a time, keeps what each
-// page shows, and tries every chain. It shares only the report's data types with the program.
+// A slow, plain model of the spec. It lives through the events an instant at a time, keeps what
+// each page shows, and tries every chain. It shares only the report's data types with the program.
+import ./histories { Event, History, Revision, Slot, cell, printed }
 import ./report { BrokenPage, Cause, Report, Spell, Stage }
 
-// With so few titles and seconds, ties, cycles and rival chains are common.
-pub type Title = a | b | c | d | e
-pub type Second = Int where 0 <= it <= 9
-
-pub type Action =
-  | save(revision: u8)  // The odd ones are faulty.
-  | include(Title)
-  | exclude(Title)
-  | render
-  | view(count: u8)
-
-pub data Event { second: Second, page: Title, action: Action }
-
-fn stamp(second: Second) -> Text { "1970-01-01T00:00:0{second}Z" }
-
-fn status(revision: u8) -> Str {
-  if revision % 2 == 1 { "faulty" } else { "clean" }
-}
-
-// Returns the name and the contents of each log.
-pub fn logs_of(events: [Event]) -> List<(Text, Text)> {
-  var revisions = "time,template,revision,status\n", inclusions = "time,page,change,template\n"
-  var renderings = "time,page\n", views = "time,page,count\n"
-  for event in events {
-    start = "{stamp(event.second)},{event.page.name}"
-    match event.action {
-      :save(revision) => revisions.add("{start},{revision},{status(revision)}\n")
-      :include(template) => inclusions.add("{start},add,{template.name}\n")
-      :exclude(template) => inclusions.add("{start},remove,{template.name}\n")
-      :render => renderings.add("{start}\n")
-      :view(count) => views.add("{start},{count}\n")
-    }
-  }
-
-  [
-    ("revisions.csv", revisions),
-    ("inclusions.csv", inclusions),
-    ("renderings.csv", renderings),
-    ("views.csv", views),
-  ]
-}
-
 type Page {
-  revision: u8? = none,
+  revision: Revision? = none,
   includes: Set<Text> = Set(),
   shown: List<Cause>? = none,  // The faults in the stored rendering, if there is one.
   spells: List<Spell> = [],
@@ -60,34 +19,37 @@ pub type World {
   last_event: Moment? = none,
 }
 
-pub fn World.after(events: [Event]) -> World {
-  var world = World { pages: Map.of(Title.all, title => (copy title.name, Page {})) }
-  for second in 0..=9 {
-    now = events.filter(event => event.second == second)
-    if not now.is_empty() { world.last_event = Moment.from_seconds(second) }
+pub fn World.after(history: History) -> World {
+  var world = World { pages: Map.of(history.titles, title => (copy title, Page {})) }
+  for tick in 0..=9 {
+    now = history.events.filter(event => event.tick == tick)
+    if not now.is_empty() { world.last_event = history.moment(tick) }
     for event in now {
-      edit page = world.pages[event.page.name]
+      edit page = world.pages[history.title(event.page)]
       match event.action {
-        :save(revision) => page.revision = revision
-        :include(template) => _ = page.includes.add(template.name)
-        :exclude(template) => _ = page.includes.swap_remove(template.name)
+        :save(number) => page.revision = event.revision(number)
+        :include(template) => _ = page.includes.add(history.title(template))
+        :exclude(template) => _ = page.includes.swap_remove(history.title(template))
         :render | :view(_) => {}
       }
     }
 
-    for title in Title.all {
-      if now.has(Event { second, page: title, action: :render }) {
-        world.render(title.name, second)
+    for page in Slot.all {
+      if now.has(Event { tick, page, action: :render }) {
+        world.render(history.title(page), history.moment(tick))
       }
     }
 
     for event in now {
-      if event.action is :view(count) { world.view(event.page.name, count) }
+      if event.action is :view(count) { world.view(history.title(event.page), count) }
     }
   }
 
   world
 }
+
+// Puts titles in the order of their bytes, without relying on how the program compares text.
+fn byte_order(title: Str) -> List<Int> { title.bytes.map(byte => Int(byte)) }
 
 fn World.all_chains(self, start: List<Text>) -> List<List<Text>> {
   var chains: List<List<Text>> = [start]
@@ -101,7 +63,8 @@ fn World.all_chains(self, start: List<Text>) -> List<List<Text>> {
 // Returns the shortest chain to each page that's reached, and of those the first by title.
 fn World.best_chains(self, title: Str) -> List<List<Text>> {
   var best = List<List<Text>>()
-  for chain in @all_chains([title]).sorted_by(chain => (chain.size, chain.join(" "))) {
+  chains = @all_chains([title])
+  for chain in chains.sorted_by(chain => (chain.size, chain.map(link => byte_order(link)))) {
     if not best.any(better => better.last() == chain.last()) { best.push(chain) }
   }
 
@@ -112,23 +75,23 @@ fn World.faults(self, title: Str) -> List<Cause> {
   var faults = List<Cause>()
   for chain in @best_chains(title) {
     template = chain[chain.size - 1]
-    if @pages[template].revision is some(revision) and status(revision) == "faulty" {
-      faults.push(Cause { template, revision: "{revision}", chain })
+    if @pages[template].revision is some(revision) and revision.status == "faulty" {
+      faults.push(Cause { template, revision: revision.name, chain })
     }
   }
 
   faults
 }
 
-fn World.render(edit self, title: Str, second: Second) {
+fn World.render(edit self, title: Str, now: Moment) {
   for chain in @best_chains(title) {
     template = chain[chain.size - 1]
-    revision = @pages[template].revision.map(number => "{number},{status(number)}") else ",unknown"
+    revision = @pages[template].revision else Revision { name: "", status: "unknown" }
     parent = chain.get(chain.size - 2) else ""
-    @pages[title].listing.add("{stamp(second)},{title},{template},{revision},{parent}\n")
+    cells: List<Text> = [printed(now), title, template, revision.name, revision.status, parent]
+    @pages[title].listing.add("{cells.map(text => cell(text)).join(",")}\n")
   }
 
-  now = Moment.from_seconds(second)
   faults = @faults(title)
   edit page = @pages[title]
   before = replace(edit page.shown, faults) else []
@@ -184,13 +147,14 @@ pub fn World.report(self) -> Report {
     views: @views,
     affected_views: @affected_views,
     unknown_views: @unknown_views,
-    broken_pages: broken_pages.sorted_by(page => (-page.affected_views, page.title[..])),
+    broken_pages: broken_pages.sorted_by(page => (-page.affected_views, byte_order(page.title))),
   }
 }
 
-pub fn World.listing(self) -> Text {
+// What `renderings` prints for these pages.
+pub fn World.listing(self, titles: [Text]) -> Text {
   "time,page,template,revision,status,included_by\n"
-    + @pages.map((_, page) => page.listing).join("")
+    + titles.sorted_by(title => byte_order(title)).map(title => @pages[title].listing).join("")
 }
 
 fn amount(number: Int) -> Text {
@@ -201,9 +165,20 @@ fn view_count(number: Int, kind: Str = "") -> Text {
   if number == 1 { "1 {kind}view" } else { "{amount(number)} {kind}views" }
 }
 
-fn printed(moment: Moment) -> Text { stamp(moment.seconds()) }
+fn elapsed(from: Moment, to: Moment) -> Text {
+  if from == to { return "0s" }
+  seconds = (to.micros() - from.micros()) / 1_000_000
+  if seconds == 0 { return "under 1s" }
+  parts: List<Text> = [
+    "{seconds / 86_400}d",
+    "{seconds / 3600 % 24}h",
+    "{seconds / 60 % 60}m",
+    "{seconds % 60}s",
+  ]
+  parts.filter(part => not part.starts_with("0")).join(" ")
+}
 
-fn elapsed(from: Moment, to: Moment) -> Text { "{to.seconds() - from.seconds()}s" }
+fn shown(line: Str) -> Text { line.replace("\n", "\u{fffd}") }
 
 fn cause_line(prefix: Str, cause: Cause) -> Text {
   "{prefix}{cause.chain.join(" > ")}, revision {cause.revision}"
@@ -252,5 +227,5 @@ pub fn World.text(self) -> Text {
 
   if ready.size > 1 { paragraphs.push(ready) }
   if waiting.size > 1 { paragraphs.push(waiting) }
-  paragraphs.map(lines => lines.map(line => "{line}\n").join("")).join("\n")
+  paragraphs.map(lines => lines.map(line => "{shown(line)}\n").join("")).join("\n")
 }
