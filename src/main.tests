@@ -1,5 +1,5 @@
 // These tests run the real main on a simulated machine, which starts with the logs in example/.
-import server/scenarios { CommandResult, run_command, write_file }
+import server/scenarios { CommandResult, main_host, run_command, write_file }
 import ./histories { Event, History }
 import ./model { World }
 
@@ -20,10 +20,12 @@ fn refused(message: Str, exit_code: u8 = 1) -> CommandResult {
 const noon = "2026-03-01T12:00:00Z"
 
 const example_report: [u8] = embed "../example/report.txt"
+const example_json: [u8] = embed "../example/report.json"
 
 test "reports the example" with scenarios {
   with_example(() => {
     expect run_command("report logs") == CommandResult { stdout: example_report.utf8_lossy() }
+    expect run_command("report logs --json") == CommandResult { stdout: example_json.utf8_lossy() }
   })
 }
 
@@ -104,6 +106,10 @@ test "lists the revisions in a page's renderings" with scenarios {
   with_example(() => {
     expect run_command("renderings logs --page Lyon") == CommandResult { stdout: expected }
     expect run_command("renderings logs").stdout.starts_with(expected)
+    expect run_command("renderings logs --page Ly")
+      == refused("renderings.csv has no page called Ly")
+    expect run_command("renderings logs --page Template:City")
+      == refused("renderings.csv has no page called Template:City")
     expect run_command("renderings logs --page Rome")
       == refused("renderings.csv has no page called Rome")
   })
@@ -162,6 +168,47 @@ test "a mistake in a log is refused, with its place" with scenarios {
   with_example(() => {
     write_file("logs/{name}", contents)
     expect run_command("renderings logs") == refused("{name}: {message}")
+  })
+}
+
+test "a bad row stops the report, wherever in whichever log it is" with scenarios {
+  logs = example.filter(((name, _)) => name.ends_with(".csv"))
+  (name, contents) = logs[each(0..logs.size)]
+  text = contents.utf8_lossy()
+  var lines = text.lines().map(line => copy line)
+  index = each(1..lines.size)
+  (_, some(other_cells)) = lines[index].cut(',') else panic("a row has several cells")
+  (bad_row, reason) = each(
+    ("noon,{other_cells}", "time: must be a date and time, such as 2026-01-02T03:04:05Z"),
+    (copy noon, "a row has a different number of cells than the header"),
+    ("\"{lines[index]}", "a quote isn't closed"),
+  )
+  lines[index] = bad_row
+  with_example(() => {
+    write_file("logs/{name}", lines.join("\n"))
+    expect run_command("report logs") == refused("{name}: line {index + 1}: {reason}")
+  })
+}
+
+test "a disk that fails never gives a shorter report" with scenarios {
+  with_example(() => {
+    var refusals = List<CommandResult>()
+    loop {
+      // Each run gets one call further before the disk fails, until a run makes no more calls.
+      main_host().edit_disk(disk => disk.failing_calls = [refusals.size])
+      result = run_command("report logs")
+      if main_host().edit_disk(disk => not disk.failing_calls.is_empty()) {
+        expect result == CommandResult { stdout: example_report.utf8_lossy() }
+        break
+      }
+
+      refusals.push(result)
+    }
+
+    refusals.dedup()
+    expect refusals == ["revisions", "inclusions", "renderings", "views"].map(
+      name => refused("logs/{name}.csv: the system reported an error", 2)
+    )
   })
 }
 
