@@ -23,6 +23,7 @@
 - Adding an inclusion that stands, or removing one that doesn't, changes nothing. One `remove` undoes any number of `add` rows.
 - Renderings of a page at the same instant are one rendering. Repeated rows of views all count.
 - A `count` is a whole number from 0 up, and can't be blank. Logs whose views add up to more than 2^63 - 1 are refused.
+- Columns are named in lower case. A views.csv that has `Count` in place of `count` is refused, since each row would otherwise count as one view.
 - Spaces around a cell or a column's name are dropped. A blank title or revision is refused.
 - Times are kept to the microsecond, and printed in UTC. Lengths of time are rounded down to the second.
 - The logs end at the latest time in any of the four files. `renderings` doesn't read views.csv.

@@ -79,11 +79,20 @@ fn each_row<T: csv.Csv + Owned>(folder: Path, name: Str, accept: fn(T) fails Ref
 
   if rows.end() is :invalid(kind) { fail bad_line(name, rows.error_line(), "{kind.message()}") }
 
+  for column in csv.column_names<T>() { check_header(name, rows.names, column) }
+}
+
+fn check_header(name: Str, header: [Text], column: Str) {
+  if header.any(given => given.trim() == column) { return }
+
   // Decoding checks the header only if a row follows it. Without this, an empty file or a lone row
   // with no header would pass for a log in which nothing happened.
-  for column in csv.column_names<T>() {
-    if not optional_columns.has(column) and not rows.names.any(given => given.trim() == column) {
-      fail BadLog { message: "{name}: the header has no column called {column}" }
-    }
+  if not optional_columns.has(column) {
+    fail BadLog { message: "{name}: the header has no column called {column}" }
+  }
+
+  // If "Count" were ignored like any other column, each row would pass for one view.
+  if header.first_where(given => given.trim().equals_no_case_ascii(column)) is some(given) {
+    fail BadLog { message: "{name}: the column {given.trim()} must be called {column}" }
   }
 }

@@ -70,6 +70,17 @@ test "without a count, each row is one view" with scenarios {
   })
 }
 
+test "a count column in other capitals is refused, and not taken for one view a row"
+    with scenarios {
+  with_example(() => {
+    write_file("logs/views.csv", "time,page,Count\n{noon},Lyon,50\n")
+    expect run_command("report logs") == refused("views.csv: the column Count must be called count")
+
+    write_file("logs/views.csv", "time,page,Count,count\n{noon},Lyon,50,7\n")
+    expect run_command("report logs").stdout.contains("Views affected:    7 of 7\n")
+  })
+}
+
 test "a title can't control the terminal or forge a line" with scenarios {
   title = "\"A\u{1b}[2J\nB\""
   with_example(() => {
