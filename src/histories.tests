@@ -27,6 +27,7 @@ const titles: List<Text> = [
   "Paris, Texas",
   `"Heroes" \ B`,
   "two\nlines",
+  "two\r\nlines",
 ]
 
 // Each has its microseconds since 1970, how it's printed, and how it's written in another zone.

@@ -64,11 +64,18 @@ fn describe(error: csv.RecordError) -> Text {
   "{error.column}: {error.message}{hint}"
 }
 
+// Passes on each line with its ending. `Reader.each_line` drops that, which would turn a CR LF
+// inside a quoted title into an LF.
+fn each_whole_line<E>(path: Path, handle: fn([u8]) fails E) {
+  var input = io.reader(path)
+  while input.read_until('\n') is some(line) { handle(concat([line, "\n"])) }
+}
+
 fn each_row<T: csv.Csv + Owned>(folder: Path, name: Str, accept: fn(T) fails Refusal) {
   options = csv.RecordOptions { trim_cells: true, allow_missing: optional_columns }
   var rows = csv.named_line_reader(',')
   rows.max_row_bytes = system.no_limit
-  io.reader("{folder}/{name}").each_line(line => match rows.add_line(line) {
+  each_whole_line("{folder}/{name}", line => match rows.add_line(line) {
     :need_input => {}
     :invalid(kind) => fail bad_line(name, rows.error_line(), "{kind.message()}")
     :row => {

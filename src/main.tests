@@ -137,6 +137,24 @@ test "reads CSV as spreadsheets and databases write it" with scenarios {
   })
 }
 
+test "a line break in a title is kept as it was written" with scenarios {
+  (crlf, lf) = ("\"A\r\nB\"", "\"A\nB\"")
+  with_example(() => {
+    write_file("logs/renderings.csv", "time,page\n{noon},{crlf}\n{noon},{lf}\n")
+    expect run_command("renderings logs").stdout.cut('\n').1
+      == "{noon},{lf},{lf},,unknown,\n{noon},{crlf},{crlf},,unknown,\n"
+  })
+}
+
+test "a row can be longer than the reader's buffer" with scenarios {
+  title = "x".repeat(300_000)
+  with_example(() => {
+    write_file("logs/renderings.csv", "time,page\n{noon},{title}\n{noon},y{title}")
+    expect run_command("renderings logs").stdout.lines()[1..]
+      == ["{noon},{title},{title},,unknown,", "{noon},y{title},y{title},,unknown,"]
+  })
+}
+
 test "a mistake in a log is refused, with its place" with scenarios {
   bad_time = "time: must be a date and time, such as 2026-01-02T03:04:05Z"
   (name, contents, message) = each(

@@ -178,7 +178,7 @@ fn elapsed(from: Moment, to: Moment) -> Text {
   parts.filter(part => not part.starts_with("0")).join(" ")
 }
 
-fn shown(line: Str) -> Text { line.replace("\n", "\u{fffd}") }
+fn shown(line: Str) -> Text { line.replace("\n", "\u{fffd}").replace("\r", "\u{fffd}") }
 
 fn cause_line(prefix: Str, cause: Cause) -> Text {
   "{prefix}{cause.chain.join(" > ")}, revision {cause.revision}"
