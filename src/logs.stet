@@ -5,19 +5,27 @@ import system
 import ./incident { Count, Incident }
 import ./wiki { Builder, Revision, Wiki }
 
+// An offset can push a time out of the years that RFC 3339 can write, and it would be printed
+// wrongly.
+type Time = Moment where is_printable(it), "must be in the years 0 to 9999 in UTC"
 type Name = Text where not it.is_blank(), "can't be blank"
 pub type Status = clean | faulty
 type Action = add | remove
 
-data RevisionRow { time: Moment, template: Name, revision: Name, status: Status }
-data InclusionRow { time: Moment, page: Name, change: Action, template: Name }
-data RenderingRow { time: Moment, page: Name }
-data ViewRow { time: Moment, page: Name, count: Count = 1 }
+data RevisionRow { time: Time, template: Name, revision: Name, status: Status }
+data InclusionRow { time: Time, page: Name, change: Action, template: Name }
+data RenderingRow { time: Time, page: Name }
+data ViewRow { time: Time, page: Name, count: Count = 1 }
 
 RevisionRow is csv.Csv
 InclusionRow is csv.Csv
 RenderingRow is csv.Csv
 ViewRow is csv.Csv
+
+const year_0 = Moment.from_seconds(-62_167_219_200)
+const year_10_000 = Moment.from_seconds(253_402_300_800)
+
+fn is_printable(moment: Moment) -> Bool { year_0 <= moment < year_10_000 }
 
 const optional_columns: [Str; 1] = ["count"]
 

@@ -146,6 +146,21 @@ test "a line break in a title is kept as it was written" with scenarios {
   })
 }
 
+test "a time is printed as it was given, or else refused" with scenarios {
+  (last_good, first_bad) = each(
+    ("0000-01-01T00:00:00Z", "0000-01-01T00:59:59.999999+01:00"),
+    ("9999-12-31T23:59:59.999999Z", "9999-12-31T23:00:00-01:00"),
+  )
+  with_example(() => {
+    write_file("logs/renderings.csv", "time,page\n{last_good},A\n")
+    expect run_command("renderings logs").stdout.lines()[1..] == ["{last_good},A,A,,unknown,"]
+
+    write_file("logs/renderings.csv", "time,page\n{first_bad},A\n")
+    expect run_command("renderings logs")
+      == refused("renderings.csv: line 2: time: must be in the years 0 to 9999 in UTC")
+  })
+}
+
 test "a row can be longer than the reader's buffer" with scenarios {
   title = "x".repeat(300_000)
   with_example(() => {
