@@ -75,8 +75,12 @@ fn describe(error: csv.RecordError) -> Text {
 // Passes on each line with its ending. `Reader.each_line` drops that, which would turn a CR LF
 // inside a quoted title into an LF.
 fn each_whole_line<E>(path: Path, handle: fn([u8]) fails E) {
-  var input = io.reader(path)
-  while input.read_until('\n') is some(line) { handle(concat([line, "\n"])) }
+  var input = io.reader(path), start = 0
+  while input.read_until('\n') is some(line) {
+    has_ending = input.position() - start > line.size
+    start = input.position()
+    handle(if has_ending { concat([line, "\n"]) } else { line })
+  }
 }
 
 fn each_row<T: csv.Csv + Owned>(folder: Path, name: Str, accept: fn(T) fails Refusal) {

@@ -193,6 +193,7 @@ test "a mistake in a log is refused, with its place" with scenarios {
       "line 2: a row has a different number of cells than the header",
     ),
     ("renderings.csv", "time,page\n{noon},\"Paris\n{noon},Lyon\n", "line 2: a quote isn't closed"),
+    ("renderings.csv", "time,page\r\n{noon},Paris\r", "line 2: a CR isn't followed by an LF"),
     (
       "inclusions.csv",
       "time,page,change,template\n{noon},A,drop,B\n",
