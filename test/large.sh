@@ -48,3 +48,29 @@ expect_equal JSON "$(cut -d, -f4 report.json)" "\"affected_views\":$affected"
 
 "$PROGRAM" renderings logs > listing
 expect_equal "faulty renderings" "$(grep -c ',Core,2,faulty,' listing)" $((pages / 2))
+
+# If Core is never mended, no refresh helps. This time the whole report is compared, in which the
+# even pages all have seven views, and so go by title.
+sed '/clean/d' logs/revisions.csv > unmended && mv unmended logs/revisions.csv
+awk -v pages="$pages" 'BEGIN { for (i = 0; i < pages; i += 2) print i }' | LC_ALL=C sort | awk '
+  BEGIN { for (i = 1; i <= 20; i++) layers = layers " > Layer " i }
+  {
+    first = "Box " $1 % 100; second = "Box " ($1 + 1) % 100
+    cause[NR] = "Page " $1 " > " (first < second ? first : second) layers " > Core, revision 2"
+    print "\nPage " $1 ": 7 affected views"
+    print "  Broken since 2026-03-01T11:00:00Z (6h 30m so far), 7 views"
+    print "    2026-03-01T11:00:00Z  " cause[NR]
+  }
+  END {
+    print "\nRefresh once these faults are mended:"
+    for (i = 1; i <= NR; i++) print "  " cause[i]
+  }' > expected
+"$PROGRAM" report logs > report
+sed 1,5d report | cmp - expected
+
+# A report that can't be written isn't passed off as whole.
+if [ -w /dev/full ]; then
+  code=0
+  "$PROGRAM" report logs > /dev/full 2> error || code=$?
+  expect_equal "exit code on a full disk" "$code" 2
+fi
