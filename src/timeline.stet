@@ -5,9 +5,31 @@ pub data Change<T> { at: Moment, value: T }
 pub type Timeline<T> { pub readonly changes: List<Change<T>> }
   claim every i in 0..@changes.size, j in i..@changes.size { @changes[i].at <= @changes[j].at }
 
+// Whether this change is the latest at or before the moment, and the last given of any that tie.
+pub spec fn wins<T>(changes: [Change<T>], index: Int, moment: Moment) -> Bool {
+  0 <= index < changes.size and changes[index].at <= moment and every i, other in changes {
+    if other.at <= moment {
+      other.at < changes[index].at or (other.at == changes[index].at and i <= index)
+    }
+  }
+}
+
+// Whether every lookup gives the value that wins among these changes, or none before them all.
+pub spec fn follows<T>(timeline: Timeline<T>, changes: [Change<T>]) -> Bool {
+  every moment: Moment {
+    match timeline.value_at(moment) {
+      none => every change in changes { change.at > moment }
+      some(value) => any i, change in changes {
+        wins(changes, i, moment) and identical(change.value, value)
+      }
+    }
+  }
+}
+
 // The changes may be in any order. Of those at the same moment, the last one given wins.
 pub fn Timeline.of<T>(take changes: List<Change<T>>) -> Timeline<T> {
   claim is_permutation(result.changes, old changes)
+  claim follows(result, old changes)
 
   changes.sort_by(change => change.at)
   Timeline { changes }
