@@ -44,6 +44,7 @@ pub spec fn is_broken(renderings: [Rendering], moment: Moment) -> Bool {
 }
 
 pub fn Spells.of(renderings: [Rendering]) -> Spells {
+  proved require every i in 1..renderings.size { renderings[i - 1].at < renderings[i].at }
   require every i in 1..renderings.size { renderings[i - 1].at < renderings[i].at }
   claim every moment: Moment {
     any_covers(result.list, moment) == is_broken(renderings, moment)

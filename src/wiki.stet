@@ -20,8 +20,21 @@ pub type Wiki {
   pub readonly ends_at: Moment?,  // The time of the last event, if there's any.
   ids: Map<Text, PageId>,
 }
+  // Each title has one page, and each page one title.
+  claim every title, id in @ids { id < @pages.size and @pages[id].title == title }
+  claim every id, page in @pages { @ids.get(page.title) == id }
+  claim every page in @pages { are_in_order(page.rendered_at) }
 
-pub fn Wiki.find(self, title: Str) -> PageId? { @ids.get(title) }
+pub spec fn are_in_order(times: [Moment]) -> Bool {
+  every j in 0..times.size, i in 0..j { times[i] < times[j] }
+}
+
+pub fn Wiki.find(self, title: Str) -> PageId? {
+  claim if result is some(id) { id < @pages.size }
+  claim every id, page in @pages { (result == id) == (page.title == title) }
+
+  @ids.get(title)
+}
 
 // Lists the pages that were ever rendered, in order of title.
 pub fn Wiki.rendered_pages(self) -> List<PageId> {
@@ -51,6 +64,8 @@ pub type Builder {
   verdicts: Map<(PageId, Text), Bool> = Map(),
   ends_at: Moment? = none,
 }
+  claim every title, id in @ids { id < @drafts.size and @drafts[id].title == title }
+  claim every id, draft in @drafts { @ids.get(draft.title) == id }
 
 type Draft {
   title: Text,
@@ -99,12 +114,21 @@ pub fn Builder.add_rendering(edit self, at: Moment, title: Str) {
 pub fn Builder.finish(take self) -> Wiki {
   titles = @drafts.map(draft => draft.title)
   var pages = List<Page>()
-  for draft in take @drafts { pages.push(draft.finish(titles)) }
+  for done, draft in take @drafts {
+    invariant pages.size == done
+    invariant every id, page in pages {
+      page.title == titles[id] and are_in_order(page.rendered_at)
+    }
+
+    pages.push(draft.finish(titles))
+  }
 
   Wiki { pages, ends_at: @ends_at, ids: @ids }
 }
 
 fn Draft.finish(take self, titles: [Text]) -> Page {
+  claim result.title == old @title and are_in_order(result.rendered_at)
+
   @inclusions.sort_by(((template, _)) => titles[template][..])
   inclusions = @inclusions.chunks_by(((template, _)) => template).map(rows => Inclusion {
     template: rows[0].0,
