@@ -1,6 +1,7 @@
 // The encyclopedia's history: each page's revisions, inclusions and renderings. A template is just
 // a page that another one includes.
-import ./timeline { Change, Timeline }
+import ./rows { Row, has_verdict, is_end_of, is_rendered_in, revisions_in }
+import ./timeline { Change, Timeline, follows }
 
 pub type PageId = Size  // A position in `Wiki.pages`.
 pub data Revision { name: Text, is_faulty: Bool }
@@ -63,9 +64,21 @@ pub type Builder {
   ids: Map<Text, PageId> = Map(),
   verdicts: Map<(PageId, Text), Bool> = Map(),
   ends_at: Moment? = none,
+  pub readonly rows: ProofOnly<List<Row>> = proof_only([]),  // All that were accepted, in order.
 }
   claim every title, id in @ids { id < @drafts.size and @drafts[id].title == title }
   claim every id, draft in @drafts { @ids.get(draft.title) == id }
+  // Each row is filed under its title, and nothing else is.
+  claim every row in @rows { @ids.has(row.title) }
+  claim every draft in @drafts { draft.revisions == revisions_in(@rows, draft.title) }
+  claim every draft in @drafts, moment: Moment {
+    draft.rendered_at.has(moment) == is_rendered_in(@rows, draft.title, moment)
+  }
+  claim every key, _ in @verdicts { key.0 < @drafts.size }
+  claim every id, draft in @drafts, name: Text, is_faulty: Bool {
+    (@verdicts.get((id, name)) == is_faulty) == has_verdict(@rows, draft.title, name, is_faulty)
+  }
+  claim is_end_of(@rows, @ends_at)
 
 type Draft {
   title: Text,
@@ -77,7 +90,11 @@ type Draft {
 // The same revision was given as both faulty and clean.
 pub data Contradiction {}
 
-pub fn Builder.new() -> Builder { Builder {} }
+pub fn Builder.new() -> Builder {
+  claim result.rows.size == 0
+
+  Builder {}
+}
 
 fn Builder.id_of(edit self, title: Str) -> PageId {
   if @ids.get(title) is some(id) { return id }
@@ -87,35 +104,62 @@ fn Builder.id_of(edit self, title: Str) -> PageId {
   id
 }
 
-fn Builder.extend_to(edit self, at: Moment) { @ends_at = max(@ends_at else at, at) }
+fn later_of(end: Moment?, at: Moment) -> Moment { max(end else at, at) }
 
 // A revision may be given more than once, as when it's restored by a revert.
 pub fn Builder.add_revision(edit self, at: Moment, title: Str, take revision: Revision) {
+  claim fails == has_verdict(old @rows, title, (old revision).name, not (old revision).is_faulty)
+  claim @rows
+    == if fails {
+      old @rows
+    } else {
+      old @rows + [Row { at, title, event: :revised(old revision) }]
+    }
+
   id = @id_of(title)
   is_faulty = @verdicts.get_or_insert((id, revision.name), revision.is_faulty)
   if is_faulty != revision.is_faulty { fail Contradiction {} }
+  @rows = proof_only(@rows + [Row { at, title, event: :revised(revision) }])
   @drafts[id].revisions.push(Change { at, value: revision })
-  @extend_to(at)
+  @ends_at = later_of(@ends_at, at)
 }
 
 pub fn Builder.set_inclusion(edit self, at: Moment, title: Str, template: Str, is_included: Bool) {
+  claim @rows == old @rows + [Row { at, title, event: :included(template, is_included) }]
+
   id = @id_of(title)
   template_id = @id_of(template)
+  @rows = proof_only(@rows + [Row { at, title, event: :included(template, is_included) }])
   @drafts[id].inclusions.push((template_id, Change { at, value: is_included }))
-  @extend_to(at)
+  @ends_at = later_of(@ends_at, at)
 }
 
 pub fn Builder.add_rendering(edit self, at: Moment, title: Str) {
+  claim @rows == old @rows + [Row { at, title, event: :rendered }]
+
   id = @id_of(title)
+  @rows = proof_only(@rows + [Row { at, title, event: :rendered }])
   @drafts[id].rendered_at.push(at)
-  @extend_to(at)
+  @ends_at = later_of(@ends_at, at)
+}
+
+// Whether the page has just the revisions and renderings that the rows give its title.
+pub spec fn is_as_given(page: Page, rows: [Row]) -> Bool {
+  follows(page.revisions, revisions_in(rows, page.title)) and every moment: Moment {
+    page.rendered_at.has(moment) == is_rendered_in(rows, page.title, moment)
+  }
 }
 
 pub fn Builder.finish(take self) -> Wiki {
+  claim every row in old @rows { result.find(row.title) is not none }
+  claim every page in result.pages { is_as_given(page, old @rows) }
+  claim is_end_of(old @rows, result.ends_at)
+
   titles = @drafts.map(draft => draft.title)
   var pages = List<Page>()
   for done, draft in take @drafts {
     invariant pages.size == done
+    invariant every page in pages { is_as_given(page, old @rows) }
     invariant every id, page in pages {
       page.title == titles[id] and are_in_order(page.rendered_at)
     }
@@ -128,6 +172,10 @@ pub fn Builder.finish(take self) -> Wiki {
 
 fn Draft.finish(take self, titles: [Text]) -> Page {
   claim result.title == old @title and are_in_order(result.rendered_at)
+  claim follows(result.revisions, old @revisions)
+  claim every moment: Moment {
+    result.rendered_at.has(moment) == (old @rendered_at).has(moment)
+  }
 
   @inclusions.sort_by(((template, _)) => titles[template][..])
   inclusions = @inclusions.chunks_by(((template, _)) => template).map(rows => Inclusion {
