@@ -75,12 +75,19 @@ fn describe(error: csv.RecordError) -> Text {
 // Passes on each line with its ending. `Reader.each_line` drops that, which would turn a CR LF
 // inside a quoted title into an LF.
 fn each_whole_line<E>(path: Path, handle: fn([u8]) fails E) {
-  var input = io.reader(path), start = 0
-  while input.read_until('\n') is some(line) {
-    has_ending = input.position() - start > line.size
-    start = input.position()
-    handle(if has_ending { concat([line, "\n"]) } else { line })
+  var input = io.reader(path), searched = 0
+  while input.fill(searched + 1) > searched {
+    if input.buffered()[searched..].find('\n') is some(at) {
+      size = searched + at + 1
+      handle(input.buffered()[..size])
+      input.skip(size)
+      searched = 0
+    } else {
+      searched = input.buffered().size
+    }
   }
+
+  if searched > 0 { handle(input.buffered()) }
 }
 
 fn each_row<T: csv.Csv + Owned>(folder: Path, name: Str, accept: fn(T) fails Refusal) {

@@ -16,6 +16,19 @@ pub spec fn revisions_in(rows: [Row], title: Text) -> [Change<Revision>] {
   })
 }
 
+// The changes to whether a page included a template, in the order that they were given.
+pub spec fn inclusions_in(rows: [Row], title: Text, template: Text) -> [Change<Bool>] {
+  rows.filter_map(
+    row => if row.title == title
+        and row.event is :included(named, is_included)
+        and named == template {
+      some(Change { at: row.at, value: is_included })
+    } else {
+      none
+    }
+  )
+}
+
 pub spec fn is_rendered_in(rows: [Row], title: Text, moment: Moment) -> Bool {
   any row in rows {
     row.title == title and row.at == moment and row.event is :rendered

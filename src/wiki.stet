@@ -1,6 +1,6 @@
 // The encyclopedia's history: each page's revisions, inclusions and renderings. A template is just
 // a page that another one includes.
-import ./rows { Row, has_verdict, is_end_of, is_rendered_in, revisions_in }
+import ./rows { Row, has_verdict, inclusions_in, is_end_of, is_rendered_in, revisions_in }
 import ./timeline { Change, Timeline, follows }
 
 pub type PageId = Size  // A position in `Wiki.pages`.
@@ -70,6 +70,13 @@ pub type Builder {
   claim every id, draft in @drafts { @ids.get(draft.title) == id }
   // Each row is filed under its title, and nothing else is.
   claim every row in @rows { @ids.has(row.title) }
+  claim every row in @rows {
+    if row.event is :included(template, _) { @ids.has(template) }
+  }
+  claim every draft in @drafts, entry in draft.inclusions { entry.0 < @drafts.size }
+  claim every draft in @drafts, id, template in @drafts {
+    changes_to(draft.inclusions, id) == inclusions_in(@rows, draft.title, template.title)
+  }
   claim every draft in @drafts { draft.revisions == revisions_in(@rows, draft.title) }
   claim every draft in @drafts, moment: Moment {
     draft.rendered_at.has(moment) == is_rendered_in(@rows, draft.title, moment)
@@ -85,6 +92,10 @@ type Draft {
   revisions: List<Change<Revision>> = [],
   inclusions: List<(PageId, Change<Bool>)> = [],
   rendered_at: List<Moment> = [],
+}
+
+spec fn changes_to(entries: [(PageId, Change<Bool>)], template: Int) -> [Change<Bool>] {
+  entries.filter(entry => entry.0 == template).map(entry => entry.1)
 }
 
 // The same revision was given as both faulty and clean.
@@ -150,18 +161,52 @@ pub spec fn is_as_given(page: Page, rows: [Row]) -> Bool {
   }
 }
 
+// Whether the page has each inclusion that the rows give its title, and each comes and goes as they
+// say.
+pub spec fn has_given_inclusions(page: Page, titles: [Text], rows: [Row]) -> Bool {
+  (every inclusion in page.inclusions {
+    inclusion.template < titles.size
+      and follows(
+        inclusion.is_included,
+        inclusions_in(rows, page.title, titles[inclusion.template]),
+      )
+  })
+    and every id, template in titles {
+      if inclusions_in(rows, page.title, template).size > 0 {
+        any inclusion in page.inclusions { inclusion.template == id }
+      }
+    }
+}
+
 pub fn Builder.finish(take self) -> Wiki {
-  claim every row in old @rows { result.find(row.title) is not none }
+  claim every row in old @rows {
+    result.find(row.title) is not none
+      and if row.event is :included(template, _) { result.find(template) is not none }
+  }
+
   claim every page in result.pages { is_as_given(page, old @rows) }
+  claim every page in result.pages {
+    has_given_inclusions(page, result.pages.map(each => each.title), old @rows)
+  }
+
   claim is_end_of(old @rows, result.ends_at)
 
   titles = @drafts.map(draft => draft.title)
   var pages = List<Page>()
   for done, draft in take @drafts {
     invariant pages.size == done
+    invariant every page in pages { has_given_inclusions(page, titles, old @rows) }
     invariant every page in pages { is_as_given(page, old @rows) }
     invariant every id, page in pages {
       page.title == titles[id] and are_in_order(page.rendered_at)
+    }
+
+    prove every id, template in titles {
+      if inclusions_in(old @rows, draft.title, template).size > 0 {
+        any entry in draft.inclusions { entry.0 == id }
+      }
+    } by {
+      prove changes_to(draft.inclusions, id).size > 0
     }
 
     pages.push(draft.finish(titles))
@@ -171,17 +216,35 @@ pub fn Builder.finish(take self) -> Wiki {
 }
 
 fn Draft.finish(take self, titles: [Text]) -> Page {
+  proved require every entry in @inclusions { entry.0 < titles.size }
+  claim every inclusion in result.inclusions {
+    inclusion.template < titles.size
+      and follows(inclusion.is_included, changes_to(old @inclusions, inclusion.template))
+  }
+
+  claim every entry in old @inclusions {
+    any inclusion in result.inclusions { inclusion.template == entry.0 }
+  }
+
   claim result.title == old @title and are_in_order(result.rendered_at)
   claim follows(result.revisions, old @revisions)
   claim every moment: Moment {
     result.rendered_at.has(moment) == (old @rendered_at).has(moment)
   }
 
-  @inclusions.sort_by(((template, _)) => titles[template][..])
-  inclusions = @inclusions.chunks_by(((template, _)) => template).map(rows => Inclusion {
-    template: rows[0].0,
-    is_included: Timeline.of(rows.map(((_, change)) => change)),
-  })
+  var inclusions = @inclusions
+    .group_by(((template, _)) => template)
+    .map((template, entries) => Inclusion {
+      template,
+      is_included: Timeline.of(entries.map(((_, change)) => change)),
+    })
+
+  prove every inclusion in inclusions {
+    inclusion.template < titles.size
+      and follows(inclusion.is_included, changes_to(old @inclusions, inclusion.template))
+  }
+
+  inclusions.sort_by(inclusion => titles[inclusion.template][..])
 
   @rendered_at.sort()
   @rendered_at.dedup()
