@@ -55,6 +55,18 @@ pub spec fn is_true_fault(wiki: Wiki, page: PageId, fault: Fault, moment: Moment
     and revision.name == fault.revision
 }
 
+// Whether these are all the faults that a rendering at this moment would use: each is true, none is
+// missed whatever chain carried it, and no template is named twice.
+pub spec fn are_the_faults(wiki: Wiki, page: PageId, faults: [Fault], moment: Moment) -> Bool {
+  (every fault in faults { is_true_fault(wiki, page, fault, moment) })
+    and (every j in 0..faults.size, i in 0..j { faults[i].template() != faults[j].template() })
+    and every chain: List<PageId> {
+      if is_chain(wiki, page, chain, moment) and is_faulty(wiki, chain[chain.size - 1], moment) {
+        any fault in faults { fault.template() == chain[chain.size - 1] }
+      }
+    }
+}
+
 // Lists the page and all that it included at that moment, directly or not. The search is breadth
 // first, so each template is reached by its shortest chain.
 pub fn parts_of(wiki: Wiki, page: PageId, moment: Moment) -> List<Part> {
@@ -124,21 +136,15 @@ fn chain_to(parts: [Part], index: Size) -> List<PageId> {
 
 // Returns one fault for each faulty revision that a rendering at this moment used, nearest first.
 pub fn faults_of(wiki: Wiki, page: PageId, moment: Moment) -> List<Fault> {
-  // No page is blamed wrongly.
-  claim every fault in result { is_true_fault(wiki, page, fault, moment) }
-
-  // No fault is missed, whatever chain carried it.
-  claim every chain: List<PageId> {
-    if is_chain(wiki, page, chain, moment) and is_faulty(wiki, chain[chain.size - 1], moment) {
-      any fault in result { fault.template() == chain[chain.size - 1] }
-    }
-  }
-
+  claim are_the_faults(wiki, page, result, moment)
   claim result.is_empty() == not reaches_fault(wiki, page, moment)
 
   parts = parts_of(wiki, page, moment)
   var faults = List<Fault>()
   for index, part in parts {
+    invariant every fault in faults { is_true_fault(wiki, page, fault, moment) }
+    invariant every fault in faults { lists(parts[..index], fault.template()) }
+    invariant every j in 0..faults.size, i in 0..j { faults[i].template() != faults[j].template() }
     invariant every earlier in parts[..index] {
       if is_faulty(wiki, earlier.page, moment) {
         any fault in faults { fault.template() == earlier.page }

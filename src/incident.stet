@@ -1,6 +1,6 @@
 // How far the breakage spread: every page's spells, the views that saw them, and what's left to do.
-import ./chains { Fault, faults_of, is_true_fault, reaches_fault }
-import ./spells { Rendering, Spells, any_covers, is_broken }
+import ./chains { Fault, are_the_faults, faults_of, reaches_fault }
+import ./spells { Rendering, Spells, any_covers, is_broken, is_current }
 import ./wiki { PageId, Wiki }
 
 pub type Count = Int where it >= 0
@@ -17,6 +17,7 @@ pub type Incident {
   claim @spells.size == @wiki.pages.size
   claim every page, spells in @spells { are_true_spells(@wiki, page, spells) }
   claim every page, spells in @spells { have_true_faults(@wiki, page, spells) }
+  claim every page, spells in @spells { leave_out_no_rendering(@wiki, page, spells) }
 
 // The spec's rule: the page was rendered with a faulty revision, and hasn't been cleanly since.
 pub spec fn was_broken(wiki: Wiki, page: PageId, moment: Moment) -> Bool {
@@ -41,15 +42,32 @@ pub spec fn are_true_spells(wiki: Wiki, page: PageId, spells: Spells) -> Bool {
   }
 }
 
+// Whether each stage is one of the page's renderings, and names just the faults that it used.
 pub spec fn have_true_faults(wiki: Wiki, page: PageId, spells: Spells) -> Bool {
-  every spell in spells.list, stage in spell.stages, fault in stage.faults {
-    is_true_fault(wiki, page, fault, stage.at)
+  page < wiki.pages.size and every spell in spells.list, stage in spell.stages {
+    wiki.pages[page].rendered_at.has(stage.at)
+      and are_the_faults(wiki, page, stage.faults, stage.at)
+  }
+}
+
+// Whether each faulty rendering, even one that isn't a stage, used just the faults of the latest
+// stage.
+pub spec fn leave_out_no_rendering(wiki: Wiki, page: PageId, spells: Spells) -> Bool {
+  page < wiki.pages.size and every at in wiki.pages[page].rendered_at {
+    if reaches_fault(wiki, page, at) {
+      any spell in spells.list, stage in spell.stages {
+        spell.covers(at)
+          and is_current(spell, stage, at)
+          and are_the_faults(wiki, page, stage.faults, at)
+      }
+    }
   }
 }
 
 fn spells_of(wiki: Wiki, page: PageId) -> Spells {
   claim are_true_spells(wiki, page, result)
   claim have_true_faults(wiki, page, result)
+  claim leave_out_no_rendering(wiki, page, result)
 
   times = wiki.pages[page].rendered_at
   renderings = times.map(at => Rendering { at, faults: faults_of(wiki, page, at) })
@@ -110,9 +128,7 @@ pub fn Incident.refresh_for(self, page: PageId) -> Refresh {
   }
 
   claim if result is :blocked_by(faults) {
-    @ends_at is some(end)
-      and faults.size > 0
-      and every fault in faults { is_true_fault(@wiki, page, fault, end) }
+    @ends_at is some(end) and faults.size > 0 and are_the_faults(@wiki, page, faults, end)
   }
 
   if not @spells[page].is_ongoing() { return :not_needed }

@@ -20,6 +20,31 @@ pub fn Spell.covers(self, moment: Moment) -> Bool {
 pub type Spells { pub readonly list: List<Spell> }
   // Spells are in order and never overlap.
   claim are_apart(@list)
+  claim every spell in @list { has_sound_stages(spell) }
+
+// Whether the spell begins with a stage, and its stages lie within it and each have a fault.
+// They're in order, and none repeats the one before.
+pub spec fn has_sound_stages(spell: Spell) -> Bool {
+  spell.stages.size > 0
+    and spell.stages[0].at == spell.from
+    and (every stage in spell.stages { spell.covers(stage.at) and stage.is_faulty() })
+    and (every j in 0..spell.stages.size, i in 0..j { spell.stages[i].at < spell.stages[j].at })
+    and every i in 1..spell.stages.size { spell.stages[i - 1].faults != spell.stages[i].faults }
+}
+
+// Whether a spell covers the rendering, and its latest stage by then has that rendering's faults.
+pub spec fn accounts_for(spells: [Spell], rendering: Rendering) -> Bool {
+  any spell in spells, stage in spell.stages {
+    spell.covers(rendering.at)
+      and is_current(spell, stage, rendering.at)
+      and stage.faults == rendering.faults
+  }
+}
+
+// Whether this is the spell's latest stage at or before the moment.
+pub spec fn is_current(spell: Spell, stage: Rendering, moment: Moment) -> Bool {
+  stage.at <= moment and every other in spell.stages { not (stage.at < other.at <= moment) }
+}
 
 pub spec fn are_apart(spells: [Spell]) -> Bool {
   (every spell in spells {
@@ -53,10 +78,18 @@ pub fn Spells.of(renderings: [Rendering]) -> Spells {
   claim result.is_ongoing() == (renderings.last() is some(last) and last.is_faulty())
   claim every spell in result.list { spell.views == 0 }
   claim every spell in result.list, stage in spell.stages { renderings.has(stage) }
+  claim every rendering in renderings {
+    if rendering.is_faulty() { accounts_for(result.list, rendering) }
+  }
 
   var list = List<Spell>()
   for done, rendering in renderings {
     invariant if done == 0 { list.is_empty() } else { end_by(list, renderings[done - 1].at) }
+    invariant every spell in list { has_sound_stages(spell) }
+    invariant every earlier in renderings[..done] {
+      if earlier.is_faulty() { accounts_for(list, earlier) }
+    }
+
     invariant every spell in list, stage in spell.stages { renderings.has(stage) }
     invariant every moment: Moment {
       any_covers(list, moment) == is_broken(renderings[..done], moment)
@@ -73,10 +106,12 @@ pub fn Spells.of(renderings: [Rendering]) -> Spells {
   Spells { list }
 }
 
-// Whether no spell begins or ends after this moment.
+// Whether no spell begins, changes or ends after this moment.
 spec fn end_by(spells: [Spell], moment: Moment) -> Bool {
   every spell in spells {
-    spell.from <= moment and if spell.until is some(until) { until <= moment }
+    spell.from <= moment
+      and (every stage in spell.stages { stage.at <= moment })
+      and if spell.until is some(until) { until <= moment }
   }
 }
 
@@ -84,6 +119,14 @@ fn add_rendering(edit list: List<Spell>, rendering: Rendering) {
   proved require are_apart(list)
   proved require every spell in list {
     spell.from < rendering.at and if spell.until is some(until) { until < rendering.at }
+  }
+
+  proved require every spell in list { has_sound_stages(spell) }
+  proved require every spell in list, stage in spell.stages { stage.at < rendering.at }
+  claim every spell in list { has_sound_stages(spell) }
+  claim if rendering.is_faulty() { accounts_for(list, rendering) }
+  claim every earlier: Rendering {
+    if earlier.at < rendering.at and accounts_for(old list, earlier) { accounts_for(list, earlier) }
   }
 
   claim are_apart(list) and end_by(list, rendering.at)
