@@ -1,9 +1,11 @@
 // How far the breakage spread: every page's spells, the views that saw them, and what's left to do.
 import ./chains { Fault, are_the_faults, faults_of, reaches_fault }
-import ./spells { Rendering, Spells, any_covers, is_broken, is_current }
+import ./spells { Rendering, Spell, Spells, any_covers, is_broken, is_current }
 import ./wiki { PageId, Wiki }
 
 pub type Count = Int where it >= 0
+
+pub data View { at: Moment, title: Text, count: Count }
 
 pub type Incident {
   pub readonly wiki: Wiki,
@@ -13,11 +15,53 @@ pub type Incident {
   pub readonly affected_views: Count = 0,
   // Views of a page before its first logged rendering, which may have shown anything.
   pub readonly unknown_views: Count = 0,
+  pub readonly view_log: ProofOnly<List<View>> = proof_only([]),  // All that were accepted.
 }
   claim @spells.size == @wiki.pages.size
   claim every page, spells in @spells { are_true_spells(@wiki, page, spells) }
   claim every page, spells in @spells { have_true_faults(@wiki, page, spells) }
   claim every page, spells in @spells { leave_out_no_rendering(@wiki, page, spells) }
+  // Each count is of just the views that it should be, and has each of them once.
+  claim @views == @view_log.sum(view => view.count)
+  claim @affected_views
+    == @view_log.sum(view => if saw_breakage(@wiki, view) { view.count } else { 0 })
+  claim @unknown_views
+    == @view_log.sum(view => if saw_a_rendering(@wiki, view) { 0 } else { view.count })
+  claim every page, spells in @spells, spell in spells.list {
+    spell.views == views_between(@view_log, @wiki.pages[page].title, spell.from, spell.until)
+  }
+  claim @affected_views == @spells.sum(spells => spells.list.sum(spell => spell.views))
+  claim is_end_of_logs(@wiki, @view_log, @ends_at)
+
+pub spec fn saw_breakage(wiki: Wiki, view: View) -> Bool {
+  wiki.find(view.title) is some(page) and was_broken(wiki, page, view.at)
+}
+
+pub spec fn saw_a_rendering(wiki: Wiki, view: View) -> Bool {
+  wiki.find(view.title) is some(page) and any at in wiki.pages[page].rendered_at { at <= view.at }
+}
+
+pub spec fn views_between(log: [View], title: Text, from: Moment, until: Moment?) -> Int {
+  log.sum(
+    view => if view.title == title
+        and from <= view.at
+        and not (until is some(end) and end <= view.at) {
+      view.count
+    } else {
+      0
+    }
+  )
+}
+
+// Whether `end` is the latest of the wiki's own end and the views, or none if there's neither.
+pub spec fn is_end_of_logs(wiki: Wiki, log: [View], end: Moment?) -> Bool {
+  match end {
+    none => wiki.ends_at is none and log.size == 0
+    some(latest) => (wiki.ends_at == latest or any view in log { view.at == latest })
+      and (every view in log { view.at <= latest })
+      and if wiki.ends_at is some(last_event) { last_event <= latest }
+  }
+}
 
 // The spec's rule: the page was rendered with a faulty revision, and hasn't been cleanly since.
 pub spec fn was_broken(wiki: Wiki, page: PageId, moment: Moment) -> Bool {
@@ -68,6 +112,7 @@ fn spells_of(wiki: Wiki, page: PageId) -> Spells {
   claim are_true_spells(wiki, page, result)
   claim have_true_faults(wiki, page, result)
   claim leave_out_no_rendering(wiki, page, result)
+  claim every spell in result.list { spell.views == 0 }
 
   times = wiki.pages[page].rendered_at
   renderings = times.map(at => Rendering { at, faults: faults_of(wiki, page, at) })
@@ -81,7 +126,9 @@ fn spells_of(wiki: Wiki, page: PageId) -> Spells {
 
 // Replays the renderings. The views are added afterward, so that they needn't be kept in memory.
 pub fn Incident.of(take wiki: Wiki) -> Incident {
-  claim identical(result.wiki, old wiki) and result.affected_views == 0
+  claim identical(result.wiki, old wiki)
+    and result.affected_views == 0
+    and result.view_log.size == 0
 
   spells = List.filled_by(wiki.pages.size, page => spells_of(wiki, page))
   Incident { ends_at: wiki.ends_at, spells, wiki }
@@ -93,6 +140,7 @@ pub data TooManyViews {}
 pub fn Incident.add_views(edit self, at: Moment, title: Str, count: Count) {
   claim fails == (old @views + count > Int.max_value())
   claim identical(@wiki, old @wiki)
+  claim @view_log == if fails { old @view_log } else { old @view_log + [View { at, title, count }] }
 
   // The views count once if the page was broken, and otherwise not at all.
   claim if succeeds {
@@ -102,6 +150,7 @@ pub fn Incident.add_views(edit self, at: Moment, title: Str, count: Count) {
   }
 
   @views = @views.checked_add(count) else fail TooManyViews {}
+  @view_log = proof_only(@view_log + [View { at, title, count }])
   @ends_at = max(@ends_at else at, at)
   if @wiki.find(title) is some(page) {
     if @spells[page].add_views(at, count) { @affected_views += count }
