@@ -1,7 +1,8 @@
 // What the report says about an incident, with titles in place of page ids.
 import json { Json }
-import ./chains { Fault }
-import ./incident { Incident }
+import ./chains { Fault, are_the_faults, reaches_fault }
+import ./incident { Incident, was_broken, was_last_rendered_faulty }
+import ./spells as spans
 import ./wiki { PageId, Wiki }
 
 pub data Report {
@@ -29,12 +30,117 @@ pub data Cause { template: Text, revision: Text, chain: List<Text> }
 pub Report is Json { writes_null = true }
 pub Spell is Json { writes_null = true }
 
+pub spec fn was_ever_broken(wiki: Wiki, page: PageId) -> Bool {
+  any moment: Moment { was_broken(wiki, page, moment) }
+}
+
+// Whether the causes are these faults, with titles in place of ids.
+pub spec fn are_named(wiki: Wiki, faults: [Fault], causes: [Cause]) -> Bool {
+  causes.size == faults.size and every i, cause in causes {
+    cause.revision == faults[i].revision
+      and cause.chain.last() == cause.template
+      and cause.chain.size == faults[i].chain.size
+      and every link, page in faults[i].chain {
+        page < wiki.pages.size and cause.chain[link] == wiki.pages[page].title
+      }
+  }
+}
+
+pub spec fn is_same_spell(wiki: Wiki, found: spans.Spell, listed: Spell) -> Bool {
+  listed.from == found.from
+    and listed.until == found.until
+    and listed.affected_views == found.views
+    and listed.stages.size == found.stages.size
+    and every i, stage in found.stages {
+      listed.stages[i].rendered_at == stage.at
+        and are_named(wiki, stage.faults, listed.stages[i].faults)
+    }
+}
+
+pub spec fn has_right_advice(assessed: Incident, page: PageId, listed: BrokenPage) -> Bool {
+  if not was_last_rendered_faulty(assessed.wiki, page) {
+    return listed.refresh == :not_needed and listed.blocked_by.size == 0
+  }
+
+  end = assessed.ends_at else return false
+  if not reaches_fault(assessed.wiki, page, end) {
+    return listed.refresh == :would_mend and listed.blocked_by.size == 0
+  }
+
+  listed.refresh == :blocked and any faults: List<Fault> {
+    are_the_faults(assessed.wiki, page, faults, end)
+      and are_named(assessed.wiki, faults, listed.blocked_by)
+  }
+}
+
+// Whether the entry has the page's title, all of its spells and views, and the right advice.
+pub spec fn describes(assessed: Incident, page: PageId, listed: BrokenPage) -> Bool {
+  page < assessed.wiki.pages.size
+    and listed.title == assessed.wiki.pages[page].title
+    and listed.spells.size == assessed.spells[page].list.size
+    and (every i, spell in assessed.spells[page].list {
+      is_same_spell(assessed.wiki, spell, listed.spells[i])
+    })
+    and listed.affected_views == listed.spells.sum(spell => spell.affected_views)
+    and has_right_advice(assessed, page, listed)
+}
+
+pub spec fn comes_before(a: BrokenPage, b: BrokenPage) -> Bool {
+  a.affected_views > b.affected_views
+    or (a.affected_views == b.affected_views and a.title < b.title)
+}
+
 pub fn Report.of(assessed: Incident) -> Report {
+  // Every page that was ever broken is listed, once, and no other is.
+  claim every id, page in assessed.wiki.pages {
+    was_ever_broken(assessed.wiki, id)
+      == any listed in result.broken_pages { listed.title == page.title }
+  }
+
+  claim every j in 0..result.broken_pages.size, i in 0..j {
+    result.broken_pages[i].title != result.broken_pages[j].title
+  }
+
+  claim every listed in result.broken_pages {
+    any page in 0..assessed.wiki.pages.size { describes(assessed, page, listed) }
+  }
+
+  // The pages' views add up to the total.
+  claim result.affected_views == result.broken_pages.sum(listed => listed.affected_views)
+
+  claim result.logs_end == assessed.ends_at
+    and result.views == assessed.views
+    and result.affected_views == assessed.affected_views
+    and result.unknown_views == assessed.unknown_views
+  claim result.rendered_pages == assessed.wiki.pages.count(page => page.rendered_at.size > 0)
+
+  // The most affected come first, and then they go by title.
+  claim every j in 0..result.broken_pages.size, i in 0..j {
+    comes_before(result.broken_pages[i], result.broken_pages[j])
+  }
+
   rendered = assessed.wiki.rendered_pages()
-  var broken_pages = rendered
-    .filter(page => not assessed.spells[page].list.is_empty())
-    .map(page => broken_page(assessed, page))
-  broken_pages.sort_by(page => -page.affected_views)
+  broken = rendered.filter(page => not assessed.spells[page].list.is_empty())
+  prove every page in 0..assessed.wiki.pages.size {
+    broken.has(page) == was_ever_broken(assessed.wiki, page)
+  } by {
+    has_a_spell_if_ever_broken(assessed, page)
+  }
+
+  proof broken_pages_have_every_view(assessed, rendered)
+  prove every j in 0..broken.size, i in 0..j {
+    assessed.wiki.pages[broken[i]].title < assessed.wiki.pages[broken[j]].title
+  }
+
+  by_title = broken.map(page => broken_page(assessed, page))
+  prove by_title.sum(listed => listed.affected_views)
+    == broken.sum(page => views_of(assessed, page))
+  prove every i, page in broken { by_title[i].title == assessed.wiki.pages[page].title }
+  prove every id, page in assessed.wiki.pages {
+    broken.has(id) == any listed in by_title { listed.title == page.title }
+  }
+
+  broken_pages = most_affected_first(by_title)
 
   Report {
     logs_end: assessed.ends_at,
@@ -46,7 +152,21 @@ pub fn Report.of(assessed: Incident) -> Report {
   }
 }
 
+fn most_affected_first(take pages: List<BrokenPage>) -> List<BrokenPage> {
+  proved require every j in 0..pages.size, i in 0..j { pages[i].title < pages[j].title }
+  claim is_permutation(result, old pages)
+  claim every j in 0..result.size, i in 0..j {
+    comes_before(result[i], result[j]) and result[i].title != result[j].title
+  }
+
+  pages.sort_by(page => -page.affected_views)
+  pages
+}
+
 fn broken_page(assessed: Incident, page: PageId) -> BrokenPage {
+  claim describes(assessed, page, result)
+  claim result.affected_views == views_of(assessed, page)
+
   spells = assessed.spells[page].list.map(spell => Spell {
     from: spell.from,
     until: spell.until,
@@ -73,9 +193,57 @@ fn broken_page(assessed: Incident, page: PageId) -> BrokenPage {
 }
 
 fn causes(history: Wiki, faults: [Fault]) -> List<Cause> {
+  claim are_named(history, faults, result)
+
   faults.map(fault => Cause {
     template: history.pages[fault.template()].title,
     revision: fault.revision,
     chain: fault.chain.map(page => history.pages[page].title),
   })
+}
+
+spec fn views_of(assessed: Incident, page: Int) -> Int {
+  if 0 <= page < assessed.spells.size {
+    assessed.spells[page].list.sum(spell => spell.views)
+  } else {
+    0
+  }
+}
+
+proof fn has_a_spell_if_ever_broken(assessed: Incident, page: PageId) {
+  require page < assessed.wiki.pages.size
+  claim (assessed.spells[page].list.size > 0) == was_ever_broken(assessed.wiki, page)
+  claim if assessed.spells[page].list.size > 0 { assessed.wiki.pages[page].rendered_at.size > 0 }
+
+  if assessed.spells[page].list.first() is some(spell) {
+    prove spell.covers(spell.from)
+    prove was_broken(assessed.wiki, page, spell.from)
+  }
+}
+
+// Leaving out the pages that have no spell loses no view.
+proof fn broken_pages_have_every_view(assessed: Incident, rendered: [PageId]) {
+  require is_permutation(
+    rendered.map(id => Int(id)),
+    range_list(0, assessed.wiki.pages.size)
+      .filter(id => assessed.wiki.pages[id].rendered_at.size > 0),
+  )
+  require every page in rendered { page < assessed.spells.size }
+  claim rendered
+      .filter(page => not assessed.spells[page].list.is_empty())
+      .sum(page => views_of(assessed, page))
+    == assessed.affected_views
+
+  all = range_list(0, assessed.wiki.pages.size)
+  kept = all.filter(id => assessed.wiki.pages[id].rendered_at.size > 0)
+  prove all.sum(page => views_of(assessed, page)) == assessed.affected_views
+  prove every page in all {
+    if assessed.wiki.pages[page].rendered_at.size == 0 { views_of(assessed, page) == 0 }
+  } by {
+    has_a_spell_if_ever_broken(assessed, page)
+  }
+
+  prove kept.sum(page => views_of(assessed, page)) == assessed.affected_views
+  permutation_sum(rendered.map(id => Int(id)), kept, page => views_of(assessed, page))
+  prove rendered.sum(page => views_of(assessed, page)) == assessed.affected_views
 }

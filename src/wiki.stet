@@ -39,6 +39,18 @@ pub fn Wiki.find(self, title: Str) -> PageId? {
 
 // Lists the pages that were ever rendered, in order of title.
 pub fn Wiki.rendered_pages(self) -> List<PageId> {
+  claim is_permutation(
+    result.map(id => Int(id)),
+    range_list(0, @pages.size).filter(id => @pages[id].rendered_at.size > 0),
+  )
+  claim every id in result { id < @pages.size and @pages[id].rendered_at.size > 0 }
+  claim every id, page in @pages {
+    if page.rendered_at.size > 0 { result.has(id) }
+  }
+
+  claim result.size == @pages.count(page => page.rendered_at.size > 0)
+  claim every j in 0..result.size, i in 0..j { @pages[result[i]].title < @pages[result[j]].title }
+
   var rendered = List<PageId>()
   for id, page in @pages {
     if not page.rendered_at.is_empty() { rendered.push(id) }
