@@ -2,8 +2,8 @@
 import ./wiki { PageId, Wiki }
 
 // A page that went into a rendering. `parent` is the position of the part that included it, and is
-// none for the rendered page itself.
-pub data Part { page: PageId, parent: Size? }
+// none for the rendered page itself. `depth` is how many inclusions lie between them.
+pub data Part { page: PageId, parent: Size?, depth: ProofOnly<Int> }
 
 // A faulty revision in a rendering. The chain leads from the rendered page to the revision's.
 pub data Fault { revision: Text, chain: List<PageId> } where chain.size > 0
@@ -25,15 +25,24 @@ pub spec fn is_chain(wiki: Wiki, page: PageId, chain: [PageId], moment: Moment) 
 
 // Whether the first part is `page`, and each of the others was included by an earlier one.
 pub spec fn is_tree(wiki: Wiki, page: PageId, parts: [Part], moment: Moment) -> Bool {
-  parts.size > 0 and parts[0] == Part { page, parent: none } and every i in 1..parts.size {
-    parts[i].parent is some(parent)
-      and parent < i
-      and includes(wiki, parts[parent].page, parts[i].page, moment)
-  }
+  parts.size > 0
+    and parts[0].page == page
+    and parts[0].parent is none
+    and parts[0].depth == 0
+    and every i in 1..parts.size {
+      parts[i].parent is some(parent)
+        and parent < i
+        and parts[i].depth == parts[parent].depth + 1
+        and includes(wiki, parts[parent].page, parts[i].page, moment)
+    }
 }
 
 pub spec fn lists(parts: [Part], page: Int) -> Bool {
   any part in parts { part.page == page }
+}
+
+pub spec fn lists_within(parts: [Part], page: Int, depth: Int) -> Bool {
+  any part in parts { part.page == page and part.depth <= depth }
 }
 
 pub spec fn is_faulty(wiki: Wiki, page: Int, moment: Moment) -> Bool {
@@ -56,13 +65,15 @@ pub spec fn is_true_fault(wiki: Wiki, page: PageId, fault: Fault, moment: Moment
 }
 
 // Whether these are all the faults that a rendering at this moment would use: each is true, none is
-// missed whatever chain carried it, and no template is named twice.
+// missed whatever chain carried it, none has a shorter chain, and no template is named twice.
 pub spec fn are_the_faults(wiki: Wiki, page: PageId, faults: [Fault], moment: Moment) -> Bool {
   (every fault in faults { is_true_fault(wiki, page, fault, moment) })
     and (every j in 0..faults.size, i in 0..j { faults[i].template() != faults[j].template() })
     and every chain: List<PageId> {
       if is_chain(wiki, page, chain, moment) and is_faulty(wiki, chain[chain.size - 1], moment) {
-        any fault in faults { fault.template() == chain[chain.size - 1] }
+        any fault in faults {
+          fault.template() == chain[chain.size - 1] and fault.chain.size <= chain.size
+        }
       }
     }
 }
@@ -70,30 +81,54 @@ pub spec fn are_the_faults(wiki: Wiki, page: PageId, faults: [Fault], moment: Mo
 // Lists the page and all that it included at that moment, directly or not. The search is breadth
 // first, so each template is reached by its shortest chain.
 pub fn parts_of(wiki: Wiki, page: PageId, moment: Moment) -> List<Part> {
+  claim terminates  // Even if templates include each other.
   claim is_tree(wiki, page, result, moment)
 
-  // Nothing that a part included is left out.
+  // Nothing that a part included is left out, or is more than one step deeper.
   claim every part in result, template: PageId {
-    if includes(wiki, part.page, template, moment) { lists(result, template) }
+    if includes(wiki, part.page, template, moment) {
+      lists_within(result, template, part.depth + 1)
+    }
   }
 
   // Nothing is listed twice.
   claim every i in 0..result.size, j in 0..i { result[i].page != result[j].page }
 
-  var parts: List<Part> = [Part { page, parent: none }], seen = Set.of([page]), next = 0
+  var parts: List<Part> = [Part { page, parent: none, depth: proof_only(0) }]
+  var seen = Set.of([page])
+  var next = 0
   while next < parts.size {
+    decreases wiki.pages.size - next
     invariant every id: PageId { seen.has(id) == lists(parts, id) }
+    invariant every part in parts[..next] { part.page < wiki.pages.size }
+    invariant every i in 0..parts.size, j in 0..i { parts[i].page != parts[j].page }
 
     // All that the parts before `next` included has been found. At the end, that's every part.
     invariant every i in 0..next, template: PageId {
-      if includes(wiki, parts[i].page, template, moment) { seen.has(template) }
+      if includes(wiki, parts[i].page, template, moment) {
+        lists_within(parts, template, parts[i].depth + 1)
+      }
+    }
+
+    // Parts are found in order of depth.
+    invariant every j in 0..parts.size, i in 0..j { parts[i].depth <= parts[j].depth }
+    invariant every i, part in parts { 0 <= part.depth <= i }
+    invariant if next < parts.size {
+      every part in parts { part.depth <= parts[next].depth + 1 }
     }
 
     inclusions = wiki.pages[parts[next].page].inclusions
-    spec seen_before = seen
+    proof pigeonhole_in_range(parts[..next + 1], part => Int(part.page), 0, wiki.pages.size)
+    spec parts_before = parts
     for done, inclusion in inclusions {
-      invariant every id: PageId {
-        if seen_before.has(id) { seen.has(id) }
+      invariant every i in 0..parts.size, j in 0..i { parts[i].page != parts[j].page }
+      invariant every id: PageId { seen.has(id) == lists(parts, id) }
+      invariant parts_before.size <= parts.size
+        and every i, part in parts_before { identical(parts[i], part) }
+      invariant every j in 0..parts.size, i in 0..j { parts[i].depth <= parts[j].depth }
+      invariant every i, part in parts { 0 <= part.depth <= i }
+      invariant if next < parts.size {
+        every part in parts { part.depth <= parts[next].depth + 1 }
       }
 
       invariant every earlier in inclusions[..done] {
@@ -101,7 +136,11 @@ pub fn parts_of(wiki: Wiki, page: PageId, moment: Moment) -> List<Part> {
       }
 
       if inclusion.stands_at(moment) and seen.add(inclusion.template) {
-        parts.push(Part { page: inclusion.template, parent: next })
+        parts.push(Part {
+          page: inclusion.template,
+          parent: next,
+          depth: proof_only(parts[next].depth + 1),
+        })
       }
     }
 
@@ -115,7 +154,9 @@ fn chain_to(parts: [Part], index: Size) -> List<PageId> {
   require index < parts.size
   claim result.size > 0 and result[result.size - 1] == parts[index].page
   claim every wiki: Wiki, page: PageId, moment: Moment {
-    if is_tree(wiki, page, parts, moment) { is_chain(wiki, page, result, moment) }
+    if is_tree(wiki, page, parts, moment) {
+      is_chain(wiki, page, result, moment) and result.size == parts[index].depth + 1
+    }
   }
 
   var chain: List<PageId> = [parts[index].page], at = index
@@ -123,7 +164,8 @@ fn chain_to(parts: [Part], index: Size) -> List<PageId> {
     invariant at < parts.size and chain[chain.size - 1] == parts[at].page
     invariant every wiki: Wiki, page: PageId, moment: Moment {
       if is_tree(wiki, page, parts, moment) {
-        every i in 1..chain.size { includes(wiki, chain[i], chain[i - 1], moment) }
+        chain.size + parts[at].depth == parts[index].depth + 1
+          and every i in 1..chain.size { includes(wiki, chain[i], chain[i - 1], moment) }
       }
     }
 
@@ -147,7 +189,9 @@ pub fn faults_of(wiki: Wiki, page: PageId, moment: Moment) -> List<Fault> {
     invariant every j in 0..faults.size, i in 0..j { faults[i].template() != faults[j].template() }
     invariant every earlier in parts[..index] {
       if is_faulty(wiki, earlier.page, moment) {
-        any fault in faults { fault.template() == earlier.page }
+        any fault in faults {
+          fault.template() == earlier.page and fault.chain.size == earlier.depth + 1
+        }
       }
     }
 
@@ -158,7 +202,9 @@ pub fn faults_of(wiki: Wiki, page: PageId, moment: Moment) -> List<Fault> {
 
   // A chain can't leave the parts, since they have all that their members included.
   prove every chain: List<PageId> {
-    if is_chain(wiki, page, chain, moment) { lists(parts, chain[chain.size - 1]) }
+    if is_chain(wiki, page, chain, moment) {
+      lists_within(parts, chain[chain.size - 1], chain.size - 1)
+    }
   }
 
   faults
