@@ -1,7 +1,8 @@
 // What the rows of the logs say, in terms of titles. Only claims use this: they compare a `Wiki`
 // with the rows that it was built from.
-import ./timeline { Change }
-import ./wiki { Revision }
+import ./chains { includes, is_faulty }
+import ./timeline { Change, follows, wins }
+import ./wiki { Page, PageId, Revision, Wiki }
 
 pub data Row { at: Moment, title: Text, event: Event }
 
@@ -36,12 +37,12 @@ pub spec fn is_rendered_in(rows: [Row], title: Text, moment: Moment) -> Bool {
 }
 
 // Whether a row gave this revision of the page with this status.
-pub spec fn has_verdict(rows: [Row], title: Text, name: Text, is_faulty: Bool) -> Bool {
+pub spec fn has_verdict(rows: [Row], title: Text, name: Text, verdict: Bool) -> Bool {
   any row in rows {
     row.title == title
       and row.event is :revised(revision)
       and revision.name == name
-      and revision.is_faulty == is_faulty
+      and revision.is_faulty == verdict
   }
 }
 
@@ -52,4 +53,65 @@ pub spec fn is_end_of(rows: [Row], end: Moment?) -> Bool {
     some(latest) => (any row in rows { row.at == latest })
       and every row in rows { row.at <= latest }
   }
+}
+
+// Whether the page has just the revisions and renderings that the rows give its title.
+pub spec fn is_as_given(page: Page, rows: [Row]) -> Bool {
+  follows(page.revisions, revisions_in(rows, page.title)) and every moment: Moment {
+    page.rendered_at.has(moment) == is_rendered_in(rows, page.title, moment)
+  }
+}
+
+// Whether the page has each inclusion that the rows give its title, and each comes and goes as they
+// say.
+pub spec fn has_given_inclusions(page: Page, titles: [Text], rows: [Row]) -> Bool {
+  (every inclusion in page.inclusions {
+    inclusion.template < titles.size
+      and follows(
+        inclusion.is_included,
+        inclusions_in(rows, page.title, titles[inclusion.template]),
+      )
+  })
+    and every id, template in titles {
+      if inclusions_in(rows, page.title, template).size > 0 {
+        any inclusion in page.inclusions { inclusion.template == id }
+      }
+    }
+}
+
+// Whether every title in the rows has a page, and the wiki has all that they say and nothing else.
+pub spec fn is_built_from(wiki: Wiki, rows: [Row]) -> Bool {
+  (every row in rows {
+    wiki.find(row.title) is not none
+      and if row.event is :included(template, _) { wiki.find(template) is not none }
+  })
+    and (every page in wiki.pages { is_as_given(page, rows) })
+    and (every page in wiki.pages {
+      has_given_inclusions(page, wiki.pages.map(each => each.title), rows)
+    })
+    and is_end_of(rows, wiki.ends_at)
+}
+
+// The claims about chains and spells speak of `includes` and `is_faulty`. This and the next show
+// that those mean what the row in force says.
+pub proof fn inclusions_follow_the_rows(
+  wiki: Wiki,
+  rows: [Row],
+  page: PageId,
+  template: PageId,
+  moment: Moment,
+) {
+  require is_built_from(wiki, rows), page < wiki.pages.size, template < wiki.pages.size
+
+  spec changes = inclusions_in(rows, wiki.pages[page].title, wiki.pages[template].title)
+  claim includes(wiki, page, template, moment)
+    == any i, change in changes { wins(changes, i, moment) and change.value }
+}
+
+pub proof fn faults_follow_the_rows(wiki: Wiki, rows: [Row], page: PageId, moment: Moment) {
+  require is_built_from(wiki, rows), page < wiki.pages.size
+
+  spec changes = revisions_in(rows, wiki.pages[page].title)
+  claim is_faulty(wiki, page, moment)
+    == any i, change in changes { wins(changes, i, moment) and change.value.is_faulty }
 }

@@ -1,6 +1,9 @@
 // The encyclopedia's history: each page's revisions, inclusions and renderings. A template is just
 // a page that another one includes.
-import ./rows { Row, has_verdict, inclusions_in, is_end_of, is_rendered_in, revisions_in }
+import ./rows {
+  Row, has_given_inclusions, has_verdict, inclusions_in, is_as_given, is_built_from, is_end_of,
+  is_rendered_in, revisions_in,
+}
 import ./timeline { Change, Timeline, follows }
 
 pub type PageId = Size  // A position in `Wiki.pages`.
@@ -166,42 +169,8 @@ pub fn Builder.add_rendering(edit self, at: Moment, title: Str) {
   @ends_at = later_of(@ends_at, at)
 }
 
-// Whether the page has just the revisions and renderings that the rows give its title.
-pub spec fn is_as_given(page: Page, rows: [Row]) -> Bool {
-  follows(page.revisions, revisions_in(rows, page.title)) and every moment: Moment {
-    page.rendered_at.has(moment) == is_rendered_in(rows, page.title, moment)
-  }
-}
-
-// Whether the page has each inclusion that the rows give its title, and each comes and goes as they
-// say.
-pub spec fn has_given_inclusions(page: Page, titles: [Text], rows: [Row]) -> Bool {
-  (every inclusion in page.inclusions {
-    inclusion.template < titles.size
-      and follows(
-        inclusion.is_included,
-        inclusions_in(rows, page.title, titles[inclusion.template]),
-      )
-  })
-    and every id, template in titles {
-      if inclusions_in(rows, page.title, template).size > 0 {
-        any inclusion in page.inclusions { inclusion.template == id }
-      }
-    }
-}
-
 pub fn Builder.finish(take self) -> Wiki {
-  claim every row in old @rows {
-    result.find(row.title) is not none
-      and if row.event is :included(template, _) { result.find(template) is not none }
-  }
-
-  claim every page in result.pages { is_as_given(page, old @rows) }
-  claim every page in result.pages {
-    has_given_inclusions(page, result.pages.map(each => each.title), old @rows)
-  }
-
-  claim is_end_of(old @rows, result.ends_at)
+  claim is_built_from(result, old @rows)
 
   titles = @drafts.map(draft => draft.title)
   var pages = List<Page>()
