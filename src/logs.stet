@@ -35,7 +35,17 @@ pub data BadLog { message: Text }
 // A row that's well formed, but can't be accepted.
 data Refusal { reason: Text }
 
+// Whether no read has failed, no line was malformed, and every row was decoded.
+spec fn has_met_no_mistake() -> Bool {
+  not csv.LineReader.add_line returned :invalid(_)
+    and not csv.LineReader.end returned :invalid(_)
+    and csv.LineReader.decode never failed
+    and io.Reader.fill never failed
+}
+
 pub fn read_wiki(folder: Path) -> Wiki {
+  claim if succeeds { each_row never failed and Builder.add_revision never failed }
+
   var builder = Builder.new()
   each_row<RevisionRow>(folder, "revisions.csv", row => {
     revision = Revision { name: row.revision, is_faulty: row.status == :faulty }
@@ -53,6 +63,8 @@ pub fn read_wiki(folder: Path) -> Wiki {
 }
 
 pub fn read_incident(folder: Path) -> Incident {
+  claim if succeeds { each_row never failed and Incident.add_views never failed }
+
   var assessed = Incident.of(read_wiki(folder))
   each_row<ViewRow>(folder, "views.csv", row => {
     assessed.add_views(row.time, row.page, row.count) catch _ {
@@ -91,6 +103,8 @@ fn each_whole_line<E>(path: Path, handle: fn([u8]) fails E) {
 }
 
 fn each_row<T: csv.Csv + Owned>(folder: Path, name: Str, accept: fn(T) fails Refusal) {
+  claim if succeeds { has_met_no_mistake() }
+
   options = csv.RecordOptions { trim_cells: true, allow_missing: optional_columns }
   var rows = csv.named_line_reader(',')
   rows.max_row_bytes = system.no_limit
