@@ -1,6 +1,6 @@
 // How far the breakage spread: every page's spells, the views that saw them, and what's left to do.
 import ./chains { Fault, are_the_faults, faults_of, reaches_fault }
-import ./spells { Rendering, Spell, Spells, any_covers, is_broken, is_current }
+import ./spells { Rendering, Spells, any_covers, is_broken, is_current }
 import ./wiki { PageId, Wiki }
 
 pub type Count = Int where it >= 0

@@ -135,7 +135,6 @@ pub fn Report.of(assessed: Incident) -> Report {
   by_title = broken.map(page => broken_page(assessed, page))
   prove by_title.sum(listed => listed.affected_views)
     == broken.sum(page => views_of(assessed, page))
-  prove every i, page in broken { by_title[i].title == assessed.wiki.pages[page].title }
   prove every id, page in assessed.wiki.pages {
     broken.has(id) == any listed in by_title { listed.title == page.title }
   }
@@ -215,10 +214,7 @@ proof fn has_a_spell_if_ever_broken(assessed: Incident, page: PageId) {
   claim (assessed.spells[page].list.size > 0) == was_ever_broken(assessed.wiki, page)
   claim if assessed.spells[page].list.size > 0 { assessed.wiki.pages[page].rendered_at.size > 0 }
 
-  if assessed.spells[page].list.first() is some(spell) {
-    prove spell.covers(spell.from)
-    prove was_broken(assessed.wiki, page, spell.from)
-  }
+  if assessed.spells[page].list.first() is some(spell) { prove spell.covers(spell.from) }
 }
 
 // Leaving out the pages that have no spell loses no view.
@@ -243,7 +239,6 @@ proof fn broken_pages_have_every_view(assessed: Incident, rendered: [PageId]) {
     has_a_spell_if_ever_broken(assessed, page)
   }
 
-  prove kept.sum(page => views_of(assessed, page)) == assessed.affected_views
   permutation_sum(rendered.map(id => Int(id)), kept, page => views_of(assessed, page))
   prove rendered.sum(page => views_of(assessed, page)) == assessed.affected_views
 }

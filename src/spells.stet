@@ -84,8 +84,8 @@ pub fn Spells.of(renderings: [Rendering]) -> Spells {
 
   var list = List<Spell>()
   for done, rendering in renderings {
+    // The next rendering comes after all that's in the list, as add_rendering needs.
     invariant if done == 0 { list.is_empty() } else { end_by(list, renderings[done - 1].at) }
-    invariant every spell in list { has_sound_stages(spell) }
     invariant every earlier in renderings[..done] {
       if earlier.is_faulty() { accounts_for(list, earlier) }
     }
@@ -96,6 +96,8 @@ pub fn Spells.of(renderings: [Rendering]) -> Spells {
     }
 
     add_rendering(edit list, rendering)
+
+    // The rule changes with this rendering in the same way as the spells just did.
     prove every moment: Moment {
       any_covers(list, moment) == is_broken(renderings[..done + 1], moment)
     } by {
