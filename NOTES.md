@@ -25,7 +25,7 @@
 - A `count` is a whole number from 0 up, and can't be blank. Logs whose views add up to more than 2^63 - 1 are refused.
 - Columns are named in lower case. A views.csv that has `Count` in place of `count` is refused, since each row would otherwise count as one view.
 - Spaces around a cell or a column's name are dropped. A blank title or revision is refused.
-- Times are kept to the microsecond, and printed in UTC, where they have to be in the years 0 to 9999. A leap second is read as the second after it. Lengths of time are rounded down to the second.
+- Times are kept to the microsecond, and printed in UTC, where they have to be in the years 0 to 9999. A leap second is read as the first second of the next minute. Lengths of time are rounded down to the second.
 - The logs end at the latest time in any of the four files. `renderings` doesn't read views.csv.
 - The report lists pages with the most affected views first, and then by title. `renderings` goes by title, and then by time. Titles are ordered by their bytes.
 - The text report shows control characters in a name as U+FFFD. JSON and CSV keep names exactly.
