@@ -1,3 +1,4 @@
+import tasks
 import ./wiki { Builder, Revision }
 
 fn second(n: Int) -> Moment { Moment.from_seconds(n) }
@@ -53,4 +54,21 @@ test "a total that's too large is refused" {
   var incident = Incident.of(broken_paris().finish())
   incident.add_views(second(20), "Paris", Int.max_value())
   expect incident.add_views(second(20), "Paris", 1) fails TooManyViews {}
+}
+
+test "a busy page with many faults is replayed in little memory" {
+  var builder = Builder.new()
+  for box in 0..100 {
+    builder.add_revision(second(0), "Box {box}", Revision { name: "bad", is_faulty: true })
+    builder.set_inclusion(second(0), "Main", "Box {box}", true)
+  }
+
+  for at in 0..2000 { builder.add_rendering(second(at), "Main") }
+
+  wiki = builder.finish()
+  incident = tasks.isolated(limits: tasks.Limits { memory: 2 << 20 }, () => Incident.of(wiki))
+  main = wiki.find("Main") else panic("the test added that page")
+  expect incident.spells[main].list is [spell]
+    and spell.stages is [stage]
+    and stage.faults.size == 100
 }
