@@ -1,4 +1,6 @@
+import random
 import tasks
+import ./report { Report }
 import ./wiki { Builder, Revision }
 
 fn second(n: Int) -> Moment { Moment.from_seconds(n) }
@@ -71,4 +73,31 @@ test "a busy page with many faults is replayed in little memory" {
   expect incident.spells[main].list is [spell]
     and spell.stages is [stage]
     and stage.faults.size == 100
+}
+
+// Twenty pages, whose revisions and inclusions change at the start of each of four hours. The first
+// page is rendered this many times in each hour, a second apart.
+fn tangled_wiki(seed: u64, renderings_an_hour: Int) -> Wiki {
+  var builder = Builder.new(), rng = random.new(seed)
+  for hour in 0..4 {
+    start = second(hour * 3600)
+    for page in 0..20 {
+      revision = Revision { name: "{hour}", is_faulty: rng.below(3) <= hour % 3 }
+      builder.add_revision(start, "{page}", revision)
+      for _ in 0..3 {
+        builder.set_inclusion(start, "{page}", "{rng.below(20)}", rng.below(3) > 0)
+      }
+    }
+
+    for later in 0..renderings_an_hour { builder.add_rendering(start + 1s * later, "0") }
+  }
+
+  builder.finish()
+}
+
+test "renderings that change nothing add nothing to the report, and take no memory" (seed: u64) {
+  busy = tangled_wiki(seed, 150)
+  found =
+    tasks.isolated(limits: tasks.Limits { memory: 256 << 10 }, () => Report.of(Incident.of(busy)))
+  expect found.broken_pages == Report.of(Incident.of(tangled_wiki(seed, 1))).broken_pages
 }
