@@ -1,6 +1,6 @@
 // How far the breakage spread: every page's spells, the views that saw them, and what's left to do.
 import ./chains { Fault, are_the_faults, faults_of, reaches_fault }
-import ./spells { Rendering, Spells, any_covers, is_broken, is_current }
+import ./spells { Rendering, Replay, Spells, any_covers, is_broken, is_current }
 import ./wiki { PageId, Wiki }
 
 pub type Count = Int where it >= 0
@@ -115,13 +115,23 @@ fn spells_of(wiki: Wiki, page: PageId) -> Spells {
   claim every spell in result.list { spell.views == 0 }
 
   times = wiki.pages[page].rendered_at
-  renderings = times.map(at => Rendering { at, faults: faults_of(wiki, page, at) })
+  var replay = Replay.new()
+  for done, at in times {
+    invariant replay.renderings.size == done
+    invariant every i, rendering in replay.renderings {
+      rendering.at == times[i]
+        and are_the_faults(wiki, page, rendering.faults, rendering.at)
+        and rendering.is_faulty() == reaches_fault(wiki, page, rendering.at)
+    }
 
-  prove every moment: Moment {
-    is_broken(renderings, moment) == was_broken(wiki, page, moment)
+    replay.add(Rendering { at, faults: faults_of(wiki, page, at) })
   }
 
-  Spells.of(renderings)
+  prove every moment: Moment {
+    is_broken(replay.renderings, moment) == was_broken(wiki, page, moment)
+  }
+
+  replay.finish()
 }
 
 // Replays the renderings. The views are added afterward, so that they needn't be kept in memory.

@@ -68,44 +68,53 @@ pub spec fn is_broken(renderings: [Rendering], moment: Moment) -> Bool {
   }
 }
 
-pub fn Spells.of(renderings: [Rendering]) -> Spells {
-  proved require every i in 1..renderings.size { renderings[i - 1].at < renderings[i].at }
-  require every i in 1..renderings.size { renderings[i - 1].at < renderings[i].at }
-  claim every moment: Moment {
-    any_covers(result.list, moment) == is_broken(renderings, moment)
-  }
+// Works out a page's spells a rendering at a time, so that only those that become stages are kept.
+pub type Replay {
+  list: List<Spell> = [],
+  pub readonly renderings: ProofOnly<List<Rendering>> = proof_only([]),  // All that were added.
+}
+  claim are_apart(@list)
+  claim every spell in @list { has_sound_stages(spell) }
+  claim are_spells_of(@list, @renderings)
+  claim every i in 1..@renderings.size { @renderings[i - 1].at < @renderings[i].at }
+  claim if @renderings.last() is some(last) { end_by(@list, last.at) } else { @list.size == 0 }
 
-  claim result.is_ongoing() == (renderings.last() is some(last) and last.is_faulty())
-  claim every spell in result.list { spell.views == 0 }
-  claim every spell in result.list, stage in spell.stages { renderings.has(stage) }
-  claim every rendering in renderings {
-    if rendering.is_faulty() { accounts_for(result.list, rendering) }
-  }
-
-  var list = List<Spell>()
-  for done, rendering in renderings {
-    // The next rendering comes after all that's in the list, as add_rendering needs.
-    invariant if done == 0 { list.is_empty() } else { end_by(list, renderings[done - 1].at) }
-    invariant every earlier in renderings[..done] {
-      if earlier.is_faulty() { accounts_for(list, earlier) }
+// Whether the spells cover just the moments at which these renderings left the page broken, have
+// them for stages, and have no views yet.
+pub spec fn are_spells_of(spells: [Spell], renderings: [Rendering]) -> Bool {
+  (every moment: Moment { any_covers(spells, moment) == is_broken(renderings, moment) })
+    and (spells.last() is some(latest) and latest.until is none)
+      == (renderings.last() is some(last) and last.is_faulty())
+    and (every spell in spells { spell.views == 0 })
+    and (every spell in spells, stage in spell.stages { renderings.has(stage) })
+    and every rendering in renderings {
+      if rendering.is_faulty() { accounts_for(spells, rendering) }
     }
+}
 
-    invariant every spell in list, stage in spell.stages { renderings.has(stage) }
-    invariant every moment: Moment {
-      any_covers(list, moment) == is_broken(renderings[..done], moment)
-    }
+pub fn Replay.new() -> Replay {
+  claim result.renderings.size == 0
 
-    add_rendering(edit list, rendering)
+  Replay {}
+}
 
-    // The rule changes with this rendering in the same way as the spells just did.
-    prove every moment: Moment {
-      any_covers(list, moment) == is_broken(renderings[..done + 1], moment)
-    } by {
-      one_more_rendering(renderings, done, moment)
-    }
+pub fn Replay.add(edit self, rendering: Rendering) {
+  proved require if @renderings.last() is some(last) { last.at < rendering.at }
+  claim @renderings == old @renderings + [rendering]
+
+  add_rendering(edit @list, rendering)
+  @renderings = proof_only(@renderings + [rendering])
+
+  // The rule changes with this rendering in the same way as the spells just did.
+  prove every moment: Moment { any_covers(@list, moment) == is_broken(@renderings, moment) } by {
+    one_more_rendering(@renderings, @renderings.size - 1, moment)
   }
+}
 
-  Spells { list }
+pub fn Replay.finish(take self) -> Spells {
+  claim are_spells_of(result.list, old @renderings)
+
+  Spells { list: @list }
 }
 
 // Whether no spell begins, changes or ends after this moment.

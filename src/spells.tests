@@ -3,13 +3,13 @@ fn second(n: Int) -> Moment { Moment.from_seconds(n) }
 // Each character is a rendering, ten seconds after the last: a dot if it's clean, and otherwise the
 // name of its faulty revision.
 fn spells_of(history: Str) -> Spells {
-  var renderings = List<Rendering>()
+  var replay = Replay.new()
   for index, name in history.char_list() {
     faults: List<Fault> = if name == '.' { [] } else { [Fault { revision: "{name}", chain: [0] }] }
-    renderings.push(Rendering { at: second(index * 10), faults })
+    replay.add(Rendering { at: second(index * 10), faults })
   }
 
-  Spells.of(renderings)
+  replay.finish()
 }
 
 fn Spells.spans(self) -> List<(Int, Int?)> {
