@@ -81,6 +81,21 @@ test "a count column in other capitals is refused, and not taken for one view a 
   })
 }
 
+test "without a count, the user is told which columns were ignored" with scenarios {
+  with_example(() => {
+    write_file("logs/views.csv", "time,views,page,agent\n{noon},900,Lyon,bot\n")
+    result = run_command(each("report logs", "report logs --json"))
+    expect result.exit_code == 0
+    expect result.stderr
+      == "breakage: warning: views.csv has no column called count, so each row is one view. "
+        + `Ignored: "views", "agent"`
+        + "\n"
+
+    write_file("logs/views.csv", "time,page\n{noon},Lyon\n")
+    expect run_command("report logs").stderr == ""
+  })
+}
+
 test "a title can't control the terminal or forge a line" with scenarios {
   title = "\"A\u{1b}[2J\nB\""
   with_example(() => {
