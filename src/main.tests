@@ -1,6 +1,6 @@
 // These tests run the real main on a simulated machine, which starts with the logs in example/.
 import server/scenarios { CommandResult, main_host, run_command, write_file }
-import ./histories { Event, History }
+import ./histories { Event, History, cell }
 import ./model { World }
 
 const example = embed "../example/"
@@ -93,6 +93,23 @@ test "without a count, the user is told which columns were ignored" with scenari
 
     write_file("logs/views.csv", "time,page\n{noon},Lyon\n")
     expect run_command("report logs").stderr == ""
+  })
+}
+
+test "whatever their column is called, counts are never dropped without a word" (
+  before: Text,
+  word: u8,
+  after: Text,
+) with scenarios {
+  column = cell(before + ["count", "Count", "views", ""][Int(word) % 4] + after)
+  with_example(() => {
+    write_file("logs/views.csv", "time,{column},page\n{noon},900,Lyon\n")
+    result = run_command("report logs")
+    if result.stdout.contains("Views affected:    900 of 900\n") {
+      expect result.exit_code == 0 and result.stderr == ""
+    } else {
+      expect result.stderr.contains("views.csv") and result.stderr.lines().size == 1
+    }
   })
 }
 
