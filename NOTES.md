@@ -4,6 +4,7 @@
 - **What came first within one instant?** Logs often have whole seconds only. For now, edits and changes to inclusions come first, then renderings, then views. Of two edits to the same thing, the later row wins.
 - **What did a page show before its first logged rendering?** The logs can't say. A page only becomes broken by a rendering, so for now those views are unaffected, and the report says how many there were.
 - **Which chain is "the chain", if several carried the fault?** There can be exponentially many. For now, each faulty revision gets one: the shortest, and of those the first by title.
+- **Should a views.csv with other columns but no `count` be refused?** It may be a raw log, with a row for each view, or have its counts under another name. For now each row is one view, and a warning on standard error names the ignored columns. Refusing would be safer for scripts, but raw logs would have to be trimmed first.
 
 ## Rules that must always hold
 1. A rendering uses each revision and inclusion as it stood at that moment. Nothing that happened later changes it.

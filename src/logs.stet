@@ -29,6 +29,9 @@ fn is_printable(moment: Moment) -> Bool { year_0 <= moment < year_10_000 }
 
 const optional_columns: [Str; 1] = ["count"]
 
+// What the decoder drops from around a column's name. `trim` would drop line breaks too.
+const padding = ascii_set(" \t")
+
 // A mistake in a log. The message names the file and the line.
 pub data BadLog { message: Text }
 
@@ -47,32 +50,47 @@ pub fn read_wiki(folder: Path) -> Wiki {
   claim if succeeds { each_row never failed and Builder.add_revision never failed }
 
   var builder = Builder.new()
-  each_row<RevisionRow>(folder, "revisions.csv", row => {
+  _ = each_row<RevisionRow>(folder, "revisions.csv", row => {
     revision = Revision { name: row.revision, is_faulty: row.status == :faulty }
     builder.add_revision(row.time, row.template, revision) catch _ {
       fail Refusal { reason: "{row.template} revision {row.revision} is both faulty and clean" }
     }
   })
 
-  each_row<InclusionRow>(folder, "inclusions.csv", row => {
+  _ = each_row<InclusionRow>(folder, "inclusions.csv", row => {
     builder.set_inclusion(row.time, row.page, row.template, row.change == :add)
   })
 
-  each_row<RenderingRow>(folder, "renderings.csv", row => builder.add_rendering(row.time, row.page))
+  _ = each_row<RenderingRow>(
+    folder,
+    "renderings.csv",
+    row => builder.add_rendering(row.time, row.page),
+  )
   builder.finish()
 }
 
-pub fn read_incident(folder: Path) -> Incident {
+// The warning is about logs that were accepted, but may not mean what they were taken to.
+pub data Reading { incident: Incident, warning: Text? }
+
+pub fn read_incident(folder: Path) -> Reading {
   claim if succeeds { each_row never failed and Incident.add_views never failed }
 
   var assessed = Incident.of(read_wiki(folder))
-  each_row<ViewRow>(folder, "views.csv", row => {
+  header = each_row<ViewRow>(folder, "views.csv", row => {
     assessed.add_views(row.time, row.page, row.count) catch _ {
       fail Refusal { reason: "the views add up to more than {Int.max_value()}" }
     }
   })
 
-  assessed
+  Reading { incident: assessed, warning: warning_about_counts(header) }
+}
+
+// Without a count, any column that's ignored may be the counts under another name.
+fn warning_about_counts(header: [Text]) -> Text? {
+  ignored = header.filter(given => not csv.column_names<ViewRow>().has(given))
+  if header.has("count") or ignored.is_empty() { return none }
+  names = ignored.map(name => "\"{name}\"").join(", ")
+  "views.csv has no column called count, so each row is one view. Ignored: {names}"
 }
 
 fn bad_line(name: Str, line: Int, reason: Str) -> BadLog {
@@ -102,7 +120,12 @@ fn each_whole_line<E>(path: Path, handle: fn([u8]) fails E) {
   if searched > 0 { handle(input.buffered()) }
 }
 
-fn each_row<T: csv.Csv + Owned>(folder: Path, name: Str, accept: fn(T) fails Refusal) {
+// Returns the names of the log's columns.
+fn each_row<T: csv.Csv + Owned>(
+  folder: Path,
+  name: Str,
+  accept: fn(T) fails Refusal,
+) -> List<Text> {
   claim if succeeds { has_met_no_mistake() }
 
   options = csv.RecordOptions { trim_cells: true, allow_missing: optional_columns }
@@ -119,11 +142,14 @@ fn each_row<T: csv.Csv + Owned>(folder: Path, name: Str, accept: fn(T) fails Ref
 
   if rows.end() is :invalid(kind) { fail bad_line(name, rows.error_line(), "{kind.message()}") }
 
-  for column in csv.column_names<T>() { check_header(name, rows.names, column) }
+  header = rows.names.map(given => copy given.trim_chars(padding))
+  for column in csv.column_names<T>() { check_header(name, header, column) }
+
+  header
 }
 
 fn check_header(name: Str, header: [Text], column: Str) {
-  if header.any(given => given.trim() == column) { return }
+  if header.has(column) { return }
 
   // Decoding checks the header only if a row follows it. Without this, an empty file or a lone row
   // with no header would pass for a log in which nothing happened.
@@ -132,7 +158,7 @@ fn check_header(name: Str, header: [Text], column: Str) {
   }
 
   // If "Count" were ignored like any other column, each row would pass for one view.
-  if header.first_where(given => given.trim().equals_no_case_ascii(column)) is some(given) {
-    fail BadLog { message: "{name}: the column {given.trim()} must be called {column}" }
+  if header.first_where(given => given.equals_no_case_ascii(column)) is some(given) {
+    fail BadLog { message: "{name}: the column {given} must be called {column}" }
   }
 }

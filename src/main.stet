@@ -28,7 +28,12 @@ Renderings is cli.Cli { page as "--page TITLE" }
 data NeverRendered { title: Text }
 
 fn print_report(folder: Path, format: Format) {
-  findings = Report.of(logs.read_incident(folder))
+  reading = logs.read_incident(folder)
+  if reading.warning is some(warning) {
+    Log.line("breakage: warning: {system.unquoted_line(warning)}")
+  }
+
+  findings = Report.of(reading.incident)
   io.with_stdout(add => if format.json {
     add(json.encode(findings))
     add("\n")

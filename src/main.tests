@@ -81,17 +81,19 @@ test "a count column in other capitals is refused, and not taken for one view a 
   })
 }
 
+const no_count = "breakage: warning: views.csv has no column called count, so each row is one view."
+
 test "without a count, the user is told which columns were ignored" with scenarios {
   with_example(() => {
     write_file("logs/views.csv", "time,views,page,agent\n{noon},900,Lyon,bot\n")
     result = run_command(each("report logs", "report logs --json"))
     expect result.exit_code == 0
-    expect result.stderr
-      == "breakage: warning: views.csv has no column called count, so each row is one view. "
-        + `Ignored: "views", "agent"`
-        + "\n"
+    expect result.stderr == "{no_count} Ignored: \"views\", \"agent\"\n"
 
-    write_file("logs/views.csv", "time,page\n{noon},Lyon\n")
+    write_file("logs/views.csv", "time,page,\"count\n\"\n{noon},Lyon,900\n")
+    expect run_command("report logs").stderr.ends_with(`Ignored: "count\x0a"` + "\n")
+
+    write_file("logs/views.csv", "time,\tpage \n{noon},Lyon\n")
     expect run_command("report logs").stderr == ""
   })
 }
@@ -338,6 +340,10 @@ test "the steady seeds reach the rarer parts of a report" {
   expect spells.any(spell => spell.stages.any(stage => stage.faults.size > 2))
 }
 
+fn has_lost_its_count(views: Str) -> Bool {
+  views.lines()[0].strip_prefix("time,page,") is some(column) and column != "count"
+}
+
 test "a damaged log gives a report or a refusal, and never a crash" (
   file: u8,
   position: u16,
@@ -352,7 +358,12 @@ test "a damaged log gives a report or a refusal, and never a crash" (
     write_file("logs/{name}", damaged)
     result = run_command("report logs")
     if result.exit_code == 0 {
-      expect result.stdout.starts_with("Logs end:") and result.stderr == ""
+      expect result.stdout.starts_with("Logs end:")
+      if name == "views.csv" and has_lost_its_count(damaged.utf8_lossy()) {
+        expect result.stderr.starts_with(no_count) and result.stderr.lines().size == 1
+      } else {
+        expect result.stderr == ""
+      }
     } else {
       expect result.exit_code == 1 and result.stdout == ""
       expect result.stderr.starts_with("breakage: {name}: ")
