@@ -38,16 +38,39 @@ pub data BadLog { message: Text }
 // A row that's well formed, but can't be accepted.
 data Refusal { reason: Text }
 
-// Whether no read has failed, no line was malformed, and every row was decoded.
+// Whether no open or read has failed, no line was malformed, and no row or header was refused.
 spec fn has_met_no_mistake() -> Bool {
   not csv.LineReader.add_line returned :invalid(_)
     and not csv.LineReader.end returned :invalid(_)
     and csv.LineReader.decode never failed
+    and check_header never failed
+    and io.reader never failed
     and io.Reader.fill never failed
 }
 
 pub fn read_wiki(folder: Path) -> Wiki {
   claim if succeeds { each_row never failed and Builder.add_revision never failed }
+
+  // No row is left out, or passed on as something else.
+  claim after csv.LineReader.decode<RevisionRow> returned row {
+    Builder.add_revision(at: row.time, title: row.template, revision: Revision {
+      name: row.revision,
+      is_faulty: row.status is :faulty,
+    }) called
+  }
+
+  claim after csv.LineReader.decode<InclusionRow> returned row {
+    Builder.set_inclusion(
+      at: row.time,
+      title: row.page,
+      template: row.template,
+      is_included: row.change is :add,
+    ) called
+  }
+
+  claim after csv.LineReader.decode<RenderingRow> returned row {
+    Builder.add_rendering(at: row.time, title: row.page) called
+  }
 
   var builder = Builder.new()
   _ = each_row<RevisionRow>(folder, "revisions.csv", row => {
@@ -74,6 +97,15 @@ pub data Reading { incident: Incident, warning: Text? }
 
 pub fn read_incident(folder: Path) -> Reading {
   claim if succeeds { each_row never failed and Incident.add_views never failed }
+
+  // Each row of views is counted once, as it was given.
+  claim if succeeds {
+    Incident.add_views.calls.size == csv.LineReader.decode<ViewRow>.calls.size
+  }
+
+  claim after csv.LineReader.decode<ViewRow> returned row {
+    Incident.add_views(at: row.time, title: row.page, count: row.count) called
+  }
 
   var assessed = Incident.of(read_wiki(folder))
   header = each_row<ViewRow>(folder, "views.csv", row => {
@@ -127,6 +159,10 @@ fn each_row<T: csv.Csv + Owned>(
   accept: fn(T) fails Refusal,
 ) -> List<Text> {
   claim if succeeds { has_met_no_mistake() }
+
+  // A quote that's never closed would swallow the rest of the log, and only `end` notices that.
+  claim if succeeds { csv.LineReader.end called }
+  claim after csv.LineReader.add_line returned :row { csv.LineReader.decode called }
 
   options = csv.RecordOptions { trim_cells: true, allow_missing: optional_columns }
   var rows = csv.named_line_reader(',')
