@@ -125,30 +125,45 @@ fn row(cells: [Text], edit rng: random.Rng) -> Text {
   written.join(",") + if rng.below(2) == 0 { "\n" } else { "\r\n" }
 }
 
+// Writes a log with its columns in any order, and perhaps one more, which is to be ignored.
+fn log_of(rows: [List<Text>], edit rng: random.Rng) -> Text {
+  var order = List.filled_by(rows[0].size + rng.below(2), column => column)
+  rng.shuffle(edit order)
+  var text = if rng.below(4) == 0 { "\u{feff}" } else { "" }
+  for cells in rows {
+    with_extra = cells + [titles[rng.below(titles.size)]]
+    text.add(row(order.map(column => with_extra[column]), edit rng))
+  }
+
+  if rng.below(4) == 0 { text.trim_suffix("\n").trim_suffix("\r") } else { text }
+}
+
 // Returns the name and the contents of each log.
 pub fn History.logs(self) -> List<(Text, Text)> {
-  var revisions = "time,template,revision,status\n"
-  var inclusions = "time,page,change,template\n"
-  var renderings = "time,page\n", views = "time,page,count\n", rng = random.new(@seed)
+  var revisions: List<List<Text>> = [["time", "template", "revision", "status"]]
+  var inclusions: List<List<Text>> = [["time", "page", "change", "template"]]
+  var renderings: List<List<Text>> = [["time", "page"]]
+  var views: List<List<Text>> = [["time", "page", "count"]]
+  var rng = random.new(@seed)
   for event in @events {
     (_, in_utc, elsewhere) = @instants[event.tick]
     start: List<Text> = [if rng.below(2) == 0 { in_utc } else { elsewhere }, @title(event.page)]
     match event.action {
       :save(number) => {
         revision = event.revision(number)
-        revisions.add(row(start + [revision.name, revision.status], edit rng))
+        revisions.push(start + [revision.name, revision.status])
       }
-      :include(template) => inclusions.add(row(start + ["add", @title(template)], edit rng))
-      :exclude(template) => inclusions.add(row(start + ["remove", @title(template)], edit rng))
-      :render => renderings.add(row(start, edit rng))
-      :view(count) => views.add(row(start + ["{count}"], edit rng))
+      :include(template) => inclusions.push(start + ["add", @title(template)])
+      :exclude(template) => inclusions.push(start + ["remove", @title(template)])
+      :render => renderings.push(start)
+      :view(count) => views.push(start + ["{count}"])
     }
   }
 
   [
-    ("revisions.csv", revisions),
-    ("inclusions.csv", inclusions),
-    ("renderings.csv", renderings),
-    ("views.csv", views),
+    ("revisions.csv", log_of(revisions, edit rng)),
+    ("inclusions.csv", log_of(inclusions, edit rng)),
+    ("renderings.csv", log_of(renderings, edit rng)),
+    ("views.csv", log_of(views, edit rng)),
   ]
 }
