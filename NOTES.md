@@ -1,10 +1,11 @@
 # Notes
 
 ## Open questions about the spec
-- **What came first within one instant?** Logs often have whole seconds only. For now, edits and changes to inclusions come first, then renderings, then views. Of two edits to the same thing, the later row wins.
+- **What came first within one instant?** Logs often have whole seconds only. For now, edits and changes to inclusions come first, then renderings, then views. Of two edits to the same thing, the later row wins. Times within one microsecond are one instant too, so with logs in nanoseconds, an edit counts for a rendering that came just before it.
 - **What did a page show before its first logged rendering?** The logs can't say. A page only becomes broken by a rendering, so for now those views are unaffected, and the report says how many there were.
 - **Which chain is "the chain", if several carried the fault?** There can be exponentially many. For now, each faulty revision gets one: the shortest, and of those the first by title.
 - **Should a views.csv with other columns but no `count` be refused?** It may be a raw log, with a row for each view, or have its counts under another name. For now each row is one view, and a warning on standard error names the ignored columns. Refusing would be safer for scripts, but raw logs would have to be trimmed first.
+- **Should a last row with no line break be refused?** CSV allows it, so for now it's read. But a log that was cut off, or is still being written, can end with a count of 1200 cut to 12, and that isn't noticed.
 
 ## Rules that must always hold
 1. A rendering uses each revision and inclusion as it stood at that moment. Nothing that happened later changes it.
@@ -25,7 +26,8 @@
 - Renderings of a page at the same instant are one rendering. Repeated rows of views all count.
 - A `count` is a whole number from 0 up, and can't be blank. Logs whose views add up to more than 2^63 - 1 are refused.
 - Columns are named in lower case. A views.csv that has `Count` in place of `count` is refused, since each row would otherwise count as one view.
-- Spaces around a cell or a column's name are dropped. A blank title or revision is refused.
+- Spaces and tabs around a cell or a column's name are dropped, even inside quotes. A space before or after the quotes is refused, and so is a blank title or revision.
+- A log has to be a plain file. A named pipe is refused, and so is a link that leads out of the folder.
 - Times are kept to the microsecond, and printed in UTC, where they have to be in the years 0 to 9999. A leap second is read as the first second of the next minute. Lengths of time are rounded down to the second.
 - The logs end at the latest time in any of the four files. `renderings` doesn't read views.csv.
 - The report lists pages with the most affected views first, and then by title. `renderings` goes by title, and then by time. Titles are ordered by their bytes.

@@ -195,6 +195,15 @@ test "a time is printed as it was given, or else refused" with scenarios {
   })
 }
 
+test "times in the same microsecond are one instant, in which edits come first" with scenarios {
+  (rendered, edited) = ("2026-03-01T12:00:00.000000100Z", "2026-03-01T12:00:00.000000900Z")
+  with_example(() => {
+    write_file("logs/revisions.csv", "time,template,revision,status\n{edited},A,1,faulty\n")
+    write_file("logs/renderings.csv", "time,page\n{rendered},A\n")
+    expect run_command("renderings logs").stdout.lines()[1..] == ["{noon},A,A,1,faulty,"]
+  })
+}
+
 test "a row can be longer than the reader's buffer" with scenarios {
   title = "x".repeat(300_000)
   with_example(() => {
@@ -227,6 +236,12 @@ test "a mistake in a log is refused, with its place" with scenarios {
       "line 2: a row has a different number of cells than the header",
     ),
     ("renderings.csv", "time,page\n{noon},\"Paris\n{noon},Lyon\n", "line 2: a quote isn't closed"),
+    (
+      "renderings.csv",
+      "time,page\n{noon}, \"Paris\"\n",
+      "line 2: an unquoted cell contains a quote",
+    ),
+    ("renderings.csv", "time,page,id,id\n", "line 1: two columns have the same name"),
     ("renderings.csv", "time,page\r\n{noon},Paris\r", "line 2: a CR isn't followed by an LF"),
     (
       "inclusions.csv",
