@@ -1,0 +1,45 @@
+// Counts views that are only known to have fallen somewhere in a period.
+
+// How long each row of views lasts.
+pub data Period { length: Duration } where 1s <= length <= 24h * 366
+
+const units: [(Str, Duration); 4] = [("s", 1s), ("m", 1m), ("h", 1h), ("d", 24h)]
+
+pub Period is Shown, FromText {
+  misfit = "must be digits and then s, m, h or d, from 1s to 366d"
+
+  fn text(self) -> Text { "{@length}" }
+
+  fn read(text: Str) -> Period? {
+    (symbol, unit) = try units.first_where(((letter, _)) => text.ends_with(letter))
+    length = unit * try text.trim_suffix(symbol).parse_digits(10)
+    if 1s <= length <= 24h * 366 { Period { length } } else { none }
+  }
+}
+
+// Without a period, a row's views all fell in the microsecond of its time.
+pub fn row_length(period: Period?) -> Duration { period?.length else 1us }
+
+// The end of a row's period, or else its time.
+pub fn row_end(at: Moment, period: Period?) -> Moment { at + (period?.length else 0s) }
+
+// What's known of the views that fell in some time, such as a spell.
+pub data Tally {
+  least: Int = 0,
+  most: Int = 0,
+  // The estimate times a row's length in microseconds, which is a whole number.
+  weight: i128 = 0,
+}
+
+// Counts a row of this length, of which so much was `inside` the time in question.
+pub fn Tally.add(edit self, count: Int, inside: Duration, length: Duration) {
+  if inside == length { @least += count }
+  if inside > 0s { @most += count }
+  @weight += i128(count) * inside.micros()
+}
+
+pub fn Tally.estimate(self, length: Duration) -> Int {
+  require length > 0s
+
+  Int(@weight.div_round(length.micros(), :half_up) else never)
+}
