@@ -1,7 +1,9 @@
 // How far the breakage spread: every page's spells, the views that saw them, and what's left to do.
 import ./chains { Fault, are_the_faults, faults_of, reaches_fault }
+import ./counts { is_tally_of }
+import ./periods { Period, Tally, row_end, row_length }
 import ./spells { Rendering, Replay, Spells, any_covers, is_broken, is_current }
-import ./wiki { PageId, Wiki }
+import ./wiki { Page, PageId, Wiki }
 
 pub type Count = Int where it >= 0
 
@@ -9,12 +11,13 @@ pub data View { at: Moment, title: Text, count: Count }
 
 pub type Incident {
   pub readonly wiki: Wiki,
+  pub readonly period: Period?,
   pub readonly spells: List<Spells>,  // One for each of the wiki's pages.
-  pub readonly ends_at: Moment?,      // The time of the last event or view, if there's any.
+  pub readonly ends_at: Moment?,      // The last event or end of a row of views, if there's any.
   pub readonly views: Count = 0,
-  pub readonly affected_views: Count = 0,
+  pub readonly affected_views: Tally = Tally {},
   // Views of a page before its first logged rendering, which may have shown anything.
-  pub readonly unknown_views: Count = 0,
+  pub readonly unknown_views: Tally = Tally {},
   pub readonly view_log: ProofOnly<List<View>> = proof_only([]),  // All that were accepted.
 }
   claim @spells.size == @wiki.pages.size
@@ -23,42 +26,20 @@ pub type Incident {
   claim every page, spells in @spells { leave_out_no_rendering(@wiki, page, spells) }
   // Each count is of just the views that it should be, and has each of them once.
   claim @views == @view_log.sum(view => view.count)
-  claim @affected_views
-    == @view_log.sum(view => if saw_breakage(@wiki, view) { view.count } else { 0 })
-  claim @unknown_views
-    == @view_log.sum(view => if saw_a_rendering(@wiki, view) { 0 } else { view.count })
-  claim every page, spells in @spells, spell in spells.list {
-    spell.views == views_between(@view_log, @wiki.pages[page].title, spell.from, spell.until)
+  claim is_tally_of(@affected_views, @wiki, :broken, @view_log, row_length(@period))
+  claim is_tally_of(@unknown_views, @wiki, :not_judged, @view_log, row_length(@period))
+  claim every page, spells in @spells {
+    is_tally_of(spells.views, @wiki, :broken_page(page), @view_log, row_length(@period))
   }
-  claim @affected_views == @spells.sum(spells => spells.list.sum(spell => spell.views))
-  claim is_end_of_logs(@wiki, @view_log, @ends_at)
+  claim is_end_of_logs(@wiki, @view_log, @period, @ends_at)
 
-pub spec fn saw_breakage(wiki: Wiki, view: View) -> Bool {
-  wiki.find(view.title) is some(page) and was_broken(wiki, page, view.at)
-}
-
-pub spec fn saw_a_rendering(wiki: Wiki, view: View) -> Bool {
-  wiki.find(view.title) is some(page) and any at in wiki.pages[page].rendered_at { at <= view.at }
-}
-
-pub spec fn views_between(log: [View], title: Text, from: Moment, until: Moment?) -> Int {
-  log.sum(
-    view => if view.title == title
-        and from <= view.at
-        and not (until is some(end) and end <= view.at) {
-      view.count
-    } else {
-      0
-    }
-  )
-}
-
-// Whether `end` is the latest of the wiki's own end and the views, or none if there's neither.
-pub spec fn is_end_of_logs(wiki: Wiki, log: [View], end: Moment?) -> Bool {
+// Whether `end` is the latest of the wiki's own end and the rows' ends, or none if there's neither.
+pub spec fn is_end_of_logs(wiki: Wiki, log: [View], period: Period?, end: Moment?) -> Bool {
   match end {
     none => wiki.ends_at is none and log.size == 0
-    some(latest) => (wiki.ends_at == latest or any view in log { view.at == latest })
-      and (every view in log { view.at <= latest })
+    some(latest) => (wiki.ends_at == latest
+        or any view in log { row_end(view.at, period) == latest })
+      and (every view in log { row_end(view.at, period) <= latest })
       and if wiki.ends_at is some(last_event) { last_event <= latest }
   }
 }
@@ -112,7 +93,7 @@ fn spells_of(wiki: Wiki, page: PageId) -> Spells {
   claim are_true_spells(wiki, page, result)
   claim have_true_faults(wiki, page, result)
   claim leave_out_no_rendering(wiki, page, result)
-  claim every spell in result.list { spell.views == 0 }
+  claim every spell in result.list { spell.has_no_views() }
 
   times = wiki.pages[page].rendered_at
   var replay = Replay.new()
@@ -135,13 +116,11 @@ fn spells_of(wiki: Wiki, page: PageId) -> Spells {
 }
 
 // Replays the renderings. The views are added afterward, so that they needn't be kept in memory.
-pub fn Incident.of(take wiki: Wiki) -> Incident {
-  claim identical(result.wiki, old wiki)
-    and result.affected_views == 0
-    and result.view_log.size == 0
+pub fn Incident.of(take wiki: Wiki, period: Period? = none) -> Incident {
+  claim identical(result.wiki, old wiki) and result.period == period and result.view_log.size == 0
 
   spells = List.filled_by(wiki.pages.size, page => spells_of(wiki, page))
-  Incident { ends_at: wiki.ends_at, spells, wiki }
+  Incident { ends_at: wiki.ends_at, spells, wiki, period }
 }
 
 // The views add up to more than an Int holds.
@@ -149,29 +128,24 @@ pub data TooManyViews {}
 
 pub fn Incident.add_views(edit self, at: Moment, title: Str, count: Count) {
   claim fails == (old @views + count > Int.max_value())
-  claim identical(@wiki, old @wiki)
+  claim identical(@wiki, old @wiki) and @period == old @period
   claim @view_log == if fails { old @view_log } else { old @view_log + [View { at, title, count }] }
-
-  // The views count once if the page was broken, and otherwise not at all.
-  claim if succeeds {
-    @affected_views
-      == old @affected_views
-        + if @wiki.find(title) is some(page) and was_broken(@wiki, page, at) { count } else { 0 }
-  }
 
   @views = @views.checked_add(count) else fail TooManyViews {}
   @view_log = proof_only(@view_log + [View { at, title, count }])
-  @ends_at = max(@ends_at else at, at)
-  if @wiki.find(title) is some(page) {
-    if @spells[page].add_views(at, count) { @affected_views += count }
-  }
+  end = row_end(at, @period)
+  @ends_at = max(@ends_at else end, end)
 
-  if not was_rendered_by(@wiki, title, at) { @unknown_views += count }
+  length = row_length(@period)
+  page = @wiki.find(title) else return @unknown_views.add(count, length, length)
+  @affected_views.add(count, @spells[page].add_views(at, length, count), length)
+  @unknown_views.add(count, time_unrendered(@wiki.pages[page], at, length), length)
 }
 
-fn was_rendered_by(wiki: Wiki, title: Str, moment: Moment) -> Bool {
-  page = wiki.find(title) else return false
-  wiki.pages[page].rendered_at.first() is some(first) and first <= moment
+// How much of a row's period came before the page's first rendering.
+fn time_unrendered(page: Page, at: Moment, length: Duration) -> Duration {
+  first = page.rendered_at.first() else return length
+  (first - at).clamp(0s, length)
 }
 
 pub type Refresh =

@@ -1,6 +1,6 @@
 import random
 import tasks
-import ./report { Report }
+import ./report { Figures, Report }
 import ./wiki { Builder, Revision }
 
 fn second(n: Int) -> Moment { Moment.from_seconds(n) }
@@ -36,8 +36,22 @@ test "views are affected from the faulty rendering on, even after the template i
   }
 
   incident.add_views(second(25), "Lyon", 16)
-  expect (incident.views, incident.affected_views, incident.unknown_views) == (31, 12, 17)
+  expect incident.views == 31
+  expect incident.affected_views == Tally { least: 12, most: 12, weight: 12 }
+  expect incident.unknown_views == Tally { least: 17, most: 17, weight: 17 }
   expect incident.ends_at == second(40)
+}
+
+test "a period's views are shared among the time not judged, the clean time and the broken time" {
+  var incident = Incident.of(broken_paris().finish(), Period { length: 30s })
+  for (at, title, count) in [(0, "Paris", 300), (20, "Paris", 7), (0, "Box", 1), (0, "Lyon", 2)] {
+    incident.add_views(second(at), title, count)
+  }
+
+  found = Report.of(incident)
+  expect found.views == 310 and found.logs_end == second(50)
+  expect found.affected_views == :bounded(Figures { least: 7, estimate: 107, most: 307 })
+  expect found.unknown_views == :bounded(Figures { least: 3, estimate: 53, most: 303 })
 }
 
 test "a refresh helps once every chain to the fault is gone" {

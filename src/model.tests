@@ -1,7 +1,7 @@
 // A slow, plain model of the spec. It lives through the events an instant at a time, keeps what
 // each page shows, and tries every chain. It shares only the report's data types with the program.
 import ./histories { Event, History, Revision, Slot, cell, printed }
-import ./report { BrokenPage, Cause, Report, Spell, Stage }
+import ./report { BrokenPage, Cause, Report, Spell, Stage, Views }
 
 type Page {
   revision: Revision? = none,
@@ -97,7 +97,7 @@ fn World.render(edit self, title: Str, now: Moment) {
   before = replace(edit page.shown, faults) else []
   if faults == before { return }
   if before.is_empty() {
-    page.spells.push(Spell { from: now, until: none, affected_views: 0, stages: [] })
+    page.spells.push(Spell { from: now, until: none, affected_views: :exact(0), stages: [] })
   }
 
   edit spell = page.spells[page.spells.size - 1]
@@ -115,8 +115,14 @@ fn World.view(edit self, title: Str, count: Int) {
     @unknown_views += count
   } else if page.is_broken() {
     @affected_views += count
-    page.spells[page.spells.size - 1].affected_views += count
+    edit spell = page.spells[page.spells.size - 1]
+    spell.affected_views = :exact(exact(spell.affected_views) + count)
   }
+}
+
+fn exact(views: Views) -> Int {
+  :exact(count) = views else panic("the model has no periods")
+  count
 }
 
 fn Page.is_broken(self) -> Bool { @shown is some(faults) and not faults.is_empty() }
@@ -128,7 +134,7 @@ pub fn World.report(self) -> Report {
     blocked_by: List<Cause> = if page.is_broken() { @faults(title) } else { [] }
     broken_pages.push(BrokenPage {
       title,
-      affected_views: page.spells.sum(spell => spell.affected_views),
+      affected_views: :exact(page.spells.sum(spell => exact(spell.affected_views))),
       spells: page.spells,
       refresh: if not page.is_broken() {
         :not_needed
@@ -145,9 +151,11 @@ pub fn World.report(self) -> Report {
     logs_end: @last_event,
     rendered_pages: @pages.count((_, page) => page.shown is not none),
     views: @views,
-    affected_views: @affected_views,
-    unknown_views: @unknown_views,
-    broken_pages: broken_pages.sorted_by(page => (-page.affected_views, byte_order(page.title))),
+    affected_views: :exact(@affected_views),
+    unknown_views: :exact(@unknown_views),
+    broken_pages: broken_pages.sorted_by(
+      page => (-exact(page.affected_views), byte_order(page.title))
+    ),
   }
 }
 
@@ -191,7 +199,7 @@ fn spell_lines(spell: Spell, end: Moment) -> List<Text> {
     none => "since {printed(spell.from)} ({elapsed(spell.from, end)} so far)"
   }
 
-  var lines: List<Text> = ["  Broken {span}, {view_count(spell.affected_views)}"]
+  var lines: List<Text> = ["  Broken {span}, {view_count(exact(spell.affected_views))}"]
   for stage in spell.stages {
     lines.append(stage.faults.map(cause => cause_line("    {printed(stage.rendered_at)}  ", cause)))
   }
@@ -217,7 +225,7 @@ pub fn World.text(self) -> Text {
   var ready: List<Text> = ["Refresh now:"]
   var waiting: List<Text> = ["Refresh once these faults are mended:"]
   for page in found.broken_pages {
-    var lines: List<Text> = ["{page.title}: {view_count(page.affected_views, "affected ")}"]
+    var lines: List<Text> = ["{page.title}: {view_count(exact(page.affected_views), "affected ")}"]
     for spell in page.spells { lines.append(spell_lines(spell, end)) }
 
     paragraphs.push(lines)

@@ -1,6 +1,6 @@
 // Writes the report for people to read.
 import printf
-import ./report { BrokenPage, Cause, Report, Spell }
+import ./report { BrokenPage, Cause, Figures, Report, Spell, Views }
 import ./words { counted, duration, timestamp }
 
 pub fn write<E>(findings: Report, add: fn([u8]) fails E) {
@@ -17,11 +17,9 @@ fn each_line<E>(findings: Report, say: fn(Str) fails E) {
   say("Logs end:          {timestamp(logs_end)}")
   say("Pages broken:      {share(pages.size, findings.rendered_pages)} rendered")
   say("Still broken:      {pages.count(page => page.refresh != :not_needed).with_commas()}")
-  say("Views affected:    {share(findings.affected_views, findings.views)}")
-  if findings.unknown_views > 0 {
-    say(
-      "Views not judged:  {findings.unknown_views.with_commas()}, with no earlier rendering logged"
-    )
+  say("Views affected:    {amount(findings.affected_views)} of {findings.views.with_commas()}")
+  if findings.unknown_views.figures().most > 0 {
+    say("Views not judged:  {amount(findings.unknown_views)}, with no earlier rendering logged")
   }
 
   for page in pages {
@@ -47,9 +45,9 @@ fn each_line<E>(findings: Report, say: fn(Str) fails E) {
 }
 
 fn write_page<E>(page: BrokenPage, logs_end: Moment, say: fn(Str) fails E) {
-  say("{page.title}: {counted(page.affected_views, "affected view")}")
+  say("{page.title}: {amount_of(page.affected_views, "affected view")}")
   for spell in page.spells {
-    say("  Broken {span(spell, logs_end)}, {counted(spell.affected_views, "view")}")
+    say("  Broken {span(spell, logs_end)}, {amount_of(spell.affected_views, "view")}")
     for stage in spell.stages {
       for cause in stage.faults { say("    {timestamp(stage.rendered_at)}  {describe(cause)}") }
     }
@@ -57,6 +55,17 @@ fn write_page<E>(page: BrokenPage, logs_end: Moment, say: fn(Str) fails E) {
 }
 
 fn share(part: Int, whole: Int) -> Text { "{part.with_commas()} of {whole.with_commas()}" }
+
+fn amount(views: Views) -> Text {
+  Figures { least, estimate, most } = views.figures()
+  if least == most { return least.with_commas() }
+  "about {estimate.with_commas()} ({least.with_commas()} to {most.with_commas()})"
+}
+
+fn amount_of(views: Views, noun: Str) -> Text {
+  Figures { least, most, .. } = views.figures()
+  if least == most { counted(least, noun) } else { "{amount(views)} {noun}s" }
+}
 
 fn span(spell: Spell, logs_end: Moment) -> Text {
   from = timestamp(spell.from)

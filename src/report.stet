@@ -2,6 +2,7 @@
 import json { Json }
 import ./chains { Fault, are_the_faults, reaches_fault }
 import ./incident { Incident, was_broken, was_last_rendered_faulty }
+import ./periods { Period, Tally, row_length }
 import ./spells as spans
 import ./wiki { PageId, Wiki }
 
@@ -9,26 +10,43 @@ pub data Report {
   logs_end: Moment?,
   rendered_pages: Int,
   views: Int,
-  affected_views: Int,
-  unknown_views: Int,
+  affected_views: Views,
+  unknown_views: Views,
   broken_pages: List<BrokenPage>,  // Those with the most affected views first, and then by title.
 }
 
 pub data BrokenPage {
   title: Text,
-  affected_views: Int,
+  affected_views: Views,
   spells: List<Spell>,
   refresh: Refresh,
   blocked_by: List<Cause>,
 }
 
 pub type Refresh = not_needed | would_mend | blocked
-pub data Spell { from: Moment, until: Moment?, affected_views: Int, stages: List<Stage> }
+pub data Spell { from: Moment, until: Moment?, affected_views: Views, stages: List<Stage> }
 pub data Stage { rendered_at: Moment, faults: List<Cause> }
 pub data Cause { template: Text, revision: Text, chain: List<Text> }
 
+// Views are counted exactly unless their rows have a period.
+pub type Views = exact(Int) | bounded(Figures)
+pub data Figures { least: Int, estimate: Int, most: Int }
+
+pub Views is Json { tag = :untagged }
 pub Report is Json { writes_null = true }
 pub Spell is Json { writes_null = true }
+
+fn Views.of(tally: Tally, period: Period?) -> Views {
+  Period { length } = period else return :exact(tally.least)
+  :bounded(Figures { least: tally.least, estimate: tally.estimate(length), most: tally.most })
+}
+
+pub fn Views.figures(self) -> Figures {
+  match self {
+    :exact(count) => Figures { least: count, estimate: count, most: count }
+    :bounded(figures) => figures
+  }
+}
 
 pub spec fn was_ever_broken(wiki: Wiki, page: PageId) -> Bool {
   any moment: Moment { was_broken(wiki, page, moment) }
@@ -49,7 +67,6 @@ pub spec fn are_named(wiki: Wiki, faults: [Fault], causes: [Cause]) -> Bool {
 pub spec fn is_same_spell(wiki: Wiki, found: spans.Spell, listed: Spell) -> Bool {
   listed.from == found.from
     and listed.until == found.until
-    and listed.affected_views == found.views
     and listed.stages.size == found.stages.size
     and every i, stage in found.stages {
       listed.stages[i].rendered_at == stage.at
@@ -81,13 +98,15 @@ pub spec fn describes(assessed: Incident, page: PageId, listed: BrokenPage) -> B
     and (every i, spell in assessed.spells[page].list {
       is_same_spell(assessed.wiki, spell, listed.spells[i])
     })
-    and listed.affected_views == listed.spells.sum(spell => spell.affected_views)
+    and listed.affected_views == Views.of(assessed.spells[page].views, assessed.period)
+    and listed.affected_views.figures().least
+      == listed.spells.sum(spell => spell.affected_views.figures().least)
     and has_right_advice(assessed, page, listed)
 }
 
 pub spec fn comes_before(a: BrokenPage, b: BrokenPage) -> Bool {
-  a.affected_views > b.affected_views
-    or (a.affected_views == b.affected_views and a.title < b.title)
+  (of_a, of_b) = (a.affected_views.figures().estimate, b.affected_views.figures().estimate)
+  of_a > of_b or (of_a == of_b and a.title < b.title)
 }
 
 pub fn Report.of(assessed: Incident) -> Report {
@@ -106,12 +125,13 @@ pub fn Report.of(assessed: Incident) -> Report {
   }
 
   // The pages' views add up to the total.
-  claim result.affected_views == result.broken_pages.sum(listed => listed.affected_views)
+  claim result.affected_views.figures().least
+    == result.broken_pages.sum(listed => listed.affected_views.figures().least)
 
   claim result.logs_end == assessed.ends_at
     and result.views == assessed.views
-    and result.affected_views == assessed.affected_views
-    and result.unknown_views == assessed.unknown_views
+    and result.affected_views == Views.of(assessed.affected_views, assessed.period)
+    and result.unknown_views == Views.of(assessed.unknown_views, assessed.period)
   claim result.rendered_pages == assessed.wiki.pages.count(page => page.rendered_at.size > 0)
 
   // The most affected come first, and then they go by title.
@@ -133,7 +153,7 @@ pub fn Report.of(assessed: Incident) -> Report {
   }
 
   by_title = broken.map(page => broken_page(assessed, page))
-  prove by_title.sum(listed => listed.affected_views)
+  prove by_title.sum(listed => listed.affected_views.figures().least)
     == broken.sum(page => views_of(assessed, page))
   prove every id, page in assessed.wiki.pages {
     broken.has(id) == any listed in by_title { listed.title == page.title }
@@ -145,8 +165,8 @@ pub fn Report.of(assessed: Incident) -> Report {
     logs_end: assessed.ends_at,
     rendered_pages: rendered.size,
     views: assessed.views,
-    affected_views: assessed.affected_views,
-    unknown_views: assessed.unknown_views,
+    affected_views: Views.of(assessed.affected_views, assessed.period),
+    unknown_views: Views.of(assessed.unknown_views, assessed.period),
     broken_pages,
   }
 }
@@ -158,19 +178,21 @@ fn most_affected_first(take pages: List<BrokenPage>) -> List<BrokenPage> {
     comes_before(result[i], result[j]) and result[i].title != result[j].title
   }
 
-  pages.sort_by(page => -page.affected_views)
+  pages.sort_by(page => -page.affected_views.figures().estimate)
   pages
 }
 
 fn broken_page(assessed: Incident, page: PageId) -> BrokenPage {
   claim describes(assessed, page, result)
-  claim result.affected_views == views_of(assessed, page)
+  claim result.affected_views.figures().least == views_of(assessed, page)
 
-  spells = assessed.spells[page].list.map(spell => Spell {
-    from: spell.from,
-    until: spell.until,
-    affected_views: spell.views,
-    stages: spell.stages.map(stage => Stage {
+  found = assessed.spells[page]
+  tallies = found.tallies(row_length(assessed.period))
+  spells = List.filled_by(found.list.size, i => Spell {
+    from: found.list[i].from,
+    until: found.list[i].until,
+    affected_views: Views.of(tallies[i], assessed.period),
+    stages: found.list[i].stages.map(stage => Stage {
       rendered_at: stage.at,
       faults: causes(assessed.wiki, stage.faults),
     }),
@@ -184,7 +206,7 @@ fn broken_page(assessed: Incident, page: PageId) -> BrokenPage {
 
   BrokenPage {
     title: assessed.wiki.pages[page].title,
-    affected_views: spells.sum(spell => spell.affected_views),
+    affected_views: Views.of(found.views, assessed.period),
     spells,
     refresh,
     blocked_by,
@@ -202,11 +224,7 @@ fn causes(history: Wiki, faults: [Fault]) -> List<Cause> {
 }
 
 spec fn views_of(assessed: Incident, page: Int) -> Int {
-  if 0 <= page < assessed.spells.size {
-    assessed.spells[page].list.sum(spell => spell.views)
-  } else {
-    0
-  }
+  if 0 <= page < assessed.spells.size { assessed.spells[page].views.least } else { 0 }
 }
 
 proof fn has_a_spell_if_ever_broken(assessed: Incident, page: PageId) {
@@ -228,11 +246,11 @@ proof fn broken_pages_have_every_view(assessed: Incident, rendered: [PageId]) {
   claim rendered
       .filter(page => not assessed.spells[page].list.is_empty())
       .sum(page => views_of(assessed, page))
-    == assessed.affected_views
+    == assessed.affected_views.least
 
   all = range_list(0, assessed.wiki.pages.size)
   kept = all.filter(id => assessed.wiki.pages[id].rendered_at.size > 0)
-  prove all.sum(page => views_of(assessed, page)) == assessed.affected_views
+  prove all.sum(page => views_of(assessed, page)) == assessed.affected_views.least
   prove every page in all {
     if assessed.wiki.pages[page].rendered_at.size == 0 { views_of(assessed, page) == 0 }
   } by {
@@ -240,5 +258,5 @@ proof fn broken_pages_have_every_view(assessed: Incident, rendered: [PageId]) {
   }
 
   permutation_sum(rendered.map(id => Int(id)), kept, page => views_of(assessed, page))
-  prove rendered.sum(page => views_of(assessed, page)) == assessed.affected_views
+  prove rendered.sum(page => views_of(assessed, page)) == assessed.affected_views.least
 }

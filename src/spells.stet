@@ -1,5 +1,6 @@
 // The spells for which one page was broken, and the views that fell in them.
 import ./chains { Fault }
+import ./periods { Tally }
 
 pub data Rendering { at: Moment, faults: List<Fault> }
 
@@ -10,14 +11,26 @@ pub data Spell {
   until: Moment?,  // The clean rendering that ended it, if there has been one.
   // The rendering that began it, and each later one whose faults or chains were different.
   stages: List<Rendering>,
-  views: Int = 0,
+  broken_before: Duration,  // How long the page's earlier spells lasted in all.
+  // A row of views is only added to the first and the last spell that it touches, so that it takes
+  // no longer however many lie between. `Spells.tallies` adds it to those.
+  edge_views: Tally = Tally {},
+  spanning_change: Int = 0,  // How many more views span this spell than the one before.
 }
 
 pub fn Spell.covers(self, moment: Moment) -> Bool {
   @from <= moment and not (@until is some(until) and until <= moment)
 }
 
-pub type Spells { pub readonly list: List<Spell> }
+// How long the spell had lasted by this moment.
+fn Spell.lasted(self, moment: Moment) -> Duration {
+  max(min(moment, @until else moment) - @from, 0s)
+}
+
+pub type Spells {
+  pub readonly list: List<Spell>,
+  pub readonly views: Tally = Tally {},  // Those that fell in any of them.
+}
   // Spells are in order and never overlap.
   claim are_apart(@list)
   claim every spell in @list { has_sound_stages(spell) }
@@ -79,13 +92,15 @@ pub type Replay {
   claim every i in 1..@renderings.size { @renderings[i - 1].at < @renderings[i].at }
   claim if @renderings.last() is some(last) { end_by(@list, last.at) } else { @list.size == 0 }
 
+pub spec fn Spell.has_no_views(self) -> Bool { @edge_views == Tally {} and @spanning_change == 0 }
+
 // Whether the spells cover just the moments at which these renderings left the page broken, have
 // them for stages, and have no views yet.
 pub spec fn are_spells_of(spells: [Spell], renderings: [Rendering]) -> Bool {
   (every moment: Moment { any_covers(spells, moment) == is_broken(renderings, moment) })
     and (spells.last() is some(latest) and latest.until is none)
       == (renderings.last() is some(last) and last.is_faulty())
-    and (every spell in spells { spell.views == 0 })
+    and (every spell in spells { spell.has_no_views() })
     and (every spell in spells, stage in spell.stages { renderings.has(stage) })
     and every rendering in renderings {
       if rendering.is_faulty() { accounts_for(spells, rendering) }
@@ -142,8 +157,8 @@ fn add_rendering(edit list: List<Spell>, rendering: Rendering) {
 
   claim are_apart(list) and end_by(list, rendering.at)
   claim (list.last() is some(last) and last.until is none) == rendering.is_faulty()
-  claim if every spell in old list { spell.views == 0 } {
-    every spell in list { spell.views == 0 }
+  claim if every spell in old list { spell.has_no_views() } {
+    every spell in list { spell.has_no_views() }
   }
 
   claim every moment: Moment {
@@ -158,7 +173,8 @@ fn add_rendering(edit list: List<Spell>, rendering: Rendering) {
       spell.stages.push(rendering)
     }
   } else if rendering.is_faulty() {
-    list.push(Spell { from: rendering.at, until: none, stages: [rendering] })
+    broken_before = list.last().map(last => last.broken_before + last.lasted(rendering.at)) else 0s
+    list.push(Spell { from: rendering.at, until: none, stages: [rendering], broken_before })
   }
 }
 
@@ -176,23 +192,39 @@ proof fn one_more_rendering(renderings: [Rendering], index: Int, moment: Moment)
 
 pub fn Spells.is_ongoing(self) -> Bool { @list.last() is some(last) and last.until is none }
 
-// Counts views of the page, and returns whether they saw it broken.
-pub fn Spells.add_views(edit self, moment: Moment, count: Int) -> Bool {
-  claim result == any_covers(old @list, moment)
+// Counts a row of the page's views, and returns for how much of its period the page was broken.
+pub fn Spells.add_views(edit self, at: Moment, length: Duration, count: Int) -> Duration {
+  end = at + length
+  first = @list.partition_point(spell => spell.until is some(until) and until <= at)
+  last = @list.partition_point(spell => spell.from < end) - 1
+  if last < first { return 0s }
 
-  // They go to the spell that they fell in, and nothing else changes.
-  claim @list.size == old @list.size
-  claim every i, before in old @list {
-    @list[i]
-      == Spell { ..before, views: before.views + if before.covers(moment) { count } else { 0 } }
+  @list[first].add_views(at, length, count)
+  if last > first {
+    @list[last].add_views(at, length, count)
+    @list[first + 1].spanning_change += count
+    @list[last].spanning_change -= count
   }
 
-  // They count once.
-  claim @list.sum(spell => spell.views)
-    == (old @list).sum(spell => spell.views) + if result { count } else { 0 }
+  broken = (@list[last].broken_before + @list[last].lasted(end))
+    - (@list[first].broken_before + @list[first].lasted(at))
+  @views.add(count, broken, length)
+  broken
+}
 
-  started = @list.partition_point(spell => spell.from <= moment)
-  if started == 0 or not @list[started - 1].covers(moment) { return false }
-  @list[started - 1].views += count
-  true
+fn Spell.add_views(edit self, at: Moment, length: Duration, count: Int) {
+  @edge_views.add(count, @lasted(at + length) - @lasted(at), length)
+}
+
+// Returns the views of each spell, given how long the rows were.
+pub fn Spells.tallies(self, length: Duration) -> List<Tally> {
+  var tallies = List<Tally>(), spanning = 0
+  for spell in @list {
+    var tally = spell.edge_views
+    spanning += spell.spanning_change
+    if spell.until is some(until) { tally.add(spanning, until - spell.from, length) }
+    tallies.push(tally)
+  }
+
+  tallies
 }

@@ -31,10 +31,28 @@ test "another fault goes on with the spell, as a new stage" {
 
 test "a view at the moment of a rendering sees that rendering" {
   var spells = spells_of(".a.a")
-  expect not spells.add_views(second(10) - 1us, 1)
-  expect spells.add_views(second(10), 2)
-  expect spells.add_views(second(20) - 1us, 4)
-  expect not spells.add_views(second(20), 8)
-  expect spells.add_views(second(200_000_000_000), 16)
-  expect spells.list.map(spell => spell.views) == [6, 16]
+  expect spells.add_views(second(10) - 1us, 1us, 1) == 0s
+  expect spells.add_views(second(10), 1us, 2) == 1us
+  expect spells.add_views(second(20) - 1us, 1us, 4) == 1us
+  expect spells.add_views(second(20), 1us, 8) == 0s
+  expect spells.add_views(second(200_000_000_000), 1us, 16) == 1us
+  expect spells.tallies(1us)
+    == [Tally { least: 6, most: 6, weight: 6 }, Tally { least: 16, most: 16, weight: 16 }]
+}
+
+fn Tally.figures(self, length: Duration) -> (Int, Int, Int) { (@least, @estimate(length), @most) }
+
+test "a row is in the most of each spell that it touches, but only once in the page's" {
+  var spells = spells_of("a.a.aa.a.a")
+  expect spells.add_views(second(5), 70s, 700) == 40s
+  expect spells.tallies(70s).map(tally => tally.figures(70s))
+    == [(0, 50, 700), (0, 100, 700), (0, 200, 700), (0, 50, 700), (0, 0, 0)]
+  expect spells.views.figures(70s) == (0, 400, 700)
+}
+
+test "a period has its first moment, and not its last" {
+  var spells = spells_of(".a.")
+  for (at, count) in [(0, 1), (10, 2), (20, 4)] { _ = spells.add_views(second(at), 10s, count) }
+
+  expect spells.views.figures(10s) == (2, 2, 2) and spells.tallies(10s) == [spells.views]
 }
