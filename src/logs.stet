@@ -3,6 +3,7 @@ import csv
 import io
 import system
 import ./incident { Count, Incident }
+import ./periods { Period, row_end }
 import ./wiki { Builder, Revision, Wiki }
 
 // An offset can push a time out of the years that RFC 3339 can write, and it would be printed
@@ -95,7 +96,7 @@ pub fn read_wiki(folder: Path) -> Wiki {
 // The warning is about logs that were accepted, but may not mean what they were taken to.
 pub data Reading { incident: Incident, warning: Text? }
 
-pub fn read_incident(folder: Path) -> Reading {
+pub fn read_incident(folder: Path, period: Period?) -> Reading {
   claim if succeeds { each_row never failed and Incident.add_views never failed }
 
   // Each row of views is counted once, as it was given.
@@ -107,8 +108,12 @@ pub fn read_incident(folder: Path) -> Reading {
     Incident.add_views(at: row.time, title: row.page, count: row.count) called
   }
 
-  var assessed = Incident.of(read_wiki(folder))
+  var assessed = Incident.of(read_wiki(folder), period)
   header = each_row<ViewRow>(folder, "views.csv", row => {
+    if not is_printable(row_end(row.time, period)) {
+      fail Refusal { reason: "the row's period ends after the year 9999" }
+    }
+
     assessed.add_views(row.time, row.page, row.count) catch _ {
       fail Refusal { reason: "the views add up to more than {Int.max_value()}" }
     }

@@ -5,17 +5,20 @@ import json
 import system
 import ./listing
 import ./logs { BadLog }
+import ./periods { Period }
 import ./prose
 import ./report { Report }
 
 // Reconstructs when pages displayed a faulty template. FOLDER holds revisions.csv, inclusions.csv,
 // renderings.csv and views.csv.
 type Command =
-  | report(folder: cli.File, Format)  // report broken spells, affected views and pages to refresh
+  // report broken spells, affected views and pages to refresh
+  | report(folder: cli.File, Reporting)
   | renderings(folder: cli.File, Renderings)  // list the revisions that went into each rendering
 
-data Format {
-  json: Bool,  // print the report as JSON
+data Reporting {
+  json: Bool,       // print the report as JSON
+  period: Period?,  // take each row of views to last this long, as in 1h or 1d
 }
 
 data Renderings {
@@ -23,18 +26,19 @@ data Renderings {
 }
 
 Command is cli.Cli
+Reporting is cli.Cli { period as "--period LENGTH" }
 Renderings is cli.Cli { page as "--page TITLE" }
 
 data NeverRendered { title: Text }
 
-fn print_report(folder: Path, format: Format) {
-  reading = logs.read_incident(folder)
+fn print_report(folder: Path, options: Reporting) {
+  reading = logs.read_incident(folder, options.period)
   if reading.warning is some(warning) {
     Log.line("breakage: warning: {system.unquoted_line(warning)}")
   }
 
   findings = Report.of(reading.incident)
-  io.with_stdout(add => if format.json {
+  io.with_stdout(add => if options.json {
     add(json.encode(findings))
     add("\n")
   } else {
@@ -57,7 +61,7 @@ fn list_renderings(folder: Path, title: Text?) {
 
 fn run(command: Command) {
   match command {
-    :report(folder, format) => print_report(folder.path(), format)
+    :report(folder, options) => print_report(folder.path(), options)
     :renderings(folder, options) => list_renderings(folder.path(), options.page)
   }
 }
