@@ -18,9 +18,9 @@ pub data Spell {
   spanning_change: Int = 0,  // How many more views span this spell than the one before.
 }
 
-pub fn Spell.covers(self, moment: Moment) -> Bool {
-  @from <= moment and not (@until is some(until) and until <= moment)
-}
+pub fn Spell.covers(self, moment: Moment) -> Bool { @from <= moment and not @has_ended_by(moment) }
+
+fn Spell.has_ended_by(self, moment: Moment) -> Bool { @until is some(until) and until <= moment }
 
 // How long the spell had lasted by this moment.
 fn Spell.lasted(self, moment: Moment) -> Duration {
@@ -195,9 +195,15 @@ pub fn Spells.is_ongoing(self) -> Bool { @list.last() is some(last) and last.unt
 // Counts a row of the page's views, and returns for how much of its period the page was broken.
 pub fn Spells.add_views(edit self, at: Moment, length: Duration, count: Int) -> Duration {
   end = at + length
-  first = @list.partition_point(spell => spell.until is some(until) and until <= at)
   last = @list.partition_point(spell => spell.from < end) - 1
-  if last < first { return 0s }
+  if last < 0 or @list[last].has_ended_by(at) { return 0s }
+
+  // A row with no period never needs the second search.
+  first = if @list[last].from <= at {
+    last
+  } else {
+    @list.partition_point(spell => spell.has_ended_by(at))
+  }
 
   @list[first].add_views(at, length, count)
   if last > first {
