@@ -1,6 +1,7 @@
 // Generated histories, and the logs that tell them. A history is small, so that ties, cycles and
 // rival chains are common, but its titles and times are awkward ones.
 import random
+import time
 
 pub type Slot = a | b | c | d | e       // Stands for one of a history's five titles.
 pub type Tick = Int where 0 <= it <= 9  // Stands for one of its ten instants.
@@ -48,11 +49,25 @@ const instants: List<(Int, Text, Text)> = [
   (253_402_171_200_000_000, "9999-12-30T12:00:00Z", "9999-12-30T07:00:00-05:00"),
 ]
 
+// Any other time is the end of a row's period.
 pub fn printed(moment: Moment) -> Text {
   (_, text, _) = instants.first_where(((micros, _, _)) => micros == moment.micros())
-    else panic("every time in a report is from the logs")
+    else return time.format(moment).replace(".000Z", "Z")
   text
 }
+
+// Most of these lead from one instant exactly to another, or to a microsecond beside one.
+pub const periods: List<(Text, Duration)> = [
+  ("1s", 1s),
+  ("2s", 2s),
+  ("59s", 59s),
+  ("1m", 1m),
+  ("7m", 7m),
+  ("1h", 1h),
+  ("1d", 24h),
+  ("26h", 26h),
+  ("366d", 8784h),
+]
 
 pub data Revision { name: Text, status: Text }
 

@@ -1,7 +1,8 @@
 // These tests run the real main on a simulated machine, which starts with the logs in example/.
 import server/scenarios { CommandResult, main_host, run_command, write_file }
-import ./histories { Event, History, cell }
+import ./histories { Event, History, cell, periods }
 import ./model { World }
+import ./report { Views }
 
 const example = embed "../example/"
 
@@ -600,6 +601,63 @@ test "the steady seeds reach the rarer parts of a report" {
   expect pages.any(page => page.spells.size > 1)
   expect spells.any(spell => spell.stages.size > 2)
   expect spells.any(spell => spell.stages.any(stage => stage.faults.size > 2))
+}
+
+const end_of_9999 = Moment.from_seconds(253_402_300_799) + 999_999us
+
+fn ends_too_late(found: Report) -> Bool { found.logs_end is some(end) and end > end_of_9999 }
+
+fn expect_the_model_agrees_on_periods(history: History, option: Str, period: Duration) {
+  world = World.after(history, period)
+  scenarios.run(main, autostart: false, () => {
+    for (name, contents) in history.logs() { write_file("logs/{name}", contents) }
+
+    as_text = run_command("report logs --period {option}")
+    as_json = run_command("report logs --json --period {option}")
+    if ends_too_late(world.report()) {
+      expect as_text == as_json and as_text.exit_code == 1 and as_text.stdout == ""
+      expect as_text.stderr.ends_with(": the row's period ends after the year 9999\n")
+    } else {
+      expect as_text == CommandResult { stdout: world.text() }
+      expect as_json == CommandResult { stdout: "{json.encode(world.report())}\n" }
+    }
+  })
+}
+
+test "matches the model with a period" (events: List<Event>, seed: u64, choice: u8) with scenarios {
+  (option, period) = periods[Int(choice) % periods.size]
+  expect_the_model_agrees_on_periods(History.of(events, seed), option, period)
+}
+
+test "matches the model in a busy wiki with any period" (seed: u64, number: u32) with scenarios {
+  seconds = 1 + Int(number) % 31_622_400
+  expect_the_model_agrees_on_periods(History.busy(seed), "{seconds}s", 1s * seconds)
+}
+
+test "matches the model on the steady seeds with periods" with scenarios {
+  seed = each(0..2 * steady_seeds)
+  (option, period) = periods[seed % periods.size]
+  expect_the_model_agrees_on_periods(History.busy(u64(seed)), option, period)
+}
+
+fn most_of(views: Views) -> Int { views.figures().most }
+
+test "the steady seeds reach the rarer figures" {
+  reports = List
+    .filled_by(
+      2 * steady_seeds,
+      seed => World.after(History.busy(u64(seed)), periods[seed % periods.size].1).report(),
+    )
+    .filter(found => not ends_too_late(found))
+  pages = reports.flat_map(found => found.broken_pages)
+  expect reports.size < 2 * steady_seeds
+  expect reports.any(
+    found => 0 < found.unknown_views.figures().least < most_of(found.unknown_views)
+  )
+  expect pages.any(page => 0 < page.affected_views.figures().least < most_of(page.affected_views))
+  expect pages.any(
+    page => page.spells.sum(spell => most_of(spell.affected_views)) > most_of(page.affected_views)
+  )
 }
 
 fn has_lost_its_count(views: Str) -> Bool {

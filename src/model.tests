@@ -1,7 +1,7 @@
 // A slow, plain model of the spec. It lives through the events an instant at a time, keeps what
 // each page shows, and tries every chain. It shares only the report's data types with the program.
 import ./histories { Event, History, Revision, Slot, cell, printed }
-import ./report { BrokenPage, Cause, Report, Spell, Stage, Views }
+import ./report { BrokenPage, Cause, Figures, Report, Spell, Stage, Views }
 
 type Page {
   revision: Revision? = none,
@@ -11,7 +11,21 @@ type Page {
   listing: Text = "",
 }
 
+// What a page showed for a time. Its spells are numbered from 0.
+type Sight = unknown | clean | spell(Int)
+
+// A row of views with a period, cut into pieces in which its page didn't change.
+type Row {
+  title: Text,
+  count: Int,
+  reached: Moment,
+  ends: Moment,
+  pieces: List<(Sight, Duration)> = [],
+}
+
 pub type World {
+  period: Duration?,
+  rows: List<Row> = [],
   pages: Map<Text, Page>,
   views: Int = 0,
   affected_views: Int = 0,
@@ -19,9 +33,10 @@ pub type World {
   last_event: Moment? = none,
 }
 
-pub fn World.after(history: History) -> World {
-  var world = World { pages: Map.of(history.titles, title => (copy title, Page {})) }
+pub fn World.after(history: History, period: Duration? = none) -> World {
+  var world = World { period, pages: Map.of(history.titles, title => (copy title, Page {})) }
   for tick in 0..=9 {
+    world.live_until(history.moment(tick))
     now = history.events.filter(event => event.tick == tick)
     if not now.is_empty() { world.last_event = history.moment(tick) }
     for event in now {
@@ -41,11 +56,46 @@ pub fn World.after(history: History) -> World {
     }
 
     for event in now {
-      if event.action is :view(count) { world.view(history.title(event.page), count) }
+      if event.action is :view(count) {
+        world.view(history.title(event.page), count, history.moment(tick))
+      }
     }
   }
 
+  if world.rows.last() is some(last) and world.last_event is some(latest) {
+    world.last_event = max(latest, last.ends)
+    world.live_until(last.ends)
+  }
+
   world
+}
+
+fn World.live_until(edit self, moment: Moment) {
+  for edit row in @rows {
+    until = min(moment, row.ends)
+    if until <= row.reached { continue }
+    row.pieces.push((@pages[row.title].sight(), until - row.reached))
+    row.reached = until
+  }
+}
+
+fn Page.sight(self) -> Sight {
+  if @shown is none { :unknown } else if @is_broken() { :spell(@spells.size - 1) } else { :clean }
+}
+
+// Gives the count of views at an instant if there's no period, and otherwise its three figures.
+fn World.views_of(self, at_instants: Int, is_asked: fn(Str, Sight) -> Bool) -> Views {
+  period = @period else return :exact(at_instants)
+  var least = 0, most = 0, shares: i128 = 0
+  for row in @rows {
+    pieces = row.pieces.filter(((sight, _)) => is_asked(row.title, sight))
+    if pieces.size == row.pieces.size { least += row.count }
+    if pieces.size > 0 { most += row.count }
+    for (_, length) in pieces { shares += i128(length.micros()) * row.count }
+  }
+
+  whole = i128(period.micros())
+  :bounded(Figures { least, estimate: Int((2 * shares + whole) / (2 * whole)), most })
 }
 
 // Puts titles in the order of their bytes, without relying on how the program compares text.
@@ -108,21 +158,27 @@ fn World.render(edit self, title: Str, now: Moment) {
   }
 }
 
-fn World.view(edit self, title: Str, count: Int) {
+fn World.view(edit self, title: Str, count: Int, now: Moment) {
   @views += count
+  if @period is some(period) {
+    @rows.push(Row { title, count, reached: now, ends: now + period })
+  }
+
   edit page = @pages[title]
   if page.shown is none {
     @unknown_views += count
   } else if page.is_broken() {
     @affected_views += count
     edit spell = page.spells[page.spells.size - 1]
-    spell.affected_views = :exact(exact(spell.affected_views) + count)
+    spell.affected_views = :exact(best_guess(spell.affected_views) + count)
   }
 }
 
-fn exact(views: Views) -> Int {
-  :exact(count) = views else panic("the model has no periods")
-  count
+fn best_guess(views: Views) -> Int {
+  match views {
+    :exact(count) => count
+    :bounded(figures) => figures.estimate
+  }
 }
 
 fn Page.is_broken(self) -> Bool { @shown is some(faults) and not faults.is_empty() }
@@ -134,8 +190,17 @@ pub fn World.report(self) -> Report {
     blocked_by: List<Cause> = if page.is_broken() { @faults(title) } else { [] }
     broken_pages.push(BrokenPage {
       title,
-      affected_views: :exact(page.spells.sum(spell => exact(spell.affected_views))),
-      spells: page.spells,
+      affected_views: @views_of(
+        page.spells.sum(spell => best_guess(spell.affected_views)),
+        (viewed, sight) => viewed == title and sight is :spell(_),
+      ),
+      spells: List.filled_by(page.spells.size, number => Spell {
+        ..page.spells[number],
+        affected_views: @views_of(
+          best_guess(page.spells[number].affected_views),
+          (viewed, sight) => viewed == title and sight == :spell(number),
+        ),
+      }),
       refresh: if not page.is_broken() {
         :not_needed
       } else if blocked_by.is_empty() {
@@ -151,10 +216,10 @@ pub fn World.report(self) -> Report {
     logs_end: @last_event,
     rendered_pages: @pages.count((_, page) => page.shown is not none),
     views: @views,
-    affected_views: :exact(@affected_views),
-    unknown_views: :exact(@unknown_views),
+    affected_views: @views_of(@affected_views, (_, sight) => sight is :spell(_)),
+    unknown_views: @views_of(@unknown_views, (_, sight) => sight is :unknown),
     broken_pages: broken_pages.sorted_by(
-      page => (-exact(page.affected_views), byte_order(page.title))
+      page => (-best_guess(page.affected_views), byte_order(page.title))
     ),
   }
 }
@@ -169,8 +234,16 @@ fn amount(number: Int) -> Text {
   if number < 1000 { "{number}" } else { "{amount(number / 1000)},{(number % 1000).zero_pad(3)}" }
 }
 
-fn view_count(number: Int, kind: Str = "") -> Text {
-  if number == 1 { "1 {kind}view" } else { "{amount(number)} {kind}views" }
+fn figure(views: Views) -> Text {
+  if views is :bounded(Figures { least, estimate, most }) and least != most {
+    return "about {amount(estimate)} ({amount(least)} to {amount(most)})"
+  }
+
+  amount(best_guess(views))
+}
+
+fn view_count(views: Views, kind: Str = "") -> Text {
+  if figure(views) == "1" { "1 {kind}view" } else { "{figure(views)} {kind}views" }
 }
 
 fn elapsed(from: Moment, to: Moment) -> Text {
@@ -199,7 +272,7 @@ fn spell_lines(spell: Spell, end: Moment) -> List<Text> {
     none => "since {printed(spell.from)} ({elapsed(spell.from, end)} so far)"
   }
 
-  var lines: List<Text> = ["  Broken {span}, {view_count(exact(spell.affected_views))}"]
+  var lines: List<Text> = ["  Broken {span}, {view_count(spell.affected_views)}"]
   for stage in spell.stages {
     lines.append(stage.faults.map(cause => cause_line("    {printed(stage.rendered_at)}  ", cause)))
   }
@@ -215,17 +288,19 @@ pub fn World.text(self) -> Text {
     "Logs end:          {printed(end)}",
     "Pages broken:      {found.broken_pages.size} of {found.rendered_pages} rendered",
     "Still broken:      {@pages.count((_, page) => page.is_broken())}",
-    "Views affected:    {amount(@affected_views)} of {amount(@views)}",
+    "Views affected:    {figure(found.affected_views)} of {amount(@views)}",
   ]
-  if @unknown_views != 0 {
-    summary.push("Views not judged:  {amount(@unknown_views)}, with no earlier rendering logged")
+  if figure(found.unknown_views) != "0" {
+    summary.push(
+      "Views not judged:  {figure(found.unknown_views)}, with no earlier rendering logged"
+    )
   }
 
   var paragraphs: List<List<Text>> = [summary]
   var ready: List<Text> = ["Refresh now:"]
   var waiting: List<Text> = ["Refresh once these faults are mended:"]
   for page in found.broken_pages {
-    var lines: List<Text> = ["{page.title}: {view_count(exact(page.affected_views), "affected ")}"]
+    var lines: List<Text> = ["{page.title}: {view_count(page.affected_views, "affected ")}"]
     for spell in page.spells { lines.append(spell_lines(spell, end)) }
 
     paragraphs.push(lines)

@@ -1,3 +1,5 @@
+import random
+
 fn second(n: Int) -> Moment { Moment.from_seconds(n) }
 
 // Each character is a rendering, ten seconds after the last: a dot if it's clean, and otherwise the
@@ -48,6 +50,33 @@ test "a row is in the most of each spell that it touches, but only once in the p
   expect spells.tallies(70s).map(tally => tally.figures(70s))
     == [(0, 50, 700), (0, 100, 700), (0, 200, 700), (0, 50, 700), (0, 0, 0)]
   expect spells.views.figures(70s) == (0, 400, 700)
+}
+
+test "any rows among many spells give the tallies that go by each second" (seed: u64) {
+  var rng = random.new(seed), history = ""
+  for _ in 0..30 { history.add(["a", "."][rng.below(2)]) }
+
+  length = 1 + rng.below([10, 40, 300][rng.below(3)])
+  rows = List.filled_by(20, _ => (rng.below(340) - 20, rng.below(100)))
+  var spells = spells_of(history)
+  for (at, count) in rows { _ = spells.add_views(second(at), 1s * length, count) }
+
+  expect spells.tallies(1s * length)
+    == spells.list.map(spell => by_seconds(rows, length, now => spell.covers(second(now))))
+  expect spells.views
+    == by_seconds(rows, length, now => now >= 0 and history[min(now / 10, 29)] == 'a')
+}
+
+fn by_seconds(rows: [(Int, Int)], length: Int, is_inside: fn(Int) -> Bool) -> Tally {
+  var tally = Tally {}
+  for (at, count) in rows {
+    seconds = List.filled_by(length, later => is_inside(at + later))
+    if not seconds.has(false) { tally.least += count }
+    if seconds.has(true) { tally.most += count }
+    tally.weight += count * seconds.count(is_counted => is_counted) * 1_000_000
+  }
+
+  tally
 }
 
 test "a period has its first moment, and not its last" {
