@@ -46,6 +46,13 @@ expect_equal "pages to refresh" "$(grep -c '^  Page ' report)" $((pages / 4))
 "$PROGRAM" report logs --json > report.json
 expect_equal JSON "$(cut -d, -f4 report.json)" "\"affected_views\":$affected"
 
+# By the hour, the first quarter have from 1 to 3 views, about 2, and the others from 7 to 8, about
+# 7.5. Half of each page's first hour came before it was rendered.
+"$PROGRAM" report logs --period 1h > report
+expect_equal "hourly summary" "$(sed -n '4,5p' report | tr -d , | tr -s ' \n' ' ')" \
+  "Views affected: about $((pages * 19 / 8)) ($((pages * 2)) to $((pages / 4 * 11))) of $((pages * 10)) Views not judged: about $((pages / 2)) (0 to $pages) with no earlier rendering logged "
+expect_equal "hourly pages" "$(grep -c ': about 8 (7 to 8) affected views$' report)" $((pages / 4))
+
 "$PROGRAM" renderings logs > listing
 expect_equal "faulty renderings" "$(grep -c ',Core,2,faulty,' listing)" $((pages / 2))
 
@@ -67,6 +74,28 @@ awk -v pages="$pages" 'BEGIN { for (i = 0; i < pages; i += 2) print i }' | LC_AL
   }' > expected
 "$PROGRAM" report logs > report
 sed 1,5d report | cmp - expected
+
+# One page is broken in every other second of a day, and each of a million rows touches all 43,200
+# spells. Going through the spells for each row would take minutes.
+mkdir flapping
+awk 'BEGIN {
+  revisions = "flapping/revisions.csv"; renderings = "flapping/renderings.csv"
+  views = "flapping/views.csv"
+  print "time,page,change,template" > "flapping/inclusions.csv"
+  print "time,template,revision,status" > revisions
+  print "time,page" > renderings
+  print "time,page,count" > views
+  for (i = 0; i < 86400; i++) {
+    row = sprintf("2026-03-01T%02d:%02d:%02dZ,Main", i / 3600, i / 60 % 60, i % 60)
+    print row (i % 2 ? ",good,clean" : ",bad,faulty") > revisions
+    print row > renderings
+  }
+  for (i = 0; i < 1000000; i++) print "2026-03-01T00:00:00Z,Main,864" > views
+}'
+timeout 30 "$PROGRAM" report flapping --period 1d > report
+expect_equal "flapping page" "$(grep '^Main' report)" \
+  "Main: about 432,000,000 (0 to 864,000,000) affected views"
+expect_equal "flapping spells" "$(grep -c '(1s), about 10,000 (0 to 864,000,000) views$' report)" 43200
 
 # A report that can't be written isn't passed off as whole.
 if [ -w /dev/full ]; then
