@@ -1,8 +1,11 @@
 // How far the breakage spread: every page's spells, the views that saw them, and what's left to do.
 import ./chains { Fault, are_the_faults, faults_of, reaches_fault }
-import ./counts { is_tally_of }
+import ./counts { counts_of, is_in, micros_in, one_more_row }
 import ./periods { Period, Tally, row_end, row_length }
-import ./spells { Rendering, Replay, Spells, any_covers, is_broken, is_current }
+import ./spells {
+  Rendering, Replay, Spell, Spells, any_covers, are_same_spells, counts_at, have_shares, is_broken,
+  is_current, is_period, micros_covered,
+}
 import ./wiki { Page, PageId, Wiki }
 
 pub type Count = Int where it >= 0
@@ -26,12 +29,29 @@ pub type Incident {
   claim every page, spells in @spells { leave_out_no_rendering(@wiki, page, spells) }
   // Each count is of just the views that it should be, and has each of them once.
   claim @views == @view_log.sum(view => view.count)
-  claim is_tally_of(@affected_views, @wiki, :broken, @view_log, row_length(@period))
-  claim is_tally_of(@unknown_views, @wiki, :not_judged, @view_log, row_length(@period))
+  claim @affected_views.counts() == counts_of(@wiki, :broken, @view_log, row_length(@period))
+  claim @unknown_views.counts() == counts_of(@wiki, :not_judged, @view_log, row_length(@period))
   claim every page, spells in @spells {
-    is_tally_of(spells.views, @wiki, :broken_page(page), @view_log, row_length(@period))
+    have_true_views(@wiki, page, spells, @view_log, row_length(@period))
   }
+  claim @affected_views.least == @spells.sum(spells => spells.views.least)
+  claim @affected_views.most == @spells.sum(spells => spells.views.most)
   claim is_end_of_logs(@wiki, @view_log, @period, @ends_at)
+
+// Whether the page and each of its spells have just the views that they should.
+pub spec fn have_true_views(
+  wiki: Wiki,
+  page: PageId,
+  spells: Spells,
+  log: [View],
+  length: Duration,
+) -> Bool {
+  spells.views.counts() == counts_of(wiki, :broken_page(page), log, length)
+    and every i, spell in spells.list {
+      counts = counts_of(wiki, :spell(page, spell.from, spell.until), log, length)
+      counts_at(spells.list, i, length) == counts and spell.edge_views.least == counts.least
+    }
+}
 
 // Whether `end` is the latest of the wiki's own end and the rows' ends, or none if there's neither.
 pub spec fn is_end_of_logs(wiki: Wiki, log: [View], period: Period?, end: Moment?) -> Bool {
@@ -93,7 +113,7 @@ fn spells_of(wiki: Wiki, page: PageId) -> Spells {
   claim are_true_spells(wiki, page, result)
   claim have_true_faults(wiki, page, result)
   claim leave_out_no_rendering(wiki, page, result)
-  claim every spell in result.list { spell.has_no_views() }
+  claim result.views == Tally {} and every spell in result.list { spell.has_no_views() }
 
   times = wiki.pages[page].rendered_at
   var replay = Replay.new()
@@ -120,6 +140,12 @@ pub fn Incident.of(take wiki: Wiki, period: Period? = none) -> Incident {
   claim identical(result.wiki, old wiki) and result.period == period and result.view_log.size == 0
 
   spells = List.filled_by(wiki.pages.size, page => spells_of(wiki, page))
+  prove every page, found in spells {
+    have_true_views(wiki, page, found, [], row_length(period))
+  } by {
+    no_views_at_first(wiki, page, found, row_length(period))
+  }
+
   Incident { ends_at: wiki.ends_at, spells, wiki, period }
 }
 
@@ -127,25 +153,160 @@ pub fn Incident.of(take wiki: Wiki, period: Period? = none) -> Incident {
 pub data TooManyViews {}
 
 pub fn Incident.add_views(edit self, at: Moment, title: Str, count: Count) {
+  proved require is_period(at, row_length(@period))
   claim fails == (old @views + count > Int.max_value())
   claim identical(@wiki, old @wiki) and @period == old @period
   claim @view_log == if fails { old @view_log } else { old @view_log + [View { at, title, count }] }
 
+  spec row = View { at, title, count }
+  spec log = @view_log
+  spec before = @spells
   @views = @views.checked_add(count) else fail TooManyViews {}
   @view_log = proof_only(@view_log + [View { at, title, count }])
   end = row_end(at, @period)
   @ends_at = max(@ends_at else end, end)
 
   length = row_length(@period)
+  proof one_more_row(@wiki, :broken, log, row, length)
+  proof one_more_row(@wiki, :not_judged, log, row, length)
+  prove every other, spells in before {
+    if @wiki.find(title) != other { have_true_views(@wiki, other, spells, log + [row], length) }
+  } by {
+    row_of_another_page(@wiki, other, spells, log, row, length)
+  }
+
+  proof row_of_no_page(@wiki, row, length)
   page = @wiki.find(title) else return @unknown_views.add(count, length, length)
   @affected_views.add(count, @spells[page].add_views(at, length, count), length)
   @unknown_views.add(count, time_unrendered(@wiki.pages[page], at, length), length)
+
+  proof row_of_a_page(@wiki, page, before[page], row, length)
+  proof row_of_this_page(@wiki, page, before[page], @spells[page], log, row, length)
+  proof views_change_no_spell(@wiki, page, before[page], @spells[page])
 }
 
 // How much of a row's period came before the page's first rendering.
 fn time_unrendered(page: Page, at: Moment, length: Duration) -> Duration {
   first = page.rendered_at.first() else return length
   (first - at).clamp(0s, length)
+}
+
+proof fn no_views_at_first(wiki: Wiki, page: PageId, spells: Spells, length: Duration) {
+  require spells.views == Tally {}, every spell in spells.list { spell.has_no_views() }
+  claim have_true_views(wiki, page, spells, [], length)
+}
+
+proof fn views_change_no_spell(wiki: Wiki, page: PageId, before: Spells, after: Spells) {
+  require are_same_spells(after.list, before.list)
+  require are_true_spells(wiki, page, before),
+    have_true_faults(wiki, page, before),
+    leave_out_no_rendering(wiki, page, before)
+  claim are_true_spells(wiki, page, after)
+  claim have_true_faults(wiki, page, after)
+  claim leave_out_no_rendering(wiki, page, after)
+}
+
+proof fn row_of_no_page(wiki: Wiki, row: View, length: Duration) {
+  require length > 0s
+  claim if wiki.find(row.title) is none {
+    micros_in(wiki, :broken, row, length) == 0
+      and micros_in(wiki, :not_judged, row, length) == length.micros()
+  }
+}
+
+proof fn row_of_another_page(
+  wiki: Wiki,
+  page: PageId,
+  spells: Spells,
+  log: [View],
+  row: View,
+  length: Duration,
+) {
+  require length > 0s,
+    wiki.find(row.title) != page,
+    have_true_views(wiki, page, spells, log, length)
+  claim have_true_views(wiki, page, spells, log + [row], length)
+
+  one_more_row(wiki, :broken_page(page), log, row, length)
+  prove micros_in(wiki, :broken_page(page), row, length) == 0
+  prove every spell in spells.list {
+    counts_of(wiki, :spell(page, spell.from, spell.until), log + [row], length)
+      == counts_of(wiki, :spell(page, spell.from, spell.until), log, length)
+  } by {
+    one_more_row(wiki, :spell(page, spell.from, spell.until), log, row, length)
+    prove micros_in(wiki, :spell(page, spell.from, spell.until), row, length) == 0
+  }
+}
+
+// The lengths of time that the code works out are the numbers of microseconds in each count.
+proof fn row_of_a_page(wiki: Wiki, page: PageId, spells: Spells, row: View, length: Duration) {
+  require is_period(row.at, length),
+    wiki.find(row.title) == page,
+    are_true_spells(wiki, page, spells)
+
+  spec covered = micros_covered(spells.list, row.at, length.micros())
+  claim micros_in(wiki, :broken, row, length) == covered
+  claim micros_in(wiki, :broken_page(page), row, length) == covered
+  claim micros_in(wiki, :not_judged, row, length)
+    == time_unrendered(wiki.pages[page], row.at, length).micros()
+
+  count_in_range(
+    length.micros(),
+    0,
+    time_unrendered(wiki.pages[page], row.at, length).micros(),
+    n => is_in(wiki, :not_judged, row.title, row.at + 1us * n),
+  )
+}
+
+proof fn row_of_a_spell(wiki: Wiki, page: PageId, spell: Spell, row: View, length: Duration) {
+  require is_period(row.at, length), wiki.find(row.title) == page
+  require if spell.until is some(until) { spell.from < until }
+  claim micros_in(wiki, :spell(page, spell.from, spell.until), row, length)
+    == spell.overlap(row.at, length)
+
+  spec first = (spell.from - row.at).clamp(0s, length).micros()
+  count_in_range(
+    length.micros(),
+    first,
+    first + spell.overlap(row.at, length),
+    n => is_in(wiki, :spell(page, spell.from, spell.until), row.title, row.at + 1us * n),
+  )
+}
+
+proof fn count_in_range(size: Int, low: Int, high: Int, holds: fn(Int) -> Bool) {
+  require 0 <= low <= high <= size, every n in 0..size { holds(n) == (low <= n < high) }
+  claim range_list(0, size).count(holds) == high - low
+
+  if size > 0 {
+    count_in_range(size - 1, min(low, size - 1), min(high, size - 1), holds)
+  }
+}
+
+proof fn row_of_this_page(
+  wiki: Wiki,
+  page: PageId,
+  before: Spells,
+  after: Spells,
+  log: [View],
+  row: View,
+  length: Duration,
+) {
+  require is_period(row.at, length), wiki.find(row.title) == page
+  require have_true_views(wiki, page, before, log, length), are_same_spells(after.list, before.list)
+  require after.views.counts() == before.views.counts()
+    .plus(row.count, micros_in(wiki, :broken_page(page), row, length), length)
+  require have_shares(after.list, before.list, row.at, length, row.count)
+  claim have_true_views(wiki, page, after, log + [row], length)
+
+  one_more_row(wiki, :broken_page(page), log, row, length)
+  prove every spell in before.list {
+    counts_of(wiki, :spell(page, spell.from, spell.until), log + [row], length)
+      == counts_of(wiki, :spell(page, spell.from, spell.until), log, length)
+        .plus(row.count, spell.overlap(row.at, length), length)
+  } by {
+    one_more_row(wiki, :spell(page, spell.from, spell.until), log, row, length)
+    row_of_a_spell(wiki, page, spell, row, length)
+  }
 }
 
 pub type Refresh =

@@ -110,12 +110,12 @@ pub fn read_incident(folder: Path, period: Period?) -> Reading {
 
   var assessed = Incident.of(read_wiki(folder), period)
   header = each_row<ViewRow>(folder, "views.csv", row => {
-    if not is_printable(row_end(row.time, period)) {
-      fail Refusal { reason: "the row's period ends after the year 9999" }
-    }
-
     assessed.add_views(row.time, row.page, row.count) catch _ {
       fail Refusal { reason: "the views add up to more than {Int.max_value()}" }
+    }
+
+    if not is_printable(row_end(row.time, period)) {
+      fail Refusal { reason: "the row's period ends after the year 9999" }
     }
   })
 

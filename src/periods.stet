@@ -31,8 +31,29 @@ pub data Tally {
   weight: i128 = 0,
 }
 
+// A tally for claims, whose numbers have no limit.
+pub spec data Counts { least: Int, most: Int, weight: Int }
+
+pub spec fn Tally.counts(self) -> Counts { Counts { least: @least, most: @most, weight: @weight } }
+
+// With one more row, of which so many microseconds were `inside`.
+pub spec fn Counts.plus(self, count: Int, inside: Int, length: Duration) -> Counts {
+  Counts {
+    least: @least + if inside == length.micros() { count } else { 0 },
+    most: @most + if inside > 0 { count } else { 0 },
+    weight: @weight + count * inside,
+  }
+}
+
+// Whether this is the whole number nearest to the exact estimate, with halves rounded up.
+pub spec fn Counts.rounds_to(self, estimate: Int, length: Duration) -> Bool {
+  (2 * estimate - 1) * length.micros() <= 2 * @weight < (2 * estimate + 1) * length.micros()
+}
+
 // Counts a row of this length, of which so much was `inside` the time in question.
 pub fn Tally.add(edit self, count: Int, inside: Duration, length: Duration) {
+  claim @counts() == (old self).counts().plus(count, inside.micros(), length)
+
   if inside == length { @least += count }
   if inside > 0s { @most += count }
   @weight += i128(count) * inside.micros()
@@ -40,6 +61,7 @@ pub fn Tally.add(edit self, count: Int, inside: Duration, length: Duration) {
 
 pub fn Tally.estimate(self, length: Duration) -> Int {
   require length > 0s
+  claim if @weight >= 0 { @counts().rounds_to(result, length) }
 
   Int(@weight.div_round(length.micros(), :half_up) else never)
 }

@@ -1,6 +1,9 @@
 // What the report says about an incident, with titles in place of page ids.
 import json { Json }
 import ./chains { Fault, are_the_faults, reaches_fault }
+import ./counts {
+  Scope, counts_of, exact_count, rows_of_an_instant_are_exact, weight_is_within_bounds,
+}
 import ./incident { Incident, was_broken, was_last_rendered_faulty }
 import ./periods { Period, Tally, row_length }
 import ./spells as spans
@@ -46,6 +49,25 @@ pub fn Views.figures(self) -> Figures {
     :exact(count) => Figures { least: count, estimate: count, most: count }
     :bounded(figures) => figures
   }
+}
+
+// Whether these are the right figures for the time in question.
+pub spec fn are_views_of(assessed: Incident, scope: Scope, views: Views) -> Bool {
+  Period { length } = assessed.period else return views is :exact(count)
+    and count == exact_count(assessed.wiki, scope, assessed.view_log)
+
+  counts = counts_of(assessed.wiki, scope, assessed.view_log, length)
+  views is :bounded(Figures { least, estimate, most })
+    and least == counts.least
+    and most == counts.most
+    and counts.rounds_to(estimate, length)
+    and least <= estimate <= most
+}
+
+pub type Bound = least | most
+
+pub spec fn Views.bound(self, bound: Bound) -> Int {
+  if bound is :least { @figures().least } else { @figures().most }
 }
 
 pub spec fn was_ever_broken(wiki: Wiki, page: PageId) -> Bool {
@@ -97,8 +119,13 @@ pub spec fn describes(assessed: Incident, page: PageId, listed: BrokenPage) -> B
     and listed.spells.size == assessed.spells[page].list.size
     and (every i, spell in assessed.spells[page].list {
       is_same_spell(assessed.wiki, spell, listed.spells[i])
+        and are_views_of(
+          assessed,
+          :spell(page, spell.from, spell.until),
+          listed.spells[i].affected_views,
+        )
     })
-    and listed.affected_views == Views.of(assessed.spells[page].views, assessed.period)
+    and are_views_of(assessed, :broken_page(page), listed.affected_views)
     and listed.affected_views.figures().least
       == listed.spells.sum(spell => spell.affected_views.figures().least)
     and has_right_advice(assessed, page, listed)
@@ -124,14 +151,15 @@ pub fn Report.of(assessed: Incident) -> Report {
     any page in 0..assessed.wiki.pages.size { describes(assessed, page, listed) }
   }
 
-  // The pages' views add up to the total.
-  claim result.affected_views.figures().least
-    == result.broken_pages.sum(listed => listed.affected_views.figures().least)
+  // The pages' views add up to the total, apart from their estimates, which are rounded.
+  claim every bound: Bound {
+    result.affected_views.bound(bound)
+      == result.broken_pages.sum(listed => listed.affected_views.bound(bound))
+  }
 
-  claim result.logs_end == assessed.ends_at
-    and result.views == assessed.views
-    and result.affected_views == Views.of(assessed.affected_views, assessed.period)
-    and result.unknown_views == Views.of(assessed.unknown_views, assessed.period)
+  claim result.logs_end == assessed.ends_at and result.views == assessed.views
+  claim are_views_of(assessed, :broken, result.affected_views)
+  claim are_views_of(assessed, :not_judged, result.unknown_views)
   claim result.rendered_pages == assessed.wiki.pages.count(page => page.rendered_at.size > 0)
 
   // The most affected come first, and then they go by title.
@@ -147,19 +175,29 @@ pub fn Report.of(assessed: Incident) -> Report {
     has_a_spell_if_ever_broken(assessed, page)
   }
 
-  proof broken_pages_have_every_view(assessed, rendered)
   prove every j in 0..broken.size, i in 0..j {
     assessed.wiki.pages[broken[i]].title < assessed.wiki.pages[broken[j]].title
   }
 
   by_title = broken.map(page => broken_page(assessed, page))
-  prove by_title.sum(listed => listed.affected_views.figures().least)
-    == broken.sum(page => views_of(assessed, page))
   prove every id, page in assessed.wiki.pages {
     broken.has(id) == any listed in by_title { listed.title == page.title }
   }
 
+  spec unsorted = by_title
   broken_pages = most_affected_first(by_title)
+  prove every bound: Bound {
+    broken_pages.sum(listed => listed.affected_views.bound(bound))
+      == tallied(assessed.affected_views, assessed.period, bound)
+  } by {
+    broken_pages_have_every_view(assessed, rendered, bound)
+    prove unsorted.sum(listed => listed.affected_views.bound(bound))
+      == broken.sum(page => views_of(assessed, page, bound))
+    permutation_sum(broken_pages, unsorted, listed => listed.affected_views.bound(bound))
+  }
+
+  proof figures_are_right(assessed, :broken, assessed.affected_views)
+  proof figures_are_right(assessed, :not_judged, assessed.unknown_views)
 
   Report {
     logs_end: assessed.ends_at,
@@ -184,10 +222,21 @@ fn most_affected_first(take pages: List<BrokenPage>) -> List<BrokenPage> {
 
 fn broken_page(assessed: Incident, page: PageId) -> BrokenPage {
   claim describes(assessed, page, result)
-  claim result.affected_views.figures().least == views_of(assessed, page)
+  claim every bound: Bound {
+    result.affected_views.bound(bound) == views_of(assessed, page, bound)
+  }
 
   found = assessed.spells[page]
   tallies = found.tallies(row_length(assessed.period))
+  proof figures_are_right(assessed, :broken_page(page), found.views)
+  prove every i, spell in found.list {
+    if Views.of(tallies[i], assessed.period) returns views {
+      are_views_of(assessed, :spell(page, spell.from, spell.until), views)
+    }
+  } by {
+    figures_are_right(assessed, :spell(page, spell.from, spell.until), tallies[i])
+  }
+
   spells = List.filled_by(found.list.size, i => Spell {
     from: found.list[i].from,
     until: found.list[i].until,
@@ -197,6 +246,12 @@ fn broken_page(assessed: Incident, page: PageId) -> BrokenPage {
       faults: causes(assessed.wiki, stage.faults),
     }),
   })
+
+  prove every i, spell in spells {
+    spell.affected_views.figures().least == found.list[i].edge_views.least
+  }
+
+  prove spells.sum(spell => spell.affected_views.figures().least) == found.views.least
 
   (refresh, blocked_by) = match assessed.refresh_for(page) {
     :not_needed => (Refresh.not_needed, List<Cause>())
@@ -223,8 +278,25 @@ fn causes(history: Wiki, faults: [Fault]) -> List<Cause> {
   })
 }
 
-spec fn views_of(assessed: Incident, page: Int) -> Int {
-  if 0 <= page < assessed.spells.size { assessed.spells[page].views.least } else { 0 }
+proof fn figures_are_right(assessed: Incident, scope: Scope, tally: Tally) {
+  require tally.counts()
+    == counts_of(assessed.wiki, scope, assessed.view_log, row_length(assessed.period))
+  claim are_views_of(assessed, scope, Views.of(tally, assessed.period))
+
+  rows_of_an_instant_are_exact(assessed.wiki, scope, assessed.view_log)
+  weight_is_within_bounds(assessed.wiki, scope, assessed.view_log, row_length(assessed.period))
+}
+
+spec fn tallied(tally: Tally, period: Period?, bound: Bound) -> Int {
+  if bound is :least or period is none { tally.least } else { tally.most }
+}
+
+spec fn views_of(assessed: Incident, page: Int, bound: Bound) -> Int {
+  if 0 <= page < assessed.spells.size {
+    tallied(assessed.spells[page].views, assessed.period, bound)
+  } else {
+    0
+  }
 }
 
 proof fn has_a_spell_if_ever_broken(assessed: Incident, page: PageId) {
@@ -236,7 +308,7 @@ proof fn has_a_spell_if_ever_broken(assessed: Incident, page: PageId) {
 }
 
 // Leaving out the pages that have no spell loses no view.
-proof fn broken_pages_have_every_view(assessed: Incident, rendered: [PageId]) {
+proof fn broken_pages_have_every_view(assessed: Incident, rendered: [PageId], bound: Bound) {
   require is_permutation(
     rendered.map(id => Int(id)),
     range_list(0, assessed.wiki.pages.size)
@@ -245,18 +317,20 @@ proof fn broken_pages_have_every_view(assessed: Incident, rendered: [PageId]) {
   require every page in rendered { page < assessed.spells.size }
   claim rendered
       .filter(page => not assessed.spells[page].list.is_empty())
-      .sum(page => views_of(assessed, page))
-    == assessed.affected_views.least
+      .sum(page => views_of(assessed, page, bound))
+    == tallied(assessed.affected_views, assessed.period, bound)
 
   all = range_list(0, assessed.wiki.pages.size)
   kept = all.filter(id => assessed.wiki.pages[id].rendered_at.size > 0)
-  prove all.sum(page => views_of(assessed, page)) == assessed.affected_views.least
+  prove all.sum(page => views_of(assessed, page, bound))
+    == tallied(assessed.affected_views, assessed.period, bound)
   prove every page in all {
-    if assessed.wiki.pages[page].rendered_at.size == 0 { views_of(assessed, page) == 0 }
+    if assessed.wiki.pages[page].rendered_at.size == 0 { views_of(assessed, page, bound) == 0 }
   } by {
     has_a_spell_if_ever_broken(assessed, page)
   }
 
-  permutation_sum(rendered.map(id => Int(id)), kept, page => views_of(assessed, page))
-  prove rendered.sum(page => views_of(assessed, page)) == assessed.affected_views.least
+  permutation_sum(rendered.map(id => Int(id)), kept, page => views_of(assessed, page, bound))
+  prove rendered.sum(page => views_of(assessed, page, bound))
+    == tallied(assessed.affected_views, assessed.period, bound)
 }

@@ -1,6 +1,6 @@
 // The spells for which one page was broken, and the views that fell in them.
 import ./chains { Fault }
-import ./periods { Tally }
+import ./periods { Counts, Tally }
 
 pub data Rendering { at: Moment, faults: List<Fault> }
 
@@ -34,6 +34,21 @@ pub type Spells {
   // Spells are in order and never overlap.
   claim are_apart(@list)
   claim every spell in @list { has_sound_stages(spell) }
+  claim know_time_broken(@list)
+  // A period that was all broken lay in just one spell.
+  claim @views.least == @list.sum(spell => spell.edge_views.least)
+  claim if @list.size == 0 { @views.most == 0 }
+
+// Whether each spell's `broken_before` is the length of those before it, and is far from overflow.
+spec fn know_time_broken(spells: [Spell]) -> Bool {
+  (every spell in spells {
+    0 <= spell.broken_before.micros() <= spell.from.micros() + (1 << 59)
+  })
+    and (if spells.size > 0 { spells[0].broken_before == 0s })
+    and every i in 1..spells.size {
+      spells[i].broken_before == spells[i - 1].broken_before + spells[i - 1].lasted(spells[i].from)
+    }
+}
 
 // Whether the spell begins with a stage, and its stages lie within it and each have a fault.
 // They're in order, and none repeats the one before.
@@ -88,6 +103,7 @@ pub type Replay {
 }
   claim are_apart(@list)
   claim every spell in @list { has_sound_stages(spell) }
+  claim know_time_broken(@list)
   claim are_spells_of(@list, @renderings)
   claim every i in 1..@renderings.size { @renderings[i - 1].at < @renderings[i].at }
   claim if @renderings.last() is some(last) { end_by(@list, last.at) } else { @list.size == 0 }
@@ -127,7 +143,7 @@ pub fn Replay.add(edit self, rendering: Rendering) {
 }
 
 pub fn Replay.finish(take self) -> Spells {
-  claim are_spells_of(result.list, old @renderings)
+  claim are_spells_of(result.list, old @renderings) and result.views == Tally {}
 
   Spells { list: @list }
 }
@@ -142,7 +158,7 @@ spec fn end_by(spells: [Spell], moment: Moment) -> Bool {
 }
 
 fn add_rendering(edit list: List<Spell>, rendering: Rendering) {
-  proved require are_apart(list)
+  proved require are_apart(list) and know_time_broken(list)
   proved require every spell in list {
     spell.from < rendering.at and if spell.until is some(until) { until < rendering.at }
   }
@@ -156,6 +172,7 @@ fn add_rendering(edit list: List<Spell>, rendering: Rendering) {
   }
 
   claim are_apart(list) and end_by(list, rendering.at)
+  claim know_time_broken(list)
   claim (list.last() is some(last) and last.until is none) == rendering.is_faulty()
   claim if every spell in old list { spell.has_no_views() } {
     every spell in list { spell.has_no_views() }
@@ -192,11 +209,79 @@ proof fn one_more_rendering(renderings: [Rendering], index: Int, moment: Moment)
 
 pub fn Spells.is_ongoing(self) -> Bool { @list.last() is some(last) and last.until is none }
 
+// Whether a period has a moment, and ends within the range of a Moment.
+pub spec fn is_period(at: Moment, length: Duration) -> Bool {
+  length > 0s and at.micros() + length.micros() <= 1 << 59
+}
+
+// How many of the first microseconds from `at` on lie in a spell.
+pub spec fn micros_covered(spells: [Spell], at: Moment, micros: Int) -> Int {
+  range_list(0, micros).count(n => any_covers(spells, at + 1us * n))
+}
+
+pub spec fn Spell.overlap(self, at: Moment, length: Duration) -> Int {
+  @lasted(at + length).micros() - @lasted(at).micros()
+}
+
+spec fn spanning_at(spells: [Spell], index: Int) -> Int {
+  require 0 <= index < spells.size
+
+  spells[..index + 1].sum(spell => spell.spanning_change)
+}
+
+// All of a spell's views, with those of the rows that span it.
+pub spec fn counts_at(spells: [Spell], index: Int, length: Duration) -> Counts {
+  require 0 <= index < spells.size
+
+  spell = spells[index]
+  until = spell.until else return spell.edge_views.counts()
+  spell.edge_views.counts().plus(spanning_at(spells, index), (until - spell.from).micros(), length)
+}
+
+// Whether only the views differ.
+pub spec fn are_same_spells(a: [Spell], b: [Spell]) -> Bool {
+  a.size == b.size and every i in 0..a.size {
+    a[i].from == b[i].from
+      and a[i].until == b[i].until
+      and identical(a[i].stages, b[i].stages)
+      and a[i].broken_before == b[i].broken_before
+  }
+}
+
+// Whether each spell has gained just its share of this row.
+pub spec fn have_shares(
+  after: [Spell],
+  before: [Spell],
+  at: Moment,
+  length: Duration,
+  count: Int,
+) -> Bool {
+  after.size == before.size and every i, spell in before {
+    inside = spell.overlap(at, length)
+    counts_at(after, i, length) == counts_at(before, i, length).plus(count, inside, length)
+      and after[i].edge_views.least == spell.edge_views.counts().plus(count, inside, length).least
+  }
+}
+
 // Counts a row of the page's views, and returns for how much of its period the page was broken.
 pub fn Spells.add_views(edit self, at: Moment, length: Duration, count: Int) -> Duration {
+  proved require is_period(at, length)
+  claim result.micros() == micros_covered(old @list, at, length.micros())
+
+  // Each spell gets its share, and nothing else changes.
+  claim are_same_spells(@list, old @list)
+  claim have_shares(@list, old @list, at, length, count)
+
+  // The row counts once for the page.
+  claim @views.counts() == (old @views).counts().plus(count, result.micros(), length)
+
   end = at + length
   last = @list.partition_point(spell => spell.from < end) - 1
-  if last < 0 or @list[last].has_ended_by(at) { return 0s }
+  if last < 0 or @list[last].has_ended_by(at) {
+    prove every spell in @list { spell.overlap(at, length) == 0 }
+    prove every n in 0..length.micros() { not any_covers(@list, at + 1us * n) }
+    return 0s
+  }
 
   // A row with no period never needs the second search.
   first = if @list[last].from <= at {
@@ -205,17 +290,50 @@ pub fn Spells.add_views(edit self, at: Moment, length: Duration, count: Int) -> 
     @list.partition_point(spell => spell.has_ended_by(at))
   }
 
-  @list[first].add_views(at, length, count)
-  if last > first {
-    @list[last].add_views(at, length, count)
-    @list[first + 1].spanning_change += count
-    @list[last].spanning_change -= count
-  }
-
+  prove are_touched(@list, first, last, at, length)
   broken = (@list[last].broken_before + @list[last].lasted(end))
     - (@list[first].broken_before + @list[first].lasted(at))
+  proof time_broken_in_period(@list, first, last, at, length)
   @views.add(count, broken, length)
+  share_out(edit @list, first, last, at, length, count)
   broken
+}
+
+// Whether the period has a moment of each spell from `first` to `last`, and of no other.
+spec fn are_touched(spells: [Spell], first: Int, last: Int, at: Moment, length: Duration) -> Bool {
+  are_apart(spells)
+    and is_period(at, length)
+    and 0 <= first <= last < spells.size
+    and every i, spell in spells {
+      spell.has_ended_by(at) == (i < first) and (spell.from < at + length) == (i <= last)
+    }
+}
+
+fn share_out(
+  edit list: List<Spell>,
+  first: Int,
+  last: Int,
+  at: Moment,
+  length: Duration,
+  count: Int,
+) {
+  proved require are_touched(list, first, last, at, length)
+  claim are_same_spells(list, old list)
+  claim have_shares(list, old list, at, length, count)
+  claim list.sum(spell => spell.edge_views.least)
+    == (old list).sum(spell => spell.edge_views.least)
+      + if (old list)[first].overlap(at, length) == length.micros() { count } else { 0 }
+
+  list[first].add_views(at, length, count)
+  if last > first {
+    list[last].add_views(at, length, count)
+    list[first + 1].spanning_change += count
+    list[last].spanning_change -= count
+  }
+
+  prove every i in 0..list.size {
+    spanning_at(list, i) == spanning_at(old list, i) + if first < i < last { count } else { 0 }
+  }
 }
 
 fn Spell.add_views(edit self, at: Moment, length: Duration, count: Int) {
@@ -224,8 +342,14 @@ fn Spell.add_views(edit self, at: Moment, length: Duration, count: Int) {
 
 // Returns the views of each spell, given how long the rows were.
 pub fn Spells.tallies(self, length: Duration) -> List<Tally> {
+  claim result.size == @list.size
+  claim every i, tally in result { tally.counts() == counts_at(@list, i, length) }
+
   var tallies = List<Tally>(), spanning = 0
-  for spell in @list {
+  for done, spell in @list {
+    invariant tallies.size == done and spanning == @list[..done].sum(each => each.spanning_change)
+    invariant every i, tally in tallies { tally.counts() == counts_at(@list, i, length) }
+
     var tally = spell.edge_views
     spanning += spell.spanning_change
     if spell.until is some(until) { tally.add(spanning, until - spell.from, length) }
@@ -233,4 +357,72 @@ pub fn Spells.tallies(self, length: Duration) -> List<Tally> {
   }
 
   tallies
+}
+
+spec fn micros_broken_by(spells: [Spell], moment: Moment) -> Int {
+  spells.sum(spell => spell.lasted(moment).micros())
+}
+
+proof fn time_broken_in_period(
+  spells: [Spell],
+  first: Int,
+  last: Int,
+  at: Moment,
+  length: Duration,
+) {
+  require are_touched(spells, first, last, at, length), know_time_broken(spells)
+  claim micros_covered(spells, at, length.micros())
+    == (spells[last].broken_before + spells[last].lasted(at + length)).micros()
+      - (spells[first].broken_before + spells[first].lasted(at)).micros()
+  claim (micros_covered(spells, at, length.micros()) == length.micros())
+    == (spells[first].overlap(at, length) == length.micros())
+
+  time_broken_grows(spells, at, length.micros())
+  time_broken_at_spell(spells, first, at)
+  time_broken_at_spell(spells, last, at + length)
+  if last > first {
+    until = spells[first].until else never
+    spec gap = (until - at).micros()
+    prove not any_covers(spells, at + 1us * gap)
+    prove range_list(0, length.micros())[gap] == gap
+  }
+}
+
+// The time broken grows by one with each microsecond that a spell covers.
+proof fn time_broken_grows(spells: [Spell], at: Moment, micros: Int) {
+  require are_apart(spells), 0 <= micros, at.micros() + micros <= 1 << 59
+  claim micros_covered(spells, at, micros)
+    == micros_broken_by(spells, at + 1us * micros) - micros_broken_by(spells, at)
+
+  if micros > 0 {
+    time_broken_grows(spells, at, micros - 1)
+    one_more_microsecond(spells, at + 1us * (micros - 1))
+  }
+}
+
+proof fn one_more_microsecond(spells: [Spell], moment: Moment) {
+  require are_apart(spells), is_period(moment, 1us)
+  claim micros_broken_by(spells, moment + 1us)
+    == micros_broken_by(spells, moment) + if any_covers(spells, moment) { 1 } else { 0 }
+
+  if spells.size > 0 { one_more_microsecond(spells[..spells.size - 1], moment) }
+}
+
+proof fn time_broken_at_spell(spells: [Spell], index: Int, moment: Moment) {
+  require are_apart(spells), know_time_broken(spells), 0 <= index < spells.size
+  require every i in 0..index { spells[i].has_ended_by(moment) }
+  require every i in index + 1..spells.size { moment <= spells[i].from }
+  claim micros_broken_by(spells, moment)
+    == (spells[index].broken_before + spells[index].lasted(moment)).micros()
+
+  time_broken_before(spells, index, moment)
+  prove micros_broken_by(spells[index + 1..], moment) == 0
+}
+
+proof fn time_broken_before(spells: [Spell], index: Int, moment: Moment) {
+  require are_apart(spells), know_time_broken(spells), 0 <= index < spells.size
+  require every i in 0..index { spells[i].has_ended_by(moment) }
+  claim micros_broken_by(spells[..index], moment) == spells[index].broken_before.micros()
+
+  if index > 0 { time_broken_before(spells, index - 1, moment) }
 }
