@@ -27,6 +27,7 @@ pub type Incident {
   claim every page, spells in @spells { are_true_spells(@wiki, page, spells) }
   claim every page, spells in @spells { have_true_faults(@wiki, page, spells) }
   claim every page, spells in @spells { leave_out_no_rendering(@wiki, page, spells) }
+  claim every row in @view_log { is_period(row.at, row_length(@period)) }
   // Each count is of just the views that it should be, and has each of them once.
   claim @views == @view_log.sum(view => view.count)
   claim @affected_views.counts() == counts_of(@wiki, :broken, @view_log, row_length(@period))
@@ -53,13 +54,16 @@ pub spec fn have_true_views(
     }
 }
 
+spec fn end_of(row: View, period: Period?) -> Moment {
+  if period is some(Period { length }) { row.at + length } else { row.at }
+}
+
 // Whether `end` is the latest of the wiki's own end and the rows' ends, or none if there's neither.
 pub spec fn is_end_of_logs(wiki: Wiki, log: [View], period: Period?, end: Moment?) -> Bool {
   match end {
     none => wiki.ends_at is none and log.size == 0
-    some(latest) => (wiki.ends_at == latest
-        or any view in log { row_end(view.at, period) == latest })
-      and (every view in log { row_end(view.at, period) <= latest })
+    some(latest) => (wiki.ends_at == latest or any view in log { end_of(view, period) == latest })
+      and (every view in log { end_of(view, period) <= latest })
       and if wiki.ends_at is some(last_event) { last_event <= latest }
   }
 }

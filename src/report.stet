@@ -45,6 +45,12 @@ fn Views.of(tally: Tally, period: Period?) -> Views {
 }
 
 pub fn Views.figures(self) -> Figures {
+  claim if self is :exact(count) {
+    result.least == count and result.estimate == count and result.most == count
+  }
+
+  claim if self is :bounded(figures) { result == figures }
+
   match self {
     :exact(count) => Figures { least: count, estimate: count, most: count }
     :bounded(figures) => figures
