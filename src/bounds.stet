@@ -44,7 +44,6 @@ pub proof fn the_truth_is_within_bounds(
   if log.size > 0 {
     last = log.size - 1
     the_truth_is_within_bounds(wiki, scope, log[..last], length, fell[..last])
-    one_more_row(wiki, scope, log[..last], log[last], length)
     all_or_any(wiki, scope, log[last], length)
   }
 }
@@ -95,7 +94,6 @@ pub proof fn no_bound_could_be_tighter(
     no_bound_could_be_tighter(wiki, scope, log[..last], length, is_most)
     one_more_row(wiki, scope, log[..last], log[last], length)
     extreme_moment(wiki, scope, log[last], length, is_most)
-    prove fell[..last] == extreme(wiki, scope, log[..last], length, is_most)
   }
 }
 
@@ -115,8 +113,5 @@ proof fn all_or_any(wiki: Wiki, scope: Scope, row: View, length: Duration) {
     if row.at <= at < row.at + length {
       if is_in(wiki, scope, row.title, at) { micros > 0 } else { micros < length.micros() }
     }
-  } by {
-    n = (at - row.at).micros()
-    prove range_list(0, length.micros())[n] == n and row.at + 1us * n == at
   }
 }

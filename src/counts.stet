@@ -53,10 +53,6 @@ pub proof fn one_more_row(wiki: Wiki, scope: Scope, log: [View], row: View, leng
 pub proof fn rows_of_an_instant_are_exact(wiki: Wiki, scope: Scope, log: [View]) {
   claim counts_of(wiki, scope, log, 1us).least == exact_count(wiki, scope, log)
   claim counts_of(wiki, scope, log, 1us).most == exact_count(wiki, scope, log)
-
-  prove every row in log {
-    micros_in(wiki, scope, row, 1us) == if is_in(wiki, scope, row.title, row.at) { 1 } else { 0 }
-  }
 }
 
 pub proof fn weight_is_within_bounds(wiki: Wiki, scope: Scope, log: [View], length: Duration) {
@@ -67,7 +63,6 @@ pub proof fn weight_is_within_bounds(wiki: Wiki, scope: Scope, log: [View], leng
 
   if log.last() is some(row) {
     weight_is_within_bounds(wiki, scope, log[..log.size - 1], length)
-    one_more_row(wiki, scope, log[..log.size - 1], row, length)
     prove 0 <= micros_in(wiki, scope, row, length) <= length.micros()
   }
 }

@@ -231,7 +231,6 @@ proof fn row_of_another_page(
     have_true_views(wiki, page, spells, log, length)
   claim have_true_views(wiki, page, spells, log + [row], length)
 
-  one_more_row(wiki, :broken_page(page), log, row, length)
   prove micros_in(wiki, :broken_page(page), row, length) == 0
   prove every spell in spells.list {
     counts_of(wiki, :spell(page, spell.from, spell.until), log + [row], length)
@@ -267,14 +266,6 @@ proof fn row_of_a_spell(wiki: Wiki, page: PageId, spell: Spell, row: View, lengt
   require if spell.until is some(until) { spell.from < until }
   claim micros_in(wiki, :spell(page, spell.from, spell.until), row, length)
     == spell.overlap(row.at, length)
-
-  spec first = (spell.from - row.at).clamp(0s, length).micros()
-  count_in_range(
-    length.micros(),
-    first,
-    first + spell.overlap(row.at, length),
-    n => is_in(wiki, :spell(page, spell.from, spell.until), row.title, row.at + 1us * n),
-  )
 }
 
 proof fn count_in_range(size: Int, low: Int, high: Int, holds: fn(Int) -> Bool) {
@@ -308,7 +299,6 @@ proof fn row_of_this_page(
       == counts_of(wiki, :spell(page, spell.from, spell.until), log, length)
         .plus(row.count, spell.overlap(row.at, length), length)
   } by {
-    one_more_row(wiki, :spell(page, spell.from, spell.until), log, row, length)
     row_of_a_spell(wiki, page, spell, row, length)
   }
 }

@@ -199,9 +199,9 @@ pub fn Report.of(assessed: Incident) -> Report {
     broken_pages_have_every_view(assessed, rendered, bound)
     prove unsorted.sum(listed => listed.affected_views.bound(bound))
       == broken.sum(page => views_of(assessed, page, bound))
-    permutation_sum(broken_pages, unsorted, listed => listed.affected_views.bound(bound))
   }
 
+  // Each of the incident's tallies is right, and so gives the right figures.
   proof figures_are_right(assessed, :broken, assessed.affected_views)
   proof figures_are_right(assessed, :not_judged, assessed.unknown_views)
 
@@ -239,8 +239,6 @@ fn broken_page(assessed: Incident, page: PageId) -> BrokenPage {
     if Views.of(tallies[i], assessed.period) returns views {
       are_views_of(assessed, :spell(page, spell.from, spell.until), views)
     }
-  } by {
-    figures_are_right(assessed, :spell(page, spell.from, spell.until), tallies[i])
   }
 
   spells = List.filled_by(found.list.size, i => Spell {

@@ -277,11 +277,7 @@ pub fn Spells.add_views(edit self, at: Moment, length: Duration, count: Int) -> 
 
   end = at + length
   last = @list.partition_point(spell => spell.from < end) - 1
-  if last < 0 or @list[last].has_ended_by(at) {
-    prove every spell in @list { spell.overlap(at, length) == 0 }
-    prove every n in 0..length.micros() { not any_covers(@list, at + 1us * n) }
-    return 0s
-  }
+  if last < 0 or @list[last].has_ended_by(at) { return 0s }
 
   // A row with no period never needs the second search.
   first = if @list[last].from <= at {
@@ -290,7 +286,9 @@ pub fn Spells.add_views(edit self, at: Moment, length: Duration, count: Int) -> 
     @list.partition_point(spell => spell.has_ended_by(at))
   }
 
+  // What the two searches found.
   prove are_touched(@list, first, last, at, length)
+
   broken = (@list[last].broken_before + @list[last].lasted(end))
     - (@list[first].broken_before + @list[first].lasted(at))
   proof time_broken_in_period(@list, first, last, at, length)
@@ -348,7 +346,6 @@ pub fn Spells.tallies(self, length: Duration) -> List<Tally> {
   var tallies = List<Tally>(), spanning = 0
   for done, spell in @list {
     invariant tallies.size == done and spanning == @list[..done].sum(each => each.spanning_change)
-    invariant every i, tally in tallies { tally.counts() == counts_at(@list, i, length) }
 
     var tally = spell.edge_views
     spanning += spell.spanning_change
