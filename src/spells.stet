@@ -29,11 +29,13 @@ fn Spell.lasted(self, moment: Moment) -> Duration {
 
 pub type Spells {
   pub readonly list: List<Spell>,
+  starts: List<Moment>,  // Each spell's `from` again, since a search of these stays in the cache.
   pub readonly views: Tally = Tally {},  // Those that fell in any of them.
 }
   // Spells are in order and never overlap.
   claim are_apart(@list)
   claim every spell in @list { has_sound_stages(spell) }
+  claim @starts.size == @list.size and every i, spell in @list { @starts[i] == spell.from }
   claim know_time_broken(@list)
   // A period that was all broken lay in just one spell.
   claim @views.least == @list.sum(spell => spell.edge_views.least)
@@ -145,7 +147,7 @@ pub fn Replay.add(edit self, rendering: Rendering) {
 pub fn Replay.finish(take self) -> Spells {
   claim are_spells_of(result.list, old @renderings) and result.views == Tally {}
 
-  Spells { list: @list }
+  Spells { starts: @list.map(spell => spell.from), list: @list }
 }
 
 // Whether no spell begins, changes or ends after this moment.
@@ -276,15 +278,17 @@ pub fn Spells.add_views(edit self, at: Moment, length: Duration, count: Int) -> 
   claim @views.counts() == (old @views).counts().plus(count, result.micros(), length)
 
   end = at + length
-  last = @list.partition_point(spell => spell.from < end) - 1
+  last = @starts.partition_point(from => from < end) - 1
   if last < 0 or @list[last].has_ended_by(at) { return 0s }
 
-  // A row with no period never needs the second search.
-  first = if @list[last].from <= at {
-    last
-  } else {
-    @list.partition_point(spell => spell.has_ended_by(at))
+  // Most rows lie wholly in one spell, and those with no period always do.
+  if @list[last].from <= at and not (@list[last].until is some(until) and until < end) {
+    @list[last].edge_views.add(count, length, length)
+    @views.add(count, length, length)
+    return length
   }
+
+  first = @list.partition_point(spell => spell.has_ended_by(at))
 
   // What the two searches found.
   prove are_touched(@list, first, last, at, length)
