@@ -63,6 +63,5 @@ pub proof fn weight_is_within_bounds(wiki: Wiki, scope: Scope, log: [View], leng
 
   if log.last() is some(row) {
     weight_is_within_bounds(wiki, scope, log[..log.size - 1], length)
-    prove 0 <= micros_in(wiki, scope, row, length) <= length.micros()
   }
 }
