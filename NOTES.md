@@ -1,7 +1,7 @@
 # Notes
 
 ## Open questions about the spec
-None.
+- Should `--top` shorten the two lists of pages to refresh? Its ticket says that the report "leaves out the rest" of the pages, but doesn't name those lists, and none of its cases tells. They're kept whole, since rule 6 must always hold, and whoever worked through a shortened list would leave pages broken. So the report is still long if many pages are still broken.
 
 ## Rules that must always hold
 1. A rendering uses each revision and inclusion as it stood at that moment. Nothing that happened later changes it.
@@ -9,9 +9,11 @@ None.
 3. No page is blamed wrongly: every chain that's reported really led from the page to a faulty revision at that moment.
 4. A page is broken from a rendering with a faulty revision until its next clean rendering, and at no other time. Mending the template doesn't mend the page.
 5. A view is affected exactly when its page was broken. It counts once for its page and in the total, however many chains carried the fault, and however many spells its period touches.
-6. A page is listed as needing a refresh exactly when its last rendering was faulty.
+6. A page is listed as needing a refresh exactly when its last rendering was faulty, even if `--top` leaves out its spells.
 7. A row that can't be read stops the command. It's never skipped to give a report that looks complete.
 8. With `--period`, wherever in their periods the views really fell, each true count lies between its least and its most, and so does the estimate. Neither bound could be any tighter.
+9. With `--top`, a page that's shown reads exactly as it does in the full report, and the figures at the head count every page.
+10. With `--top` and no period, the affected views of the pages shown and of those not shown add up to the total.
 
 ## Other rules
 - Within one instant, edits and changes to inclusions come first, then renderings, then views. Times within one microsecond are one instant, so with logs in nanoseconds, an edit counts for a rendering that came just before it.
@@ -36,4 +38,6 @@ None.
 - An estimate spreads each row's views evenly over its period. It's summed exactly, and rounded once, halves up, so rounded parts needn't add up to their whole.
 - Spells, chains and which pages need a refresh don't depend on the period.
 - The report lists pages with the most affected views first, by their rounded estimate if there's a period, and then by title. The pages to refresh are in the same order. `renderings` goes by title, and then by time. Titles are ordered by their bytes.
+- The N of `--top` may have leading zeros, but no sign, space or separator. `renderings` has no `--top`.
+- The estimate for the pages not shown comes from their rows, and not from the pages' rounded estimates or the rounded total.
 - The text report shows control characters in a name as U+FFFD. JSON and CSV keep names exactly.
