@@ -3,6 +3,7 @@ import cli
 import io
 import json
 import system
+import ./cut { Cut, Top }
 import ./listing
 import ./logs { BadLog }
 import ./periods { Period }
@@ -19,14 +20,15 @@ type Command =
 data Reporting {
   json: Bool,       // print the report as JSON
   period: Period?,  // take each row of views to last this long, as in 1h or 1d
-}
+  top: Top?,        // show only the N pages with the most affected views
+} where not json or top is none, "--top can't be used with --json"
 
 data Renderings {
   page: Text?,  // list only this page's renderings
 }
 
 Command is cli.Cli
-Reporting is cli.Cli { period as "--period LENGTH" }
+Reporting is cli.Cli { period as "--period LENGTH", top as "--top N" }
 Renderings is cli.Cli { page as "--page TITLE" }
 
 data NeverRendered { title: Text }
@@ -42,7 +44,7 @@ fn print_report(folder: Path, options: Reporting) {
     add(json.encode(findings))
     add("\n")
   } else {
-    prose.write(findings, add)
+    prose.write(findings, Cut.of(reading.incident, findings, options.top), add)
   })
 }
 

@@ -562,6 +562,195 @@ test "a period that ends after the year 9999 is refused" with scenarios {
   })
 }
 
+test "--top shows the worst-hit pages, and sums up the rest if there are any" with scenarios {
+  logs = Logs {
+    revisions: [
+      "10:00:00Z,Template:Flag,101,faulty", "11:00:00Z,Template:Flag,102,clean",
+      "12:00:00Z,Template:Flag,101,faulty", "12:30:00Z,Template:Flag,102,clean",
+    ],
+    flagged: ["Paris", "Lyon", "Nice", "Metz", "Rouen"],
+    renderings: [
+      "10:15:00Z,Paris", "11:15:00Z,Paris", "10:15:00Z,Lyon", "11:15:00Z,Lyon", "10:15:00Z,Nice",
+      "11:15:00Z,Nice", "10:15:00Z,Metz", "11:15:00Z,Metz", "12:10:00Z,Paris", "12:40:00Z,Paris",
+      "09:00:00Z,Rouen",
+    ],
+    views: [
+      "10:30:00Z,Metz,45", "10:30:00Z,Nice,1000", "10:30:00Z,Lyon,1500", "10:30:00Z,Paris,900",
+      "12:20:00Z,Paris,1100", "11:30:00Z,Nice,70", "10:30:00Z,Rouen,9000",
+    ],
+  }
+
+  first_two = """
+    Logs end:          2026-03-01T12:40:00Z
+    Pages broken:      4 of 5 rendered
+    Still broken:      0
+    Views affected:    4,545 of 13,615
+
+    Paris: 2,000 affected views
+      Broken from 2026-03-01T10:15:00Z until 2026-03-01T11:15:00Z (1h), 900 views
+        2026-03-01T10:15:00Z  Paris > Template:Flag, revision 101
+      Broken from 2026-03-01T12:10:00Z until 2026-03-01T12:40:00Z (30m), 1,100 views
+        2026-03-01T12:10:00Z  Paris > Template:Flag, revision 101
+
+    Lyon: 1,500 affected views
+      Broken from 2026-03-01T10:15:00Z until 2026-03-01T11:15:00Z (1h), 1,500 views
+        2026-03-01T10:15:00Z  Lyon > Template:Flag, revision 101
+
+    """
+  last_two = """
+    Nice: 1,000 affected views
+      Broken from 2026-03-01T10:15:00Z until 2026-03-01T11:15:00Z (1h), 1,000 views
+        2026-03-01T10:15:00Z  Nice > Template:Flag, revision 101
+
+    Metz: 45 affected views
+      Broken from 2026-03-01T10:15:00Z until 2026-03-01T11:15:00Z (1h), 45 views
+        2026-03-01T10:15:00Z  Metz > Template:Flag, revision 101
+
+    """
+  with_logs(logs, () => {
+    expect run_command("report logs --top {each("2", "002")}") == CommandResult {
+      stdout: "{first_two}\nNot shown: 2 more pages, with 1,045 affected views\n",
+    }
+
+    expect run_command("report logs --top {each("4", "5", "1000000000")}")
+      == CommandResult { stdout: "{first_two}\n{last_two}" }
+  })
+}
+
+test "a tie at the cut goes by title" with scenarios {
+  logs = Logs {
+    flagged: ["Brest", "Arles"],
+    renderings: ["10:15:00Z,Brest", "11:15:00Z,Brest", "10:15:00Z,Arles", "11:15:00Z,Arles"],
+    views: ["10:30:00Z,Brest,1", "10:30:00Z,Arles,1"],
+  }
+
+  expected = """
+    Logs end:          2026-03-01T11:15:00Z
+    Pages broken:      2 of 2 rendered
+    Still broken:      0
+    Views affected:    2 of 2
+
+    Arles: 1 affected view
+      Broken from 2026-03-01T10:15:00Z until 2026-03-01T11:15:00Z (1h), 1 view
+        2026-03-01T10:15:00Z  Arles > Template:Flag, revision 101
+
+    Not shown: 1 more page, with 1 affected view
+
+    """
+  with_logs(logs, () => {
+    expect run_command("report logs --top 1") == CommandResult { stdout: expected }
+  })
+}
+
+// The pages' own estimates add up to 3, and the total's less Paris's is 1.
+test "the estimate for the pages not shown is rounded once" with scenarios {
+  logs = Logs {
+    flagged: ["Paris", "Arles", "Brest", "Caen"],
+    renderings: [
+      "09:00:00Z,Paris", "10:15:00Z,Paris", "09:00:00Z,Arles", "10:30:00Z,Arles", "11:00:00Z,Arles",
+      "09:00:00Z,Brest", "10:20:00Z,Brest", "11:00:00Z,Brest", "09:00:00Z,Caen", "10:15:00Z,Caen",
+      "11:00:00Z,Caen",
+    ],
+    views: ["10:00:00Z,Paris,402", "10:00:00Z,Caen,1", "10:00:00Z,Brest,1", "10:00:00Z,Arles,1"],
+  }
+
+  expected = """
+    Logs end:          2026-03-01T11:00:00Z
+    Pages broken:      4 of 4 rendered
+    Still broken:      1
+    Views affected:    about 303 (0 to 405) of 405
+
+    Paris: about 302 (0 to 402) affected views
+      Broken since 2026-03-01T10:15:00Z (45m so far), about 302 (0 to 402) views
+        2026-03-01T10:15:00Z  Paris > Template:Flag, revision 101
+
+    Not shown: 3 more pages, with about 2 (0 to 3) affected views
+
+    Refresh now:
+      Paris
+
+    """
+  with_logs(logs, () => {
+    expect run_command("report logs --top 1 --period 1h") == CommandResult { stdout: expected }
+  })
+}
+
+test "pages not shown are counted even if they had no affected views" with scenarios {
+  logs = Logs {
+    flagged: ["Paris", "Lyon", "Nice"],
+    renderings: [
+      "10:15:00Z,Paris", "11:15:00Z,Paris", "10:15:00Z,Lyon", "11:15:00Z,Lyon", "10:15:00Z,Nice",
+      "11:15:00Z,Nice",
+    ],
+    views: ["10:30:00Z,Paris,12", "11:15:00Z,Lyon,800"],
+  }
+
+  expected = """
+    Logs end:          2026-03-01T11:45:00Z
+    Pages broken:      3 of 3 rendered
+    Still broken:      0
+    Views affected:    12 of 812
+
+    Paris: 12 affected views
+      Broken from 2026-03-01T10:15:00Z until 2026-03-01T11:15:00Z (1h), 12 views
+        2026-03-01T10:15:00Z  Paris > Template:Flag, revision 101
+
+    Not shown: 2 more pages, with 0 affected views
+
+    """
+  with_logs(logs, () => {
+    expect run_command("report logs --period 30m --top 1") == CommandResult { stdout: expected }
+  })
+}
+
+test "a page that isn't shown is still listed if it needs a refresh" with scenarios {
+  (before_lyon, _) = example_report.utf8_lossy().cut_text("Lyon: ")
+  ending = """
+    Not shown: 2 more pages, with 41 affected views
+
+    Refresh now:
+      Lyon
+
+    Refresh once these faults are mended:
+      Seine > Template:Map, revision 205
+
+    """
+  with_example(() => {
+    expect run_command("report logs --top 1") == CommandResult { stdout: before_lyon + ending }
+  })
+}
+
+fn paris_and_lyon(take views: List<Text>) -> Logs {
+  Logs {
+    flagged: ["Paris", "Lyon"],
+    renderings: ["10:15:00Z,Paris", "11:15:00Z,Paris", "10:15:00Z,Lyon", "11:15:00Z,Lyon"],
+    views,
+  }
+}
+
+test "a wrong --top, or one with --json, is a wrong command line" with scenarios {
+  (arguments, reason) = each(
+    ("report logs --top 0", "from 1 to 1000000000"),
+    ("report logs --top -1", "from 1 to 1000000000"),
+    ("report logs --top", "needs a value"),
+    ("report logs --top 1 --json", "can't be used with --json"),
+    ("report logs --json --top 1000000000", "can't be used with --json"),
+    ("renderings logs --top 1", "unknown option"),
+  )
+  with_logs(paris_and_lyon(["10:30:00Z,Paris,400"]), () => {
+    result = run_command(arguments)
+    expect result.exit_code == 2 and result.stdout == ""
+    expect result.stderr.contains("--top") and result.stderr.contains(reason)
+  })
+}
+
+test "a mistake in a row of a page that wouldn't be shown still stops the command" with scenarios {
+  with_logs(paris_and_lyon(["10:30:00Z,Paris,400", "10:30:00Z,Lyon,few"]), () => {
+    expect run_command("report logs --top 1")
+      == refused("views.csv: line 3: count: must be a whole number")
+  })
+}
+
 fn expect_the_model_agrees(history: History) {
   world = World.after(history)
   scenarios.run(main, autostart: false, () => {

@@ -59,6 +59,13 @@ pub fn Tally.add(edit self, count: Int, inside: Duration, length: Duration) {
   @weight += i128(count) * inside.micros()
 }
 
+// Counts another tally's rows too, which mustn't be among this one's.
+pub fn Tally.add_all(edit self, other: Tally) {
+  @least += other.least
+  @most += other.most
+  @weight += other.weight
+}
+
 pub fn Tally.estimate(self, length: Duration) -> Int {
   require length > 0s
   claim if @weight >= 0 { @counts().rounds_to(result, length) }

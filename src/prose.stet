@@ -1,17 +1,18 @@
 // Writes the report for people to read.
 import printf
+import ./cut { Cut }
 import ./report { BrokenPage, Cause, Figures, Report, Spell, Views }
 import ./words { counted, duration, timestamp }
 
-pub fn write<E>(findings: Report, add: fn([u8]) fails E) {
-  each_line(findings, line => {
+pub fn write<E>(findings: Report, cut: Cut?, add: fn([u8]) fails E) {
+  each_line(findings, cut, line => {
     // Titles are other people's text, which mustn't control the terminal or forge a line.
     add(printf.replace_control_chars(line))
     add("\n")
   })
 }
 
-fn each_line<E>(findings: Report, say: fn(Str) fails E) {
+fn each_line<E>(findings: Report, cut: Cut?, say: fn(Str) fails E) {
   logs_end = findings.logs_end else return say("The logs are empty.")
   pages = findings.broken_pages
   say("Logs end:          {timestamp(logs_end)}")
@@ -22,11 +23,18 @@ fn each_line<E>(findings: Report, say: fn(Str) fails E) {
     say("Views not judged:  {amount(findings.unknown_views)}, with no earlier rendering logged")
   }
 
-  for page in pages {
+  for page in pages[..(cut?.pages_shown else pages.size)] {
     say("")
     write_page(page, logs_end, say)
   }
 
+  if cut is some(Cut { pages_not_shown, views_not_shown, .. }) {
+    views = amount_of(views_not_shown, "affected view")
+    say("")
+    say("Not shown: {counted(pages_not_shown, "more page")}, with {views}")
+  }
+
+  // These lists are never cut, since a page that was left off them would stay broken.
   if pages.any(page => page.refresh == :would_mend) {
     say("")
     say("Refresh now:")

@@ -39,7 +39,7 @@ pub Views is Json { tag = :untagged }
 pub Report is Json { writes_null = true }
 pub Spell is Json { writes_null = true }
 
-fn Views.of(tally: Tally, period: Period?) -> Views {
+pub fn Views.of(tally: Tally, period: Period?) -> Views {
   Period { length } = period else return :exact(tally.least)
   :bounded(Figures { least: tally.least, estimate: tally.estimate(length), most: tally.most })
 }
