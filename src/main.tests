@@ -849,6 +849,40 @@ test "the steady seeds reach the rarer figures" {
   )
 }
 
+// A history has five pages, so this tries every place for the cut.
+fn expect_the_model_agrees_on_top(history: History, options: Str = "", period: Duration? = none) {
+  world = World.after(history, period)
+  scenarios.run(main, autostart: false, () => {
+    for (name, contents) in history.logs() { write_file("logs/{name}", contents) }
+
+    for top in 1..=5 {
+      result = run_command("report logs --top {top}{options}")
+      if ends_too_late(world.report()) {
+        expect result.exit_code == 1 and result == run_command("report logs{options}")
+      } else {
+        expect result == CommandResult { stdout: world.text(top) }
+      }
+    }
+  })
+}
+
+test "matches the model with --top" (events: List<Event>, seed: u64) with scenarios {
+  expect_the_model_agrees_on_top(History.of(events, seed))
+}
+
+test "matches the model in a busy wiki with --top and a period" (seed: u64, choice: u8)
+    with scenarios {
+  (option, period) = periods[Int(choice) % periods.size]
+  expect_the_model_agrees_on_top(History.busy(seed), " --period {option}", period)
+}
+
+test "matches the model on the steady seeds with --top" with scenarios {
+  seed = each(0..steady_seeds)
+  (option, period) = periods[seed % periods.size]
+  expect_the_model_agrees_on_top(History.busy(u64(seed)))
+  expect_the_model_agrees_on_top(History.busy(u64(seed)), " --period {option}", period)
+}
+
 fn has_lost_its_count(views: Str) -> Bool {
   views.lines()[0].strip_prefix("time,page,") is some(column) and column != "count"
 }

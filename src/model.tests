@@ -280,8 +280,17 @@ fn spell_lines(spell: Spell, end: Moment) -> List<Text> {
   lines
 }
 
+fn World.not_shown_line(self, pages: [BrokenPage]) -> Text {
+  views = @views_of(
+    pages.sum(page => best_guess(page.affected_views)),
+    (viewed, sight) => pages.any(page => page.title == viewed) and sight is :spell(_),
+  )
+  more: Text = if pages.size == 1 { "1 more page" } else { "{amount(pages.size)} more pages" }
+  "Not shown: {more}, with {view_count(views, "affected ")}"
+}
+
 // The text report, which is a list of paragraphs.
-pub fn World.text(self) -> Text {
+pub fn World.text(self, top: Int? = none) -> Text {
   end = @last_event else return "The logs are empty.\n"
   found = @report()
   var summary: List<Text> = [
@@ -299,15 +308,17 @@ pub fn World.text(self) -> Text {
   var paragraphs: List<List<Text>> = [summary]
   var ready: List<Text> = ["Refresh now:"]
   var waiting: List<Text> = ["Refresh once these faults are mended:"]
-  for page in found.broken_pages {
+  var not_shown = List<BrokenPage>()
+  for rank, page in found.broken_pages {
     var lines: List<Text> = ["{page.title}: {view_count(page.affected_views, "affected ")}"]
     for spell in page.spells { lines.append(spell_lines(spell, end)) }
 
-    paragraphs.push(lines)
+    if top is some(n) and rank >= n { not_shown.push(page) } else { paragraphs.push(lines) }
     if page.refresh == :would_mend { ready.push("  {page.title}") }
     waiting.append(page.blocked_by.map(cause => cause_line("  ", cause)))
   }
 
+  if not_shown.size > 0 { paragraphs.push([@not_shown_line(not_shown)]) }
   if ready.size > 1 { paragraphs.push(ready) }
   if waiting.size > 1 { paragraphs.push(waiting) }
   paragraphs.map(lines => lines.map(line => "{shown(line)}\n").join("")).join("\n")
