@@ -53,6 +53,20 @@ expect_equal "hourly summary" "$(sed -n '4,5p' report | tr -d , | tr -s ' \n' ' 
   "Views affected: about $((pages * 19 / 8)) ($((pages * 2)) to $((pages / 4 * 11))) of $((pages * 10)) Views not judged: about $((pages / 2)) (0 to $pages) with no earlier rendering logged "
 expect_equal "hourly pages" "$(grep -c ': about 8 (7 to 8) affected views$' report)" $((pages / 4))
 
+# The top quarter are those with seven views, which are also the ones to refresh. So without the
+# other quarter's four lines each, the report is the same.
+"$PROGRAM" report logs --period 1h --top $((pages / 4)) > top
+sed "$((pages + 6)),$((pages * 2 + 5))d" report > expected
+sed "$((pages + 6)),$((pages + 7))d" top | cmp - expected
+expect_equal "hourly pages not shown" "$(sed -n "$((pages + 7))p" top | tr -d ,)" \
+  "Not shown: $((pages / 4)) more pages with about $((pages / 2)) ($((pages / 4)) to $((pages / 4 * 3))) affected views"
+"$PROGRAM" report logs --period 1h --top 1000000000 | cmp - report
+
+"$PROGRAM" report logs --top 1 > top
+expect_equal "pages not shown" "$(grep '^Not shown' top | sed -E 's/,([0-9]{3})/\1/g')" \
+  "Not shown: $((pages / 2 - 1)) more pages, with $((affected - 7)) affected views"
+expect_equal "commas" "$(grep '^Not shown' top | grep -cE '[0-9]{4}')" 0
+
 "$PROGRAM" renderings logs > listing
 expect_equal "faulty renderings" "$(grep -c ',Core,2,faulty,' listing)" $((pages / 2))
 
