@@ -4,9 +4,10 @@ import ./periods { Counts }
 import ./wiki { PageId, Wiki }
 
 // The time in question, for each of the report's counts.
-pub type Scope =
+pub spec type Scope =
   | broken
   | broken_page(PageId)
+  | broken_among(titles: List<Text>)
   | spell(page: PageId, from: Moment, until: Moment?)
   | not_judged
 
@@ -15,6 +16,8 @@ pub spec fn is_in(wiki: Wiki, scope: Scope, title: Text, moment: Moment) -> Bool
   match scope {
     :broken => wiki.find(title) is some(page) and was_broken(wiki, page, moment)
     :broken_page(page) => wiki.find(title) == page and was_broken(wiki, page, moment)
+    :broken_among(titles) =>
+      titles.has(title) and wiki.find(title) is some(page) and was_broken(wiki, page, moment)
     :spell(page, from, until) =>
       wiki.find(title) == page and from <= moment and not (until is some(end) and end <= moment)
     :not_judged => not (wiki.find(title) is some(page)

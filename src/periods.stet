@@ -45,6 +45,10 @@ pub spec fn Counts.plus(self, count: Int, inside: Int, length: Duration) -> Coun
   }
 }
 
+pub spec fn Counts.plus_all(self, other: Counts) -> Counts {
+  Counts { least: @least + other.least, most: @most + other.most, weight: @weight + other.weight }
+}
+
 // Whether this is the whole number nearest to the exact estimate, with halves rounded up.
 pub spec fn Counts.rounds_to(self, estimate: Int, length: Duration) -> Bool {
   (2 * estimate - 1) * length.micros() <= 2 * @weight < (2 * estimate + 1) * length.micros()
@@ -61,6 +65,8 @@ pub fn Tally.add(edit self, count: Int, inside: Duration, length: Duration) {
 
 // Counts another tally's rows too, which mustn't be among this one's.
 pub fn Tally.add_all(edit self, other: Tally) {
+  claim @counts() == (old self).counts().plus_all(other.counts())
+
   @least += other.least
   @most += other.most
   @weight += other.weight

@@ -282,7 +282,7 @@ fn causes(history: Wiki, faults: [Fault]) -> List<Cause> {
   })
 }
 
-proof fn figures_are_right(assessed: Incident, scope: Scope, tally: Tally) {
+pub proof fn figures_are_right(assessed: Incident, scope: Scope, tally: Tally) {
   require tally.counts()
     == counts_of(assessed.wiki, scope, assessed.view_log, row_length(assessed.period))
   claim are_views_of(assessed, scope, Views.of(tally, assessed.period))
