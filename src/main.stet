@@ -39,12 +39,14 @@ fn print_report(folder: Path, options: Reporting) {
     Log.line("breakage: warning: {system.unquoted_line(warning)}")
   }
 
+  // The incident isn't used after this, so that its memory is free for the output.
   findings = Report.of(reading.incident)
+  cut = Cut.of(reading.incident, findings, options.top)
   io.with_stdout(add => if options.json {
     add(json.encode(findings))
     add("\n")
   } else {
-    prose.write(findings, Cut.of(reading.incident, findings, options.top), add)
+    prose.write(findings, cut, add)
   })
 }
 
