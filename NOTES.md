@@ -39,5 +39,6 @@
 - Spells, chains and which pages need a refresh don't depend on the period.
 - The report lists pages with the most affected views first, by their rounded estimate if there's a period, and then by title. The pages to refresh are in the same order. `renderings` goes by title, and then by time. Titles are ordered by their bytes.
 - The N of `--top` may have leading zeros, but no sign, space or separator. `renderings` has no `--top`.
+- If `--top` or `--period` is given twice, only the last is read.
 - The estimate for the pages not shown comes from their rows, and not from the pages' rounded estimates or the rounded total.
 - The text report shows control characters in a name as U+FFFD. JSON and CSV keep names exactly.
