@@ -37,3 +37,51 @@ Each of these follows from a rule or a limit in README.md or NOTES.md, but could
    also says that rows may be in any order. Should such a tie get a warning?
 5. **`--top` doesn't bound the report's length,** which is the open question in NOTES.md. With a
    million pages still broken, `--top 100` prints 59 MB, nearly all of it the list to refresh.
+
+## 2027-01-09, second review, at 9ad914a
+**One bug found, in the memory that `--top` takes.** No answer was wrong by the rules.
+
+### Bug: with `--top`, 16 MB of logs take 14 GB, for pages that aren't shown
+**Input.** A bot spoils 20 flag templates an hour for ten hours, and then they're all mended. All times
+are on one day, and views.csv has only its header.
+- inclusions.csv: at 00:00, `Template:Nav` adds `Template:Flag 0` to `Template:Flag 199`, and each of
+  `Page 0` to `Page 39999` adds `Template:Nav`.
+- revisions.csv: flag i gets revision `1`, `faulty`, at hour 1 + i mod 10, and `2`, `clean`, at 11:00.
+- renderings.csv: every page is rendered at 01:30, 02:30 and so on, up to 11:30.
+
+Run `report FOLDER --top 1`.
+
+**The right answer** is a report of 88 kB, made without keeping the chains of the other 39,999 pages.
+README.md says that "a rendering's chains aren't kept unless they're shown", and `--top` is meant for
+wide incidents. No page needs a refresh, so the open question in NOTES.md plays no part.
+
+**What it did.** It printed the report, at a peak of 14,804 MiB. With 10,000 pages it took 3,703 MiB.
+With 20,000 it took 7,404 MiB, just as much as for the full report of 1.8 GB. At that rate 70,000 pages
+would need over 24 GiB, which I didn't run. With only flag 0 faulty, the 40,000 pages take 48 MiB.
+README.md's sentence is older than `--top`, so the owner could choose to change that instead.
+
+### What was tried
+- The whole text report against a new model, on 2,000 random sets of logs, with and without `--period`
+  and `--top`. They had times on both sides of 1970, byte order marks, and ignored cells of up to 260 kB
+  that held quotes, line breaks and text that looks like rows. All agreed.
+- About 190 more odd inputs: other line endings, short and long rows, trailing NULs, counts such as
+  `12.000`, leap seconds, and titles such as `NULL`, `--json` or Persian with a non-joiner.
+- Folders with odd names, reached through links or `..`, or with another incident inside.
+- A reader that stalls for two minutes, a non-blocking pipe, a pause of two minutes, signals, a limit on
+  file size, and closed outputs. Output that was cut short never came with exit code 0.
+- A views.csv of 4.6 GB (19 s), JSON of 2.4 GB, 100,000 columns, a cell of 300 MB, and a million
+  revisions of one template.
+- The program from before `--top` and today's, on 500,000 pages: the same bytes, at the same speed.
+
+### For the owner to decide
+1. **Two stray quotes swallow the rows between them.** Put `"` before `Lyon` in the 10:45 row of the
+   example's renderings.csv, and after `Seine` in its last row. Four rows become one title, so the report
+   has 1 page broken and not 3, with no warning. It works in an ignored column too: a note of `"Tidy up`
+   on revision 100 and `Resize to 12"` on 101 hides the fault. That's valid CSV, and one stray quote is
+   refused, but it comes near to rule 7. Should a cell with a line break get a warning?
+2. **A renderings.csv that ends before the other logs can give an all-clear.** Keep only the header and
+   first three rows of the example's. The report says `Logs end: 2026-03-01T12:00:00Z` and
+   `Pages broken: 0 of 3 rendered`, though the last rendering it knows was an hour before the fault.
+   Should it say where each log ends?
+3. **Rows that are added to a log while it's being read are left out,** with no warning. The report is
+   of the file as it was before. README.md only says that such a log can have a count cut short.
