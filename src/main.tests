@@ -116,6 +116,86 @@ test "whatever their column is called, counts are never dropped without a word" 
   })
 }
 
+fn example_log(name: Str) -> Text {
+  (_, contents) = example.first_where(((each, _)) => each == name) else panic("no such example")
+  contents.utf8_lossy()
+}
+
+fn unused(revision: Str, template: Str) -> Text {
+  "breakage: warning: no rendering used faulty revision {revision} of {template} "
+    + "(check its title, and where the renderings end)\n"
+}
+
+test "a title that's spelled differently doesn't give a silent all-clear" with scenarios {
+  stdout = """
+    Logs end:          2026-03-01T12:00:00Z
+    Pages broken:      0 of 4 rendered
+    Still broken:      0
+    Views affected:    0 of 2,066
+    Views not judged:  5, with no earlier rendering logged
+
+    """
+  stderr = unused("101", "template:Flag") + unused("205", "template:Map")
+  with_example(() => {
+    write_file("logs/revisions.csv", example_log("revisions.csv").replace("Template:", "template:"))
+    expect run_command("report logs") == CommandResult { stdout, stderr }
+    expect run_command("renderings logs").stderr == ""
+  })
+}
+
+test "renderings that end too soon don't give a silent all-clear" with scenarios {
+  stdout = `{"logs_end":"2026-03-01T12:00:00.000Z","rendered_pages":3,"views":2066,`
+    + `"affected_views":0,"unknown_views":6,"broken_pages":[]}`
+    + "\n"
+  stderr = unused("101", "Template:Flag") + unused("205", "Template:Map")
+  with_example(() => {
+    write_file("logs/renderings.csv", example_log("renderings.csv").lines()[..4].join("\n") + "\n")
+    expect run_command("report logs --json") == CommandResult { stdout, stderr }
+  })
+}
+
+test "an unused faulty revision is named even if another of its template was used" with scenarios {
+  more = """
+    2026-03-01T11:01:00Z,Template:Flag,7003,faulty
+    2026-03-01T11:02:00Z,Template:Flag,102,clean
+
+    """
+  with_example(() => {
+    write_file("logs/revisions.csv", example_log("revisions.csv") + more)
+    expect run_command("report logs") == CommandResult {
+      stdout: example_report.utf8_lossy(),
+      stderr: unused("7003", "Template:Flag"),
+    }
+  })
+}
+
+test "a refresh that's only advised doesn't use a revision" with scenarios {
+  with_example(() => {
+    write_file(
+      "logs/revisions.csv",
+      example_log("revisions.csv") + "{noon},Template:Map,206,faulty\n",
+    )
+    result = run_command("report logs")
+    expect result.stdout.ends_with("  Seine > Template:Map, revision 206\n")
+    expect result.stderr == unused("206", "Template:Map")
+  })
+}
+
+test "a warning is one whole line, whatever a name holds" with scenarios {
+  (given, written) = each<(Text, Text)>(
+    ("\"A\r\n\u{1b}[2JB\"", `A\x0d\x0a\x1b[2JB`),
+    ("A\u{85}\u{2028}B", `A\xc2\x85\xe2\x80\xa8B`),
+    ("x".repeat(100_000), "x".repeat(100_000)),
+  )
+  with_example(() => {
+    write_file(
+      "logs/revisions.csv",
+      "time,template,revision,status\n{noon},{given},{given},faulty\n",
+    )
+    expect run_command("report logs").stderr == unused(written, written)
+  })
+}
+
 test "a title can't control the terminal or forge a line" with scenarios {
   title = "\"A\u{1b}[2J\nB\""
   with_example(() => {
