@@ -1,7 +1,7 @@
 // These tests run the real main on a simulated machine, which starts with the logs in example/.
 import server/scenarios { CommandResult, main_host, run_command, write_file }
 import ./histories { Event, History, cell, periods }
-import ./model { World }
+import ./model { World, escaped }
 import ./report { Views }
 
 const example = embed "../example/"
@@ -836,9 +836,10 @@ fn expect_the_model_agrees(history: History) {
   scenarios.run(main, autostart: false, () => {
     for (name, contents) in history.logs() { write_file("logs/{name}", contents) }
 
-    expect run_command("report logs") == CommandResult { stdout: world.text() }
+    stderr = world.warnings()
+    expect run_command("report logs") == CommandResult { stdout: world.text(), stderr }
     expect run_command("report logs --json")
-      == CommandResult { stdout: "{json.encode(world.report())}\n" }
+      == CommandResult { stdout: "{json.encode(world.report())}\n", stderr }
     expect run_command("renderings logs") == CommandResult { stdout: world.listing(history.titles) }
   })
 }
@@ -872,6 +873,25 @@ test "the steady seeds reach the rarer parts of a report" {
   expect spells.any(spell => spell.stages.any(stage => stage.faults.size > 2))
 }
 
+// This goes by what the two commands print, and not by the model.
+test "each faulty revision is in a listed rendering or in a warning, and never both" (seed: u64)
+    with scenarios {
+  history = History.busy(seed)
+  scenarios.run(main, autostart: false, () => {
+    for (name, contents) in history.logs() { write_file("logs/{name}", contents) }
+
+    listing = run_command("renderings logs").stdout
+    warnings = run_command("report logs --top 1").stderr
+    for event in history.events {
+      :save(number) = event.action else continue
+      (title, revision) = (history.title(event.page), event.revision(number))
+      is_listed = listing.contains(",{cell(title)},{cell(revision.name)},faulty,")
+      is_named = warnings.contains(unused(revision.name, escaped(title)))
+      expect Int(is_listed) + Int(is_named) == Int(revision.status == "faulty")
+    }
+  })
+}
+
 const end_of_9999 = Moment.from_seconds(253_402_300_799) + 999_999us
 
 fn ends_too_late(found: Report) -> Bool { found.logs_end is some(end) and end > end_of_9999 }
@@ -887,8 +907,9 @@ fn expect_the_model_agrees_on_periods(history: History, option: Str, period: Dur
       expect as_text == as_json and as_text.exit_code == 1 and as_text.stdout == ""
       expect as_text.stderr.ends_with(": the row's period ends after the year 9999\n")
     } else {
-      expect as_text == CommandResult { stdout: world.text() }
-      expect as_json == CommandResult { stdout: "{json.encode(world.report())}\n" }
+      stderr = world.warnings()
+      expect as_text == CommandResult { stdout: world.text(), stderr }
+      expect as_json == CommandResult { stdout: "{json.encode(world.report())}\n", stderr }
     }
   })
 }
@@ -940,7 +961,7 @@ fn expect_the_model_agrees_on_top(history: History, options: Str = "", period: D
       if ends_too_late(world.report()) {
         expect result.exit_code == 1 and result == run_command("report logs{options}")
       } else {
-        expect result == CommandResult { stdout: world.text(top) }
+        expect result == CommandResult { stdout: world.text(top), stderr: world.warnings() }
       }
     }
   })

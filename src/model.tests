@@ -31,6 +31,9 @@ pub type World {
   affected_views: Int = 0,
   unknown_views: Int = 0,
   last_event: Moment? = none,
+  // Each is a template and the name of its revision.
+  saved_faults: Set<(Text, Text)> = Set(),
+  rendered_faults: Set<(Text, Text)> = Set(),
 }
 
 pub fn World.after(history: History, period: Duration? = none) -> World {
@@ -42,7 +45,13 @@ pub fn World.after(history: History, period: Duration? = none) -> World {
     for event in now {
       edit page = world.pages[history.title(event.page)]
       match event.action {
-        :save(number) => page.revision = event.revision(number)
+        :save(number) => {
+          revision = event.revision(number)
+          page.revision = revision
+          if revision.status == "faulty" {
+            world.saved_faults.add((history.title(event.page), revision.name))
+          }
+        }
         :include(template) => _ = page.includes.add(history.title(template))
         :exclude(template) => _ = page.includes.swap_remove(history.title(template))
         :render | :view(_) => {}
@@ -143,6 +152,8 @@ fn World.render(edit self, title: Str, now: Moment) {
   }
 
   faults = @faults(title)
+  for fault in faults { @rendered_faults.add((fault.template, fault.revision)) }
+
   edit page = @pages[title]
   before = replace(edit page.shown, faults) else []
   if faults == before { return }
@@ -322,4 +333,19 @@ pub fn World.text(self, top: Int? = none) -> Text {
   if ready.size > 1 { paragraphs.push(ready) }
   if waiting.size > 1 { paragraphs.push(waiting) }
   paragraphs.map(lines => lines.map(line => "{shown(line)}\n").join("")).join("\n")
+}
+
+pub fn escaped(line: Str) -> Text { line.replace("\n", `\x0a`).replace("\r", `\x0d`) }
+
+// What `report` prints on standard error, with any options.
+pub fn World.warnings(self) -> Text {
+  var text = ""
+  saved = @saved_faults.keys()
+  for (template, name) in saved.sorted_by(fault => (byte_order(fault.0), byte_order(fault.1))) {
+    if @rendered_faults.has((template, name)) { continue }
+    text.add("breakage: warning: no rendering used faulty revision {name} of {escaped(template)}")
+    text.add(" (check its title, and where the renderings end)\n")
+  }
+
+  text
 }
