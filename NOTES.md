@@ -14,6 +14,7 @@
 8. With `--period`, wherever in their periods the views really fell, each true count lies between its least and its most, and so does the estimate. Neither bound could be any tighter.
 9. With `--top`, a page that's shown reads exactly as it does in the full report, and the figures at the head count every page.
 10. With `--top` and no period, the affected views of the pages shown and of those not shown add up to the total.
+11. When `report` succeeds, with any options, each faulty revision either went into a logged rendering or is named in a warning, and never both.
 
 ## Other rules
 - Within one instant, edits and changes to inclusions come first, then renderings, then views. Times within one microsecond are one instant, so with logs in nanoseconds, an edit counts for a rendering that came just before it.
@@ -24,6 +25,7 @@
 - A rendering expands every template afresh. A template's own stored rendering plays no part.
 - If a faulty rendering follows another, the spell goes on, even if the fault is a different one.
 - A revision's name belongs to its template. It may be given again, as for a revert, but not as both faulty and clean.
+- An unused faulty revision gets one warning, however many rows give it, even if another replaced it within the same instant. If it's given again, one use at any time is enough.
 - Adding an inclusion that stands, or removing one that doesn't, changes nothing. One `remove` undoes any number of `add` rows.
 - Renderings of a page at the same instant are one rendering. Repeated rows of views all count.
 - A `count` is a whole number from 0 up, and can't be blank. Logs whose views add up to more than 2^63 - 1 are refused.
@@ -41,4 +43,4 @@
 - The N of `--top` may have leading zeros, but no sign, space or separator. `renderings` has no `--top`.
 - If `--top` or `--period` is given twice, only the last is read.
 - The estimate for the pages not shown comes from their rows, and not from the pages' rounded estimates or the rounded total.
-- The text report shows control characters in a name as U+FFFD. JSON and CSV keep names exactly.
+- The text report shows control characters in a name as U+FFFD. JSON and CSV keep names exactly. Warnings and errors escape them, as in `\x0a`, apart from tabs.

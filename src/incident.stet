@@ -16,7 +16,8 @@ pub type Incident {
   pub readonly wiki: Wiki,
   pub readonly period: Period?,
   pub readonly spells: List<Spells>,  // One for each of the wiki's pages.
-  pub readonly ends_at: Moment?,      // The last event or end of a row of views, if there's any.
+  pub readonly used_faults: Set<(PageId, Text)>,  // The faulty revisions that any rendering used.
+  pub readonly ends_at: Moment?,  // The last event or end of a row of views, if there's any.
   pub readonly views: Count = 0,
   pub readonly affected_views: Tally = Tally {},
   // Views of a page before its first logged rendering, which may have shown anything.
@@ -113,14 +114,15 @@ pub spec fn leave_out_no_rendering(wiki: Wiki, page: PageId, spells: Spells) -> 
   }
 }
 
-fn spells_of(wiki: Wiki, page: PageId) -> Spells {
+// Adds the faulty revisions that the page's renderings used to `used_faults`.
+fn spells_of(wiki: Wiki, page: PageId, edit used_faults: Set<(PageId, Text)>) -> Spells {
   claim are_true_spells(wiki, page, result)
   claim have_true_faults(wiki, page, result)
   claim leave_out_no_rendering(wiki, page, result)
   claim result.views == Tally {} and every spell in result.list { spell.has_no_views() }
 
   times = wiki.pages[page].rendered_at
-  var replay = Replay.new()
+  var replay = Replay.new(), previous = List<Fault>()
   for done, at in times {
     invariant replay.renderings.size == done
     invariant every i, rendering in replay.renderings {
@@ -129,7 +131,13 @@ fn spells_of(wiki: Wiki, page: PageId) -> Spells {
         and rendering.is_faulty() == reaches_fault(wiki, page, rendering.at)
     }
 
-    replay.add(Rendering { at, faults: faults_of(wiki, page, at) })
+    rendering = Rendering { at, faults: faults_of(wiki, page, at) }
+    replay.add(rendering)
+    if rendering.faults != previous {
+      for fault in rendering.faults { used_faults.add((fault.template(), fault.revision)) }
+
+      previous = rendering.faults
+    }
   }
 
   prove every moment: Moment {
@@ -143,14 +151,15 @@ fn spells_of(wiki: Wiki, page: PageId) -> Spells {
 pub fn Incident.of(take wiki: Wiki, period: Period? = none) -> Incident {
   claim identical(result.wiki, old wiki) and result.period == period and result.view_log.size == 0
 
-  spells = List.filled_by(wiki.pages.size, page => spells_of(wiki, page))
+  var used_faults = Set<(PageId, Text)>()
+  spells = List.filled_by(wiki.pages.size, page => spells_of(wiki, page, edit used_faults))
   prove every page, found in spells {
     have_true_views(wiki, page, found, [], row_length(period))
   } by {
     no_views_at_first(wiki, page, found, row_length(period))
   }
 
-  Incident { ends_at: wiki.ends_at, spells, wiki, period }
+  Incident { ends_at: wiki.ends_at, spells, used_faults, wiki, period }
 }
 
 // The views add up to more than an Int holds.

@@ -93,8 +93,8 @@ pub fn read_wiki(folder: Path) -> Wiki {
   builder.finish()
 }
 
-// The warning is about logs that were accepted, but may not mean what they were taken to.
-pub data Reading { incident: Incident, warning: Text? }
+// The warnings are about logs that were accepted, but may not mean what they were taken to.
+pub data Reading { incident: Incident, warnings: List<Text> }
 
 pub fn read_incident(folder: Path, period: Period?) -> Reading {
   claim if succeeds { each_row never failed and Incident.add_views never failed }
@@ -119,7 +119,9 @@ pub fn read_incident(folder: Path, period: Period?) -> Reading {
     }
   })
 
-  Reading { incident: assessed, warning: warning_about_counts(header) }
+  var warnings = List<Text>()
+  if warning_about_counts(header) is some(warning) { warnings.push(warning) }
+  Reading { incident: assessed, warnings }
 }
 
 // Without a count, any column that's ignored may be the counts under another name.

@@ -9,6 +9,7 @@ import ./logs { BadLog }
 import ./periods { Period }
 import ./prose
 import ./report { Report }
+import ./unused { unused_faults }
 
 // Reconstructs when pages displayed a faulty template. FOLDER holds revisions.csv, inclusions.csv,
 // renderings.csv and views.csv.
@@ -33,11 +34,25 @@ Renderings is cli.Cli { page as "--page TITLE" }
 
 data NeverRendered { title: Text }
 
+const batch_bytes = 64 << 10
+
+// Writes a line for each cause. There may be one for each row of a log, so they go out in batches.
+// If they can't be written, there's nowhere left to say so.
+fn warn<T>(causes: [T], describe: fn(T) -> Text) {
+  var batch = ""
+  for index, cause in causes {
+    batch.add("breakage: warning: {system.unquoted_line(describe(cause)).unquoted()}\n")
+    if batch.size >= batch_bytes or index == causes.size - 1 {
+      _ = Stderr.write(batch)
+      batch.clear()
+    }
+  }
+}
+
 fn print_report(folder: Path, options: Reporting) {
   reading = logs.read_incident(folder, options.period)
-  if reading.warning is some(warning) {
-    Log.line("breakage: warning: {system.unquoted_line(warning)}")
-  }
+  warn(reading.warnings, warning => warning)
+  warn(unused_faults(reading.incident), fault => fault.warning())
 
   // The incident isn't used after this, so that its memory is free for the output.
   findings = Report.of(reading.incident)

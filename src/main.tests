@@ -1,5 +1,5 @@
 // These tests run the real main on a simulated machine, which starts with the logs in example/.
-import server/scenarios { CommandResult, main_host, run_command, write_file }
+import server/scenarios { CommandResult, main_host, read_file, run_command, write_file }
 import ./histories { Event, History, cell, periods }
 import ./model { World, escaped }
 import ./report { Views }
@@ -988,6 +988,21 @@ fn has_lost_its_count(views: Str) -> Bool {
   views.lines()[0].strip_prefix("time,page,") is some(column) and column != "count"
 }
 
+// The warnings for the faulty revisions in a log with no quotes that `renderings` doesn't list.
+fn unused_in(revisions: Str) -> Text {
+  listing = run_command("renderings logs").stdout
+  var faults = List<(Text, Text)>()
+  for line in revisions.lines() {
+    [_, template, name, "faulty"] =
+      line.split(',').map(text => text.trim_chars(" ").trim_chars("\t")) else continue
+    if not listing.contains(",{template},{name},faulty,") { faults.push((template, name)) }
+  }
+
+  faults.sorted().map(((template, name)) => unused(as_logged(name), as_logged(template))).join("")
+}
+
+fn as_logged(name: Str) -> Text { system.unquoted_line(name).unquoted() }
+
 test "a damaged log gives a report or a refusal, and never a crash" (
   file: u8,
   position: u16,
@@ -1003,10 +1018,11 @@ test "a damaged log gives a report or a refusal, and never a crash" (
     result = run_command("report logs")
     if result.exit_code == 0 {
       expect result.stdout.starts_with("Logs end:")
+      last = unused_in(read_file("logs/revisions.csv") else panic("the test wrote that log"))
       if name == "views.csv" and has_lost_its_count(damaged.utf8_lossy()) {
-        expect result.stderr.starts_with(no_count) and result.stderr.lines().size == 1
+        expect result.stderr.starts_with(no_count) and result.stderr.cut('\n').1 == last
       } else {
-        expect result.stderr == ""
+        expect result.stderr == last
       }
     } else {
       expect result.exit_code == 1 and result.stdout == ""
