@@ -196,6 +196,89 @@ test "a warning is one whole line, whatever a name holds" with scenarios {
   })
 }
 
+fn cut_off(name: Str) -> Text {
+  "breakage: warning: {name} doesn't end with a line break, so it may be cut off\n"
+}
+
+fn cut_the_log(name: Str, bytes: Int) {
+  whole = example_log(name)
+  write_file("logs/{name}", whole[..whole.size - bytes])
+}
+
+test "a log that's cut off in a row is still read, with a warning" with scenarios {
+  stdout = """
+    Logs end:          2026-03-01T12:00:00Z
+    Pages broken:      2 of 4 rendered
+    Still broken:      1
+    Views affected:    1,290 of 2,066
+    Views not judged:  6, with no earlier rendering logged
+
+    Paris: 1,250 affected views
+      Broken from 2026-03-01T10:05:00Z until 2026-03-01T11:20:00Z (1h 15m), 1,250 views
+        2026-03-01T10:05:00Z  Paris > Template:Capitals > Template:Flag, revision 101
+        2026-03-01T10:30:00Z  Paris > Template:City > Template:Flag, revision 101
+
+    Lyon: 40 affected views
+      Broken since 2026-03-01T10:45:00Z (1h 15m so far), 40 views
+        2026-03-01T10:45:00Z  Lyon > Template:City > Template:Flag, revision 101
+
+    Refresh now:
+      Lyon
+
+    """
+  with_example(() => {
+    cut_the_log("renderings.csv", 3)
+    expect run_command("report logs")
+      == CommandResult { stdout, stderr: cut_off("renderings.csv") + unused("205", "Template:Map") }
+
+    // Asking for the lost page isn't a mistake in a log, and the warning says why it's missing.
+    expect run_command("renderings logs --page Seine") == CommandResult {
+      exit_code: 1,
+      stderr: cut_off("renderings.csv") + "breakage: renderings.csv has no page called Seine\n",
+    }
+  })
+}
+
+test "`renderings` warns of the logs that it reads, and so not of the views" with scenarios {
+  stdout = """
+    time,page,template,revision,status,included_by
+    2026-03-01T11:40:00Z,Seine,Seine,,unknown,
+    2026-03-01T11:40:00Z,Seine,Template:Map,205,faulty,Seine
+
+    """
+  with_example(() => {
+    cut_the_log("inclusions.csv", 1)
+    cut_the_log("views.csv", 1)
+    expect run_command("renderings logs --page Seine")
+      == CommandResult { stdout, stderr: cut_off("inclusions.csv") }
+  })
+}
+
+test "warnings come in order, even for lone headers, and never with a mistake" with scenarios {
+  with_example(() => {
+    cut_the_log("revisions.csv", 1)
+    write_file("logs/inclusions.csv", "time,page,change,template")
+    write_file("logs/renderings.csv", "time,page")
+    write_file("logs/views.csv", "time,page,hits")
+    result = run_command("report logs")
+    expect result.exit_code == 0
+    expect result.stderr
+      == [
+        cut_off("revisions.csv"),
+        cut_off("inclusions.csv"),
+        cut_off("renderings.csv"),
+        cut_off("views.csv"),
+        "{no_count} Ignored: \"hits\"\n",
+        unused("101", "Template:Flag"),
+        unused("205", "Template:Map"),
+      ].join("")
+
+    write_file("logs/views.csv", "time,page,count\n{noon},Lyon,")
+    expect run_command("report logs")
+      == refused("views.csv: line 2: count: is empty, but must be a whole number")
+  })
+}
+
 test "a title can't control the terminal or forge a line" with scenarios {
   title = "\"A\u{1b}[2J\nB\""
   with_example(() => {
