@@ -923,7 +923,8 @@ fn expect_the_model_agrees(history: History) {
     expect run_command("report logs") == CommandResult { stdout: world.text(), stderr }
     expect run_command("report logs --json")
       == CommandResult { stdout: "{json.encode(world.report())}\n", stderr }
-    expect run_command("renderings logs") == CommandResult { stdout: world.listing(history.titles) }
+    expect run_command("renderings logs")
+      == CommandResult { stdout: world.listing(history.titles), stderr: world.listing_warnings() }
   })
 }
 
@@ -1067,6 +1068,22 @@ test "matches the model on the steady seeds with --top" with scenarios {
   expect_the_model_agrees_on_top(History.busy(u64(seed)), " --period {option}", period)
 }
 
+test "wherever in a row a log is cut off, it's refused or there's a warning" with scenarios {
+  name = each("revisions.csv", "inclusions.csv", "renderings.csv", "views.csv")
+  whole = example_log(name)
+  with_example(() => {
+    for size in 0..=whole.size {
+      write_file("logs/{name}", whole[..size])
+      result = run_command("report logs")
+      if result.exit_code == 0 {
+        expect result.stderr.contains(cut_off(name)) == not whole[..size].ends_with("\n")
+      } else {
+        expect result.stderr.starts_with("breakage: {name}: ") and result.stderr.lines().size == 1
+      }
+    }
+  })
+}
+
 fn has_lost_its_count(views: Str) -> Bool {
   views.lines()[0].strip_prefix("time,page,") is some(column) and column != "count"
 }
@@ -1102,10 +1119,12 @@ test "a damaged log gives a report or a refusal, and never a crash" (
     if result.exit_code == 0 {
       expect result.stdout.starts_with("Logs end:")
       last = unused_in(read_file("logs/revisions.csv") else panic("the test wrote that log"))
+      first = if damaged.ends_with("\n") { "" } else { cut_off(name) }
       if name == "views.csv" and has_lost_its_count(damaged.utf8_lossy()) {
-        expect result.stderr.starts_with(no_count) and result.stderr.cut('\n').1 == last
+        expect result.stderr.starts_with(first + no_count)
+        expect result.stderr[first.size..].cut('\n').1 == last
       } else {
-        expect result.stderr == last
+        expect result.stderr == first + last
       }
     } else {
       expect result.exit_code == 1 and result.stdout == ""

@@ -31,13 +31,19 @@ pub type World {
   affected_views: Int = 0,
   unknown_views: Int = 0,
   last_event: Moment? = none,
+  logs: List<(Text, Text)>,
   // Each is a template and the name of its revision.
   saved_faults: Set<(Text, Text)> = Set(),
   rendered_faults: Set<(Text, Text)> = Set(),
 }
 
 pub fn World.after(history: History, period: Duration? = none) -> World {
-  var world = World { period, pages: Map.of(history.titles, title => (copy title, Page {})) }
+  var world = World {
+    period,
+    pages: Map.of(history.titles, title => (copy title, Page {})),
+    logs: history.logs(),
+  }
+
   for tick in 0..=9 {
     world.live_until(history.moment(tick))
     now = history.events.filter(event => event.tick == tick)
@@ -337,9 +343,26 @@ pub fn World.text(self, top: Int? = none) -> Text {
 
 pub fn escaped(line: Str) -> Text { line.replace("\n", `\x0a`).replace("\r", `\x0d`) }
 
+fn cut_off_lines(logs: [(Text, Text)]) -> Text {
+  logs
+    .filter(((_, contents)) => not contents.ends_with("\n"))
+    .map(
+      ((
+        name,
+        _,
+      )) => "breakage: warning: {name} doesn't end with a line break, so it may be cut off\n"
+    )
+    .join("")
+}
+
+// What `renderings` prints on standard error.
+pub fn World.listing_warnings(self) -> Text {
+  cut_off_lines(@logs.filter(((name, _)) => name != "views.csv"))
+}
+
 // What `report` prints on standard error, with any options.
 pub fn World.warnings(self) -> Text {
-  var text = ""
+  var text = cut_off_lines(@logs)
   saved = @saved_faults.keys()
   for (template, name) in saved.sorted_by(fault => (byte_order(fault.0), byte_order(fault.1))) {
     if @rendered_faults.has((template, name)) { continue }
