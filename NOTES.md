@@ -30,7 +30,7 @@
 - Renderings of a page at the same instant are one rendering. Repeated rows of views all count.
 - A `count` is a whole number from 0 up, and can't be blank. Logs whose views add up to more than 2^63 - 1 are refused.
 - If views.csv has no `count`, each row is one view. If it has other columns too, a warning on standard error names them, and the exit code is still 0.
-- A last row with no line break is read like any other.
+- A last row with no line break is read like any other, with a warning. A log that can't be read, or has a mistake, gives its error and no warning. A `--page` that was never rendered isn't such a mistake, so the warnings come before its error.
 - Columns are named in lower case. A views.csv that has `Count` in place of `count` is refused, since each row would otherwise count as one view.
 - Spaces and tabs around a cell or a column's name are dropped, even inside quotes. A space before or after the quotes is refused, and so is a blank title or revision.
 - A log has to be a plain file. A named pipe is refused, and so is a link that leads out of the folder.

@@ -49,7 +49,8 @@ spec fn has_met_no_mistake() -> Bool {
     and io.Reader.fill never failed
 }
 
-pub fn read_wiki(folder: Path) -> Wiki {
+// The warnings are about logs that were accepted, but may not mean what they were taken to.
+pub fn read_wiki(folder: Path, edit warnings: List<Text>) -> Wiki {
   claim if succeeds { each_row never failed and Builder.add_revision never failed }
 
   // No row is left out, or passed on as something else.
@@ -74,29 +75,27 @@ pub fn read_wiki(folder: Path) -> Wiki {
   }
 
   var builder = Builder.new()
-  _ = each_row<RevisionRow>(folder, "revisions.csv", row => {
+  _ = each_row<RevisionRow>(folder, "revisions.csv", edit warnings, row => {
     revision = Revision { name: row.revision, is_faulty: row.status == :faulty }
     builder.add_revision(row.time, row.template, revision) catch _ {
       fail Refusal { reason: "{row.template} revision {row.revision} is both faulty and clean" }
     }
   })
 
-  _ = each_row<InclusionRow>(folder, "inclusions.csv", row => {
+  _ = each_row<InclusionRow>(folder, "inclusions.csv", edit warnings, row => {
     builder.set_inclusion(row.time, row.page, row.template, row.change == :add)
   })
 
   _ = each_row<RenderingRow>(
     folder,
     "renderings.csv",
+    edit warnings,
     row => builder.add_rendering(row.time, row.page),
   )
   builder.finish()
 }
 
-// The warnings are about logs that were accepted, but may not mean what they were taken to.
-pub data Reading { incident: Incident, warnings: List<Text> }
-
-pub fn read_incident(folder: Path, period: Period?) -> Reading {
+pub fn read_incident(folder: Path, period: Period?, edit warnings: List<Text>) -> Incident {
   claim if succeeds { each_row never failed and Incident.add_views never failed }
 
   // Each row of views is counted once, as it was given.
@@ -108,8 +107,8 @@ pub fn read_incident(folder: Path, period: Period?) -> Reading {
     Incident.add_views(at: row.time, title: row.page, count: row.count) called
   }
 
-  var assessed = Incident.of(read_wiki(folder), period)
-  header = each_row<ViewRow>(folder, "views.csv", row => {
+  var assessed = Incident.of(read_wiki(folder, edit warnings), period)
+  header = each_row<ViewRow>(folder, "views.csv", edit warnings, row => {
     assessed.add_views(row.time, row.page, row.count) catch _ {
       fail Refusal { reason: "the views add up to more than {Int.max_value()}" }
     }
@@ -119,9 +118,8 @@ pub fn read_incident(folder: Path, period: Period?) -> Reading {
     }
   })
 
-  var warnings = List<Text>()
   if warning_about_counts(header) is some(warning) { warnings.push(warning) }
-  Reading { incident: assessed, warnings }
+  assessed
 }
 
 // Without a count, any column that's ignored may be the counts under another name.
@@ -142,8 +140,8 @@ fn describe(error: csv.RecordError) -> Text {
 }
 
 // Passes on each line with its ending. `Reader.each_line` drops that, which would turn a CR LF
-// inside a quoted title into an LF.
-fn each_whole_line<E>(path: Path, handle: fn([u8]) fails E) {
+// inside a quoted title into an LF. Returns whether the last line had one.
+fn each_whole_line<E>(path: Path, handle: fn([u8]) fails E) -> Bool {
   var input = io.reader(path), searched = 0
   while input.fill(searched + 1) > searched {
     if input.buffered()[searched..].find('\n') is some(at) {
@@ -157,12 +155,14 @@ fn each_whole_line<E>(path: Path, handle: fn([u8]) fails E) {
   }
 
   if searched > 0 { handle(input.buffered()) }
+  searched == 0
 }
 
 // Returns the names of the log's columns.
 fn each_row<T: csv.Csv + Owned>(
   folder: Path,
   name: Str,
+  edit warnings: List<Text>,
   accept: fn(T) fails Refusal,
 ) -> List<Text> {
   claim if succeeds { has_met_no_mistake() }
@@ -174,7 +174,7 @@ fn each_row<T: csv.Csv + Owned>(
   options = csv.RecordOptions { trim_cells: true, allow_missing: optional_columns }
   var rows = csv.named_line_reader(',')
   rows.max_row_bytes = system.no_limit
-  each_whole_line("{folder}/{name}", line => match rows.add_line(line) {
+  ends_whole = each_whole_line("{folder}/{name}", line => match rows.add_line(line) {
     :need_input => {}
     :invalid(kind) => fail bad_line(name, rows.error_line(), "{kind.message()}")
     :row => {
@@ -187,6 +187,10 @@ fn each_row<T: csv.Csv + Owned>(
 
   header = rows.names.map(given => copy given.trim_chars(padding))
   for column in csv.column_names<T>() { check_header(name, header, column) }
+
+  if not ends_whole {
+    warnings.push("{name} doesn't end with a line break, so it may be cut off")
+  }
 
   header
 }

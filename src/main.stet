@@ -50,13 +50,14 @@ fn warn<T>(causes: [T], describe: fn(T) -> Text) {
 }
 
 fn print_report(folder: Path, options: Reporting) {
-  reading = logs.read_incident(folder, options.period)
-  warn(reading.warnings, warning => warning)
-  warn(unused_faults(reading.incident), fault => fault.warning())
+  var warnings = List<Text>()
+  assessed = logs.read_incident(folder, options.period, edit warnings)
+  warn(warnings, warning => warning)
+  warn(unused_faults(assessed), fault => fault.warning())
 
   // The incident isn't used after this, so that its memory is free for the output.
-  findings = Report.of(reading.incident)
-  cut = Cut.of(reading.incident, findings, options.top)
+  findings = Report.of(assessed)
+  cut = Cut.of(assessed, findings, options.top)
   io.with_stdout(add => if options.json {
     add(json.encode(findings))
     add("\n")
@@ -66,7 +67,10 @@ fn print_report(folder: Path, options: Reporting) {
 }
 
 fn list_renderings(folder: Path, title: Text?) {
-  wiki = logs.read_wiki(folder)
+  var warnings = List<Text>()
+  wiki = logs.read_wiki(folder, edit warnings)
+  warn(warnings, warning => warning)
+
   pages = wiki.rendered_pages().filter(page => title is none or title == wiki.pages[page].title)
   if title is some(missing) and pages.is_empty() { fail NeverRendered { title: missing } }
 
