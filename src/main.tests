@@ -914,6 +914,48 @@ test "a mistake in a row of a page that wouldn't be shown still stops the comman
   })
 }
 
+test "a subpage that's swapped out and back is used just while it's included" with scenarios {
+  logs = Logs {
+    revisions: ["00:00:00Z,Template:Today/2,1,faulty"],
+    flagged: [],
+    renderings: [
+      "05:59:59Z,Main", "06:00:00Z,Main", "11:59:59Z,Main", "12:00:00Z,Main", "17:59:59Z,Main",
+      "18:00:00Z,Main",
+    ],
+    views: ["05:59:59Z,Main,1", "06:00:00Z,Main,10", "12:00:00Z,Main,100", "19:00:00Z,Main,1000"],
+  }
+
+  inclusions: List<Text> = [
+    "00:00:00Z,Main,add,Template:Today", "00:00:00Z,Template:Today,add,Template:Today/1",
+    "06:00:00Z,Template:Today,remove,Template:Today/1",
+    "06:00:00Z,Template:Today,add,Template:Today/2",
+    "12:00:00Z,Template:Today,remove,Template:Today/2",
+    "12:00:00Z,Template:Today,add,Template:Today/3",
+    "18:00:00Z,Template:Today,remove,Template:Today/3",
+    "18:00:00Z,Template:Today,add,Template:Today/2",
+  ]
+  expected = """
+    Logs end:          2026-03-01T19:00:00Z
+    Pages broken:      1 of 1 rendered
+    Still broken:      1
+    Views affected:    1,010 of 1,111
+
+    Main: 1,010 affected views
+      Broken from 2026-03-01T06:00:00Z until 2026-03-01T12:00:00Z (6h), 10 views
+        2026-03-01T06:00:00Z  Main > Template:Today > Template:Today/2, revision 1
+      Broken since 2026-03-01T18:00:00Z (1h so far), 1,000 views
+        2026-03-01T18:00:00Z  Main > Template:Today > Template:Today/2, revision 1
+
+    Refresh once these faults are mended:
+      Main > Template:Today > Template:Today/2, revision 1
+
+    """
+  with_logs(logs, () => {
+    write_log("inclusions", "time,page,change,template", inclusions)
+    expect run_command("report logs") == CommandResult { stdout: expected }
+  })
+}
+
 fn expect_the_model_agrees(history: History) {
   world = World.after(history)
   scenarios.run(main, autostart: false, () => {
