@@ -11,7 +11,7 @@ pub data Fault { revision: Text, chain: List<PageId> } where chain.size > 0
 pub fn Fault.template(self) -> PageId { @chain[@chain.size - 1] }
 
 pub spec fn includes(wiki: Wiki, page: Int, template: Int, moment: Moment) -> Bool {
-  0 <= page < wiki.pages.size and any inclusion in wiki.pages[page].inclusions {
+  0 <= page < wiki.pages.size and any inclusion in wiki.pages[page].inclusions_around(moment) {
     inclusion.template == template and inclusion.stands_at(moment)
   }
 }
@@ -117,7 +117,7 @@ pub fn parts_of(wiki: Wiki, page: PageId, moment: Moment) -> List<Part> {
       every part in parts { part.depth <= parts[next].depth + 1 }
     }
 
-    inclusions = wiki.pages[parts[next].page].inclusions
+    inclusions = wiki.pages[parts[next].page].inclusions_around(moment)
     proof pigeonhole_in_range(parts[..next + 1], part => Int(part.page), 0, wiki.pages.size)
     spec parts_before = parts
     for done, inclusion in inclusions {

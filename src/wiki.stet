@@ -68,6 +68,9 @@ pub fn Inclusion.stands_at(self, moment: Moment) -> Bool {
   @is_included.value_at(moment) else false
 }
 
+// Those to look through for what the page included at this moment, in order of title.
+pub fn Page.inclusions_around(self, _moment: Moment) -> [Inclusion] { @inclusions }
+
 // A page with no revision on record isn't known to be faulty.
 pub fn Page.is_faulty_at(self, moment: Moment) -> Bool {
   @revisions.value_at(moment) is some(revision) and revision.is_faulty

@@ -1,3 +1,5 @@
+import random
+
 fn second(n: Int) -> Moment { Moment.from_seconds(n) }
 
 fn Wiki.page_named(self, title: Str) -> read Page {
@@ -5,7 +7,8 @@ fn Wiki.page_named(self, title: Str) -> read Page {
 }
 
 fn Wiki.templates_at(self, title: Str, moment: Moment) -> List<Text> {
-  @page_named(title).inclusions
+  @page_named(title)
+    .inclusions_around(moment)
     .filter(inclusion => inclusion.stands_at(moment))
     .map(inclusion => @pages[inclusion.template].title)
 }
@@ -51,4 +54,36 @@ test "renderings are put in order, and those of one instant are one" {
   for at in [3, 1, 3] { builder.add_rendering(second(at), "Paris") }
 
   expect builder.finish().page_named("Paris").rendered_at == [second(1), second(3)]
+}
+
+// Each second, some templates are added or removed, or both. For a while the list may mostly grow
+// or mostly shrink, a few at a time or many at once, and templates come back.
+test "whatever a page's history, finding what it included looks at little else" (seed: u64) {
+  var rng = random.new(seed), builder = Builder.new()
+  var standing = List<Text>(), standing_at: List<List<Text>> = [[]]
+  templates = [3, 40, 1000][rng.below(3)]
+  builder.add_rendering(second(0), "Main")
+  for _ in 0..5 {
+    (adds_in_ten, batch) = (rng.below(11), [2, 4, 30][rng.below(3)])
+    for _ in 0..20 {
+      for _ in 0..rng.below(batch) {
+        is_added = rng.below(10) < adds_in_ten
+        title = standing.get(if is_added { -1 } else { rng.below(standing.size + 1) })
+          else "{rng.below(templates)}"
+        builder.set_inclusion(second(standing_at.size), "Main", title, is_added)
+        standing.retain(other => other != title)
+        if is_added { standing.push(title) }
+      }
+
+      standing_at.push(standing.sorted())
+    }
+  }
+
+  wiki = builder.finish()
+  for now, expected in standing_at {
+    for moment in [second(now), second(now + 1) - 1us] {
+      expect wiki.templates_at("Main", moment) == expected
+      expect wiki.page_named("Main").inclusions_around(moment).size <= 3 * expected.size + 4
+    }
+  }
 }
