@@ -11,9 +11,7 @@ pub data Fault { revision: Text, chain: List<PageId> } where chain.size > 0
 pub fn Fault.template(self) -> PageId { @chain[@chain.size - 1] }
 
 pub spec fn includes(wiki: Wiki, page: Int, template: Int, moment: Moment) -> Bool {
-  0 <= page < wiki.pages.size and any inclusion in wiki.pages[page].inclusions_around(moment) {
-    inclusion.template == template and inclusion.stands_at(moment)
-  }
+  0 <= page < wiki.pages.size and wiki.pages[page].includes(template, moment)
 }
 
 // Whether the chain starts at `page`, and each of its pages included the next at that moment.

@@ -1,7 +1,7 @@
 // What the rows of the logs say, in terms of titles. Only claims use this: they compare a `Wiki`
 // with the rows that it was built from.
 import ./chains { includes, is_faulty }
-import ./timeline { Change, follows, wins }
+import ./timeline { Change, follows, is_true_at, wins }
 import ./wiki { Page, PageId, Revision, Wiki }
 
 pub data Row { at: Moment, title: Text, event: Event }
@@ -65,18 +65,10 @@ pub spec fn is_as_given(page: Page, rows: [Row]) -> Bool {
 // Whether the page has each inclusion that the rows give its title, and each comes and goes as they
 // say.
 pub spec fn has_given_inclusions(page: Page, titles: [Text], rows: [Row]) -> Bool {
-  (every inclusion in page.inclusions {
-    inclusion.template < titles.size
-      and follows(
-        inclusion.is_included,
-        inclusions_in(rows, page.title, titles[inclusion.template]),
-      )
-  })
-    and every id, template in titles {
-      if inclusions_in(rows, page.title, template).size > 0 {
-        any inclusion in page.inclusions { inclusion.template == id }
-      }
-    }
+  every id: Int, moment: Moment {
+    page.includes(id, moment)
+      == (0 <= id < titles.size and is_true_at(inclusions_in(rows, page.title, titles[id]), moment))
+  }
 }
 
 // Whether every title in the rows has a page, and the wiki has all that they say and nothing else.

@@ -14,6 +14,11 @@ pub spec fn wins<T>(changes: [Change<T>], index: Int, moment: Moment) -> Bool {
   }
 }
 
+// Whether the change that wins at this moment says true.
+pub spec fn is_true_at(changes: [Change<Bool>], moment: Moment) -> Bool {
+  any i, change in changes { wins(changes, i, moment) and change.value }
+}
+
 // Whether every lookup gives the value that wins among these changes, or none before them all.
 pub spec fn follows<T>(timeline: Timeline<T>, changes: [Change<T>]) -> Bool {
   every moment: Moment {

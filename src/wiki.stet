@@ -1,22 +1,21 @@
 // The encyclopedia's history: each page's revisions, inclusions and renderings. A template is just
 // a page that another one includes.
+import ./inclusions { Inclusion, add_stretches, by_era }
 import ./rows {
   Row, has_given_inclusions, has_verdict, inclusions_in, is_as_given, is_built_from, is_end_of,
   is_rendered_in, revisions_in,
 }
-import ./timeline { Change, Timeline, follows }
+import ./timeline { Change, Timeline, follows, is_true_at }
 
 pub type PageId = Size  // A position in `Wiki.pages`.
 pub data Revision { name: Text, is_faulty: Bool }
 
-// A template that a page has included at some time, and when it did.
-pub data Inclusion { template: PageId, is_included: Timeline<Bool> }
-
 pub data Page {
   title: Text,
   revisions: Timeline<Revision>,
-  inclusions: List<Inclusion>,  // In order of title, which settles ties between chains.
-  rendered_at: List<Moment>,    // In order, with no repeats.
+  // By era. Each era's are in order of title, which settles ties between chains.
+  inclusions: Timeline<List<Inclusion>>,
+  rendered_at: List<Moment>,  // In order, with no repeats.
 }
 
 pub type Wiki {
@@ -62,14 +61,17 @@ pub fn Wiki.rendered_pages(self) -> List<PageId> {
   rendered.sorted_by(id => @pages[id].title[..])
 }
 
-pub fn Inclusion.stands_at(self, moment: Moment) -> Bool {
-  claim result == (@is_included.value_at(moment) == true)
-
-  @is_included.value_at(moment) else false
+// Those to look through for what the page included at this moment, in order of title.
+pub fn Page.inclusions_around(self, moment: Moment) -> [Inclusion] {
+  @inclusions.value_at(moment) else []
 }
 
-// Those to look through for what the page included at this moment, in order of title.
-pub fn Page.inclusions_around(self, _moment: Moment) -> [Inclusion] { @inclusions }
+// Whether the page included the template directly at that moment.
+pub spec fn Page.includes(self, template: Int, moment: Moment) -> Bool {
+  any inclusion in @inclusions_around(moment) {
+    inclusion.template == template and inclusion.stands_at(moment)
+  }
+}
 
 // A page with no revision on record isn't known to be faulty.
 pub fn Page.is_faulty_at(self, moment: Moment) -> Bool {
@@ -201,13 +203,8 @@ pub fn Builder.finish(take self) -> Wiki {
 
 fn Draft.finish(take self, titles: [Text]) -> Page {
   proved require every entry in @inclusions { entry.0 < titles.size }
-  claim every inclusion in result.inclusions {
-    inclusion.template < titles.size
-      and follows(inclusion.is_included, changes_to(old @inclusions, inclusion.template))
-  }
-
-  claim every entry in old @inclusions {
-    any inclusion in result.inclusions { inclusion.template == entry.0 }
+  claim every template: Int, moment: Moment {
+    result.includes(template, moment) == is_true_at(changes_to(old @inclusions, template), moment)
   }
 
   claim result.title == old @title and are_in_order(result.rendered_at)
@@ -216,21 +213,23 @@ fn Draft.finish(take self, titles: [Text]) -> Page {
     result.rendered_at.has(moment) == (old @rendered_at).has(moment)
   }
 
-  var inclusions = @inclusions
-    .group_by(((template, _)) => template)
-    .map((template, entries) => Inclusion {
-      template,
-      is_included: Timeline.of(entries.map(((_, change)) => change)),
-    })
-
-  prove every inclusion in inclusions {
-    inclusion.template < titles.size
-      and follows(inclusion.is_included, changes_to(old @inclusions, inclusion.template))
-  }
-
-  inclusions.sort_by(inclusion => titles[inclusion.template][..])
-
+  inclusions = by_era(stretches_by_title(@inclusions, titles))
   @rendered_at.sort()
   @rendered_at.dedup()
   Page { title: @title, revisions: Timeline.of(@revisions), inclusions, rendered_at: @rendered_at }
+}
+
+fn stretches_by_title(
+  take entries: List<(PageId, Change<Bool>)>,
+  titles: [Text],
+) -> List<Inclusion> {
+  var timelines = entries
+    .group_by(((template, _)) => template)
+    .map((template, group) => (template, Timeline.of(group.map(((_, change)) => change))))
+  timelines.sort_by(((template, _)) => titles[template][..])
+
+  var all = List<Inclusion>()
+  for (template, is_included) in take timelines { add_stretches(edit all, template, is_included) }
+
+  all
 }
