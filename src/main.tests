@@ -1,4 +1,5 @@
 // These tests run the real main on a simulated machine, which starts with the logs in example/.
+import tasks
 import server/scenarios { CommandResult, main_host, read_file, run_command, write_file }
 import ./histories { Event, History, cell, periods }
 import ./model { World, escaped }
@@ -880,6 +881,84 @@ test "a page that isn't shown is still listed if it needs a refresh" with scenar
     """
   with_example(() => {
     expect run_command("report logs --top 1") == CommandResult { stdout: before_lyon + ending }
+  })
+}
+
+// Runs the command with 2 MB of memory, and expects what it prints with no limit.
+fn expect_it_takes_little_memory(command: Str, write_logs: fn()) {
+  var expected = CommandResult {}
+  scenarios.run(main, autostart: false, () => {
+    write_logs()
+    expected = run_command(command)
+    expect expected.exit_code == 0
+  })
+
+  scenarios.run(main_in_little_memory, autostart: false, () => {
+    write_logs()
+    expect run_command(command) == expected
+  })
+}
+
+fn main_in_little_memory() -> u8 {
+  tasks.isolated(limits: tasks.Limits { memory: 2 << 20 }, () => main()) catch _ { 102 }
+}
+
+// Every page includes Nav, which includes the flags. Flag i is faulty from hour 1 + i mod `hours`,
+// and all are mended an hour after the last. Each page is rendered in every hour, up to that one.
+fn write_flags(pages: Int, flags: Int, hours: Int) {
+  var revisions = List<Text>(), inclusions = List<Text>(), renderings = List<Text>()
+  for i in 0..flags {
+    revisions.push("{(1 + i % hours).zero_pad(2)}:00:00Z,Template:Flag {i},1,faulty")
+    revisions.push("{(1 + hours).zero_pad(2)}:00:00Z,Template:Flag {i},2,clean")
+    inclusions.push("00:00:00Z,Template:Nav,add,Template:Flag {i}")
+  }
+
+  for i in 0..pages {
+    inclusions.push("00:00:00Z,Page {i},add,Template:Nav")
+    for hour in 1..=hours + 1 { renderings.push("{hour.zero_pad(2)}:30:00Z,Page {i}") }
+  }
+
+  write_log("revisions", "time,template,revision,status", revisions)
+  write_log("inclusions", "time,page,change,template", inclusions)
+  write_log("renderings", "time,page", renderings)
+  write_log("views", "time,page,count", [])
+}
+
+test "--top takes little memory for many pages with many faults" with scenarios {
+  expect_it_takes_little_memory(
+    "report logs --top 1",
+    () => write_flags(pages: 100, flags: 200, hours: 10),
+  )
+}
+
+test "the page that --top shows has each of its stages" with scenarios {
+  expected = """
+    Logs end:          2026-03-01T04:30:00Z
+    Pages broken:      3 of 3 rendered
+    Still broken:      0
+    Views affected:    21 of 121
+
+    Page 2: 9 affected views
+      Broken from 2026-03-01T01:30:00Z until 2026-03-01T04:30:00Z (3h), 9 views
+        2026-03-01T01:30:00Z  Page 2 > Template:Nav > Template:Flag 0, revision 1
+        2026-03-01T02:30:00Z  Page 2 > Template:Nav > Template:Flag 0, revision 1
+        2026-03-01T02:30:00Z  Page 2 > Template:Nav > Template:Flag 1, revision 1
+        2026-03-01T03:30:00Z  Page 2 > Template:Nav > Template:Flag 0, revision 1
+        2026-03-01T03:30:00Z  Page 2 > Template:Nav > Template:Flag 1, revision 1
+        2026-03-01T03:30:00Z  Page 2 > Template:Nav > Template:Flag 2, revision 1
+
+    Not shown: 2 more pages, with 12 affected views
+
+    """
+  scenarios.run(main, autostart: false, () => {
+    write_flags(pages: 3, flags: 3, hours: 3)
+    write_log("views", "time,page,count", [
+      "02:00:00Z,Page 0,5",
+      "02:00:00Z,Page 1,7",
+      "04:29:00Z,Page 2,9",
+      "04:30:00Z,Page 1,100",
+    ])
+    expect run_command("report logs --top 1") == CommandResult { stdout: expected }
   })
 }
 
