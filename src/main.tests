@@ -1,4 +1,5 @@
 // These tests run the real main on a simulated machine, which starts with the logs in example/.
+import random
 import tasks
 import server/scenarios { CommandResult, main_host, read_file, run_command, write_file }
 import ./histories { Event, History, cell, periods }
@@ -929,6 +930,51 @@ test "--top takes little memory for many pages with many faults" with scenarios 
     "report logs --top 1",
     () => write_flags(pages: 100, flags: 200, hours: 10),
   )
+}
+
+fn at_second(second: Int) -> Text {
+  "01:{(second / 60).zero_pad(2)}:{(second % 60).zero_pad(2)}Z"
+}
+
+// Only Lead is viewed, and it has one short chain. The other pages, whether there's one or
+// hundreds, have 400 renderings whose faults all differ, and whose chains are many or long. They
+// may each have one spell or many, and all could be refreshed at the end.
+fn write_hidden_chains(seed: u64) {
+  var rng = random.new(seed)
+  (pages, depth, is_flapping) =
+    (1 + rng.below([1, 10, 400][rng.below(3)]), rng.below(60), rng.below(2) == 0)
+  (rounds, flags) = (400 / pages, 600 / (depth + 4))
+  var revisions: List<Text> = ["00:00:00Z,Lead,1,faulty"]
+  var inclusions = List.filled_by(depth, i => "00:00:00Z,Layer {i},add,Layer {i + 1}")
+  var renderings: List<Text> = ["00:00:00Z,Lead"]
+  for i in 0..flags {
+    revisions.push("00:00:00Z,Flag {i},1,faulty")
+    inclusions.push("00:00:00Z,Layer {depth},add,Flag {i}")
+  }
+
+  for round in 0..rounds {
+    revisions.push("{at_second(2 * round)},Flag 0,{round},faulty")
+    inclusions.push("{at_second(2 * round)},Nav,add,Layer 0")
+    inclusions.push("{at_second(2 * round + 1)},Nav,remove,Layer 0")
+  }
+
+  for i in 0..pages {
+    inclusions.push("00:00:00Z,Page {i},add,Nav")
+    for second in 0..2 * rounds {
+      if is_flapping or second % 2 == 0 { renderings.push("{at_second(second)},Page {i}") }
+    }
+  }
+
+  write_log("revisions", "time,template,revision,status", revisions)
+  write_log("inclusions", "time,page,change,template", inclusions)
+  write_log("renderings", "time,page", renderings)
+  write_log("views", "time,page,count", ["00:00:00Z,Lead,5"])
+}
+
+test "whatever the chains of the pages not shown, they aren't kept" (seed: u64, has_period: Bool)
+    with scenarios {
+  command = "report logs --top 1{if has_period { " --period 1h" } else { "" }}"
+  expect_it_takes_little_memory(command, () => write_hidden_chains(seed))
 }
 
 test "the page that --top shows has each of its stages" with scenarios {
