@@ -1,7 +1,7 @@
 # Notes
 
 ## Open questions about the spec
-- Should `--top` shorten the two lists of pages to refresh? Its ticket says that the report "leaves out the rest" of the pages, but doesn't name those lists, and none of its cases tells. They're kept whole, since rule 6 must always hold, and whoever worked through a shortened list would leave pages broken. So the report is still long if many pages are still broken.
+None.
 
 ## Rules that must always hold
 1. A rendering uses each revision and inclusion as it stood at that moment. Nothing that happened later changes it.

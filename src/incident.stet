@@ -15,6 +15,7 @@ pub data View { at: Moment, title: Text, count: Count }
 pub type Incident {
   pub readonly wiki: Wiki,
   pub readonly period: Period?,
+  pub readonly pages_shown: Int?,  // How many pages' spells the report has, if there's a limit.
   pub readonly spells: List<Spells>,  // One for each of the wiki's pages.
   pub readonly used_faults: Set<(PageId, Text)>,  // The faulty revisions that any rendering used.
   pub readonly ends_at: Moment?,  // The last event or end of a row of views, if there's any.
@@ -97,6 +98,7 @@ pub spec fn have_true_faults(wiki: Wiki, page: PageId, spells: Spells) -> Bool {
   page < wiki.pages.size and every spell in spells.list, stage in spell.stages {
     wiki.pages[page].rendered_at.has(stage.at)
       and are_the_faults(wiki, page, stage.faults, stage.at)
+      and stage.faults == faults_of(wiki, page, stage.at)
   }
 }
 
@@ -115,29 +117,34 @@ pub spec fn leave_out_no_rendering(wiki: Wiki, page: PageId, spells: Spells) -> 
 }
 
 // Adds the faulty revisions that the page's renderings used to `used_faults`.
-fn spells_of(wiki: Wiki, page: PageId, edit used_faults: Set<(PageId, Text)>) -> Spells {
+fn spells_of(
+  wiki: Wiki,
+  page: PageId,
+  keeps_faults: Bool,
+  edit used_faults: Set<(PageId, Text)>,
+) -> Spells {
   claim are_true_spells(wiki, page, result)
   claim have_true_faults(wiki, page, result)
   claim leave_out_no_rendering(wiki, page, result)
   claim result.views == Tally {} and every spell in result.list { spell.has_no_views() }
 
   times = wiki.pages[page].rendered_at
-  var replay = Replay.new(), previous = List<Fault>()
+  var replay = Replay.new(keeps_faults)
   for done, at in times {
     invariant replay.renderings.size == done
     invariant every i, rendering in replay.renderings {
       rendering.at == times[i]
         and are_the_faults(wiki, page, rendering.faults, rendering.at)
+        and rendering.faults == faults_of(wiki, page, rendering.at)
         and rendering.is_faulty() == reaches_fault(wiki, page, rendering.at)
     }
 
-    rendering = Rendering { at, faults: faults_of(wiki, page, at) }
-    replay.add(rendering)
-    if rendering.faults != previous {
-      for fault in rendering.faults { used_faults.add((fault.template(), fault.revision)) }
-
-      previous = rendering.faults
+    faults = faults_of(wiki, page, at)
+    if faults != replay.latest_faults {
+      for fault in faults { used_faults.add((fault.template(), fault.revision)) }
     }
+
+    replay.add(Rendering { at, faults })
   }
 
   prove every moment: Moment {
@@ -148,18 +155,24 @@ fn spells_of(wiki: Wiki, page: PageId, edit used_faults: Set<(PageId, Text)>) ->
 }
 
 // Replays the renderings. The views are added afterward, so that they needn't be kept in memory.
-pub fn Incident.of(take wiki: Wiki, period: Period? = none) -> Incident {
+pub fn Incident.of(take wiki: Wiki, period: Period? = none, pages_shown: Int? = none) -> Incident {
   claim identical(result.wiki, old wiki) and result.period == period and result.view_log.size == 0
+  claim result.pages_shown == pages_shown
 
+  // Only the views will tell which pages are shown. Unless all will be, no chain is kept, and those
+  // of the pages that are shown are found again.
+  keeps_faults =
+    not (pages_shown is some(limit) and limit < wiki.pages.count(page => page.rendered_at.size > 0))
   var used_faults = Set<(PageId, Text)>()
-  spells = List.filled_by(wiki.pages.size, page => spells_of(wiki, page, edit used_faults))
+  spells =
+    List.filled_by(wiki.pages.size, page => spells_of(wiki, page, keeps_faults, edit used_faults))
   prove every page, found in spells {
     have_true_views(wiki, page, found, [], row_length(period))
   } by {
     no_views_at_first(wiki, page, found, row_length(period))
   }
 
-  Incident { ends_at: wiki.ends_at, spells, used_faults, wiki, period }
+  Incident { ends_at: wiki.ends_at, spells, used_faults, wiki, period, pages_shown }
 }
 
 // The views add up to more than an Int holds.

@@ -86,7 +86,7 @@ test "a busy page with many faults is replayed in little memory" {
   main = wiki.find("Main") else panic("the test added that page")
   expect incident.spells[main].list is [spell]
     and spell.stages is [stage]
-    and stage.faults.size == 100
+    and stage.kept_faults?.size == 100
 }
 
 // Twenty pages, whose revisions and inclusions change at the start of each of four hours. The first

@@ -95,7 +95,12 @@ pub fn read_wiki(folder: Path, edit warnings: List<Text>) -> Wiki {
   builder.finish()
 }
 
-pub fn read_incident(folder: Path, period: Period?, edit warnings: List<Text>) -> Incident {
+pub fn read_incident(
+  folder: Path,
+  period: Period?,
+  pages_shown: Int?,
+  edit warnings: List<Text>,
+) -> Incident {
   claim if succeeds { each_row never failed and Incident.add_views never failed }
 
   // Each row of views is counted once, as it was given.
@@ -107,7 +112,7 @@ pub fn read_incident(folder: Path, period: Period?, edit warnings: List<Text>) -
     Incident.add_views(at: row.time, title: row.page, count: row.count) called
   }
 
-  var assessed = Incident.of(read_wiki(folder, edit warnings), period)
+  var assessed = Incident.of(read_wiki(folder, edit warnings), period, pages_shown)
   header = each_row<ViewRow>(folder, "views.csv", edit warnings, row => {
     assessed.add_views(row.time, row.page, row.count) catch _ {
       fail Refusal { reason: "the views add up to more than {Int.max_value()}" }

@@ -51,7 +51,7 @@ fn warn<T>(causes: [T], describe: fn(T) -> Text) {
 
 fn print_report(folder: Path, options: Reporting) {
   var warnings = List<Text>()
-  assessed = logs.read_incident(folder, options.period, edit warnings)
+  assessed = logs.read_incident(folder, options.period, options.top?.pages, edit warnings)
   warn(warnings, warning => warning)
   warn(unused_faults(assessed), fault => fault.warning())
 

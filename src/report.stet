@@ -1,6 +1,6 @@
 // What the report says about an incident, with titles in place of page ids.
 import json { Json }
-import ./chains { Fault, are_the_faults, reaches_fault }
+import ./chains { Fault, are_the_faults, faults_of, reaches_fault }
 import ./counts {
   Scope, counts_of, exact_count, rows_of_an_instant_are_exact, weight_is_within_bounds,
 }
@@ -21,7 +21,7 @@ pub data Report {
 pub data BrokenPage {
   title: Text,
   affected_views: Views,
-  spells: List<Spell>,
+  spells: List<Spell>,  // Empty if the page isn't shown.
   refresh: Refresh,
   blocked_by: List<Cause>,
 }
@@ -118,23 +118,28 @@ pub spec fn has_right_advice(assessed: Incident, page: PageId, listed: BrokenPag
   }
 }
 
-// Whether the entry has the page's title, all of its spells and views, and the right advice.
+// Whether the entry has the page's title and views, and the right advice.
 pub spec fn describes(assessed: Incident, page: PageId, listed: BrokenPage) -> Bool {
   page < assessed.wiki.pages.size
     and listed.title == assessed.wiki.pages[page].title
-    and listed.spells.size == assessed.spells[page].list.size
-    and (every i, spell in assessed.spells[page].list {
-      is_same_spell(assessed.wiki, spell, listed.spells[i])
-        and are_views_of(
-          assessed,
-          :spell(page, spell.from, spell.until),
-          listed.spells[i].affected_views,
-        )
-    })
     and are_views_of(assessed, :broken_page(page), listed.affected_views)
-    and listed.affected_views.figures().least
-      == listed.spells.sum(spell => spell.affected_views.figures().least)
     and has_right_advice(assessed, page, listed)
+}
+
+// Whether these are all of the page's spells, each with its views, which add up to the page's.
+pub spec fn are_all_spells(
+  assessed: Incident,
+  page: PageId,
+  spells: [Spell],
+  views: Views,
+) -> Bool {
+  page < assessed.wiki.pages.size
+    and spells.size == assessed.spells[page].list.size
+    and (every i, spell in assessed.spells[page].list {
+      is_same_spell(assessed.wiki, spell, spells[i])
+        and are_views_of(assessed, :spell(page, spell.from, spell.until), spells[i].affected_views)
+    })
+    and views.figures().least == spells.sum(spell => spell.affected_views.figures().least)
 }
 
 pub spec fn comes_before(a: BrokenPage, b: BrokenPage) -> Bool {
@@ -155,6 +160,17 @@ pub fn Report.of(assessed: Incident) -> Report {
 
   claim every listed in result.broken_pages {
     any page in 0..assessed.wiki.pages.size { describes(assessed, page, listed) }
+  }
+
+  // A page that's shown has all of its spells. The others have none, and so keep no chains of
+  // theirs.
+  claim every rank, listed in result.broken_pages {
+    if assessed.pages_shown is some(limit) and rank >= limit {
+      listed.spells.size == 0
+    } else {
+      assessed.wiki.find(listed.title) is some(page)
+        and are_all_spells(assessed, page, listed.spells, listed.affected_views)
+    }
   }
 
   // The pages' views add up to the total, apart from their estimates, which are rounded.
@@ -185,20 +201,21 @@ pub fn Report.of(assessed: Incident) -> Report {
     assessed.wiki.pages[broken[i]].title < assessed.wiki.pages[broken[j]].title
   }
 
-  by_title = broken.map(page => broken_page(assessed, page))
+  ranked = most_affected_first(assessed, broken)
+  shown = assessed.pages_shown else ranked.size
+  broken_pages =
+    List.filled_by(ranked.size, rank => broken_page(assessed, ranked[rank], rank < shown))
   prove every id, page in assessed.wiki.pages {
-    broken.has(id) == any listed in by_title { listed.title == page.title }
+    ranked.has(id) == any listed in broken_pages { listed.title == page.title }
   }
 
-  spec unsorted = by_title
-  broken_pages = most_affected_first(by_title)
   prove every bound: Bound {
     broken_pages.sum(listed => listed.affected_views.bound(bound))
       == tallied(assessed.affected_views, assessed.period, bound)
   } by {
     broken_pages_have_every_view(assessed, rendered, bound)
-    prove unsorted.sum(listed => listed.affected_views.bound(bound))
-      == broken.sum(page => views_of(assessed, page, bound))
+    prove broken_pages.sum(listed => listed.affected_views.bound(bound))
+      == ranked.sum(page => views_of(assessed, page, bound))
   }
 
   // Each of the incident's tallies is right, and so gives the right figures.
@@ -215,26 +232,49 @@ pub fn Report.of(assessed: Incident) -> Report {
   }
 }
 
-fn most_affected_first(take pages: List<BrokenPage>) -> List<BrokenPage> {
-  proved require every j in 0..pages.size, i in 0..j { pages[i].title < pages[j].title }
-  claim is_permutation(result, old pages)
-  claim every j in 0..result.size, i in 0..j {
-    comes_before(result[i], result[j]) and result[i].title != result[j].title
-  }
-
-  pages.sort_by(page => -page.affected_views.figures().estimate)
-  pages
+fn page_views(assessed: Incident, page: PageId) -> Views {
+  Views.of(assessed.spells[page].views, assessed.period)
 }
 
-fn broken_page(assessed: Incident, page: PageId) -> BrokenPage {
+// Pages that tie stay in their order.
+fn most_affected_first(assessed: Incident, pages: [PageId]) -> List<PageId> {
+  pages.sorted_by(page => -page_views(assessed, page).figures().estimate)
+}
+
+fn broken_page(assessed: Incident, page: PageId, is_shown: Bool) -> BrokenPage {
   claim describes(assessed, page, result)
+  claim if is_shown {
+    are_all_spells(assessed, page, result.spells, result.affected_views)
+  } else {
+    result.spells.size == 0
+  }
+
+  claim result.affected_views == page_views(assessed, page)
   claim every bound: Bound {
     result.affected_views.bound(bound) == views_of(assessed, page, bound)
   }
 
+  proof figures_are_right(assessed, :broken_page(page), assessed.spells[page].views)
+  (refresh, blocked_by) = match assessed.refresh_for(page) {
+    :not_needed => (Refresh.not_needed, List<Cause>())
+    :would_mend => (Refresh.would_mend, List<Cause>())
+    :blocked_by(faults) => (Refresh.blocked, causes(assessed.wiki, faults))
+  }
+
+  BrokenPage {
+    title: assessed.wiki.pages[page].title,
+    affected_views: page_views(assessed, page),
+    spells: if is_shown { spells_of(assessed, page) } else { [] },
+    refresh,
+    blocked_by,
+  }
+}
+
+fn spells_of(assessed: Incident, page: PageId) -> List<Spell> {
+  claim are_all_spells(assessed, page, result, page_views(assessed, page))
+
   found = assessed.spells[page]
   tallies = found.tallies(row_length(assessed.period))
-  proof figures_are_right(assessed, :broken_page(page), found.views)
   prove every i, spell in found.list {
     if Views.of(tallies[i], assessed.period) returns views {
       are_views_of(assessed, :spell(page, spell.from, spell.until), views)
@@ -247,7 +287,10 @@ fn broken_page(assessed: Incident, page: PageId) -> BrokenPage {
     affected_views: Views.of(tallies[i], assessed.period),
     stages: found.list[i].stages.map(stage => Stage {
       rendered_at: stage.at,
-      faults: causes(assessed.wiki, stage.faults),
+      faults: match stage.kept_faults {
+        some(faults) => causes(assessed.wiki, faults)
+        none => causes(assessed.wiki, faults_of(assessed.wiki, page, stage.at))
+      },
     }),
   })
 
@@ -256,20 +299,7 @@ fn broken_page(assessed: Incident, page: PageId) -> BrokenPage {
   }
 
   prove spells.sum(spell => spell.affected_views.figures().least) == found.views.least
-
-  (refresh, blocked_by) = match assessed.refresh_for(page) {
-    :not_needed => (Refresh.not_needed, List<Cause>())
-    :would_mend => (Refresh.would_mend, List<Cause>())
-    :blocked_by(faults) => (Refresh.blocked, causes(assessed.wiki, faults))
-  }
-
-  BrokenPage {
-    title: assessed.wiki.pages[page].title,
-    affected_views: Views.of(found.views, assessed.period),
-    spells,
-    refresh,
-    blocked_by,
-  }
+  spells
 }
 
 fn causes(history: Wiki, faults: [Fault]) -> List<Cause> {

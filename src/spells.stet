@@ -6,11 +6,27 @@ pub data Rendering { at: Moment, faults: List<Fault> }
 
 pub fn Rendering.is_faulty(self) -> Bool { not @faults.is_empty() }
 
+// A rendering that a report would show. If its faults weren't kept, they have to be found again.
+pub type Stage {
+  pub readonly at: Moment,
+  pub readonly faults: ProofOnly<List<Fault>>,
+  pub readonly kept_faults: List<Fault>?,
+}
+  claim if @kept_faults is some(kept) { kept == @faults }
+
+fn Stage.of(rendering: Rendering, keeps_faults: Bool) -> Stage {
+  Stage {
+    at: rendering.at,
+    faults: proof_only(rendering.faults),
+    kept_faults: if keeps_faults { some(rendering.faults) } else { none },
+  }
+}
+
 pub data Spell {
   from: Moment,
   until: Moment?,  // The clean rendering that ended it, if there has been one.
   // The rendering that began it, and each later one whose faults or chains were different.
-  stages: List<Rendering>,
+  stages: List<Stage>,
   broken_before: Duration,  // How long the page's earlier spells lasted in all.
   // A row of views is only added to the first and the last spell that it touches, so that it takes
   // no longer however many lie between. `Spells.tallies` adds it to those.
@@ -57,7 +73,7 @@ spec fn know_time_broken(spells: [Spell]) -> Bool {
 pub spec fn has_sound_stages(spell: Spell) -> Bool {
   spell.stages.size > 0
     and spell.stages[0].at == spell.from
-    and (every stage in spell.stages { spell.covers(stage.at) and stage.is_faulty() })
+    and (every stage in spell.stages { spell.covers(stage.at) and stage.faults.size > 0 })
     and (every j in 0..spell.stages.size, i in 0..j { spell.stages[i].at < spell.stages[j].at })
     and every i in 1..spell.stages.size { spell.stages[i - 1].faults != spell.stages[i].faults }
 }
@@ -72,7 +88,7 @@ pub spec fn accounts_for(spells: [Spell], rendering: Rendering) -> Bool {
 }
 
 // Whether this is the spell's latest stage at or before the moment.
-pub spec fn is_current(spell: Spell, stage: Rendering, moment: Moment) -> Bool {
+pub spec fn is_current(spell: Spell, stage: Stage, moment: Moment) -> Bool {
   stage.at <= moment and every other in spell.stages { not (stage.at < other.at <= moment) }
 }
 
@@ -100,15 +116,26 @@ pub spec fn is_broken(renderings: [Rendering], moment: Moment) -> Bool {
 
 // Works out a page's spells a rendering at a time, so that only those that become stages are kept.
 pub type Replay {
+  keeps_faults: Bool,  // Whether the stages keep theirs.
   list: List<Spell> = [],
+  pub readonly latest_faults: List<Fault> = [],  // Those of the last rendering.
   pub readonly renderings: ProofOnly<List<Rendering>> = proof_only([]),  // All that were added.
 }
   claim are_apart(@list)
   claim every spell in @list { has_sound_stages(spell) }
   claim know_time_broken(@list)
   claim are_spells_of(@list, @renderings)
+  claim has_latest_faults(@list, @latest_faults)
+  claim @latest_faults == (@renderings.last()?.faults else [])
   claim every i in 1..@renderings.size { @renderings[i - 1].at < @renderings[i].at }
   claim if @renderings.last() is some(last) { end_by(@list, last.at) } else { @list.size == 0 }
+
+// Whether these are the faults of the last stage, if its spell goes on.
+spec fn has_latest_faults(spells: [Spell], faults: [Fault]) -> Bool {
+  if spells.last() is some(spell) and spell.until is none {
+    spell.stages.last() is some(stage) and stage.faults == faults
+  }
+}
 
 pub spec fn Spell.has_no_views(self) -> Bool { @edge_views == Tally {} and @spanning_change == 0 }
 
@@ -119,24 +146,29 @@ pub spec fn are_spells_of(spells: [Spell], renderings: [Rendering]) -> Bool {
     and (spells.last() is some(latest) and latest.until is none)
       == (renderings.last() is some(last) and last.is_faulty())
     and (every spell in spells { spell.has_no_views() })
-    and (every spell in spells, stage in spell.stages { renderings.has(stage) })
+    and (every spell in spells, stage in spell.stages {
+      any rendering in renderings {
+        rendering.at == stage.at and rendering.faults == stage.faults
+      }
+    })
     and every rendering in renderings {
       if rendering.is_faulty() { accounts_for(spells, rendering) }
     }
 }
 
-pub fn Replay.new() -> Replay {
+pub fn Replay.new(keeps_faults: Bool) -> Replay {
   claim result.renderings.size == 0
 
-  Replay {}
+  Replay { keeps_faults }
 }
 
-pub fn Replay.add(edit self, rendering: Rendering) {
+pub fn Replay.add(edit self, take rendering: Rendering) {
   proved require if @renderings.last() is some(last) { last.at < rendering.at }
-  claim @renderings == old @renderings + [rendering]
+  claim @renderings == old @renderings + [old rendering]
 
-  add_rendering(edit @list, rendering)
+  add_rendering(edit @list, rendering, @latest_faults, @keeps_faults)
   @renderings = proof_only(@renderings + [rendering])
+  @latest_faults = rendering.faults
 
   // The rule changes with this rendering in the same way as the spells just did.
   prove every moment: Moment { any_covers(@list, moment) == is_broken(@renderings, moment) } by {
@@ -159,7 +191,13 @@ spec fn end_by(spells: [Spell], moment: Moment) -> Bool {
   }
 }
 
-fn add_rendering(edit list: List<Spell>, rendering: Rendering) {
+fn add_rendering(
+  edit list: List<Spell>,
+  rendering: Rendering,
+  latest_faults: [Fault],
+  keeps_faults: Bool,
+) {
+  proved require has_latest_faults(list, latest_faults)
   proved require are_apart(list) and know_time_broken(list)
   proved require every spell in list {
     spell.from < rendering.at and if spell.until is some(until) { until < rendering.at }
@@ -168,6 +206,7 @@ fn add_rendering(edit list: List<Spell>, rendering: Rendering) {
   proved require every spell in list { has_sound_stages(spell) }
   proved require every spell in list, stage in spell.stages { stage.at < rendering.at }
   claim every spell in list { has_sound_stages(spell) }
+  claim has_latest_faults(list, rendering.faults)
   claim if rendering.is_faulty() { accounts_for(list, rendering) }
   claim every earlier: Rendering {
     if earlier.at < rendering.at and accounts_for(old list, earlier) { accounts_for(list, earlier) }
@@ -188,12 +227,13 @@ fn add_rendering(edit list: List<Spell>, rendering: Rendering) {
   if edit list.last() is some(spell) and spell.until is none {
     if not rendering.is_faulty() {
       spell.until = rendering.at
-    } else if spell.stages.last()?.faults != rendering.faults {
-      spell.stages.push(rendering)
+    } else if rendering.faults != latest_faults {
+      spell.stages.push(Stage.of(rendering, keeps_faults))
     }
   } else if rendering.is_faulty() {
     broken_before = list.last().map(last => last.broken_before + last.lasted(rendering.at)) else 0s
-    list.push(Spell { from: rendering.at, until: none, stages: [rendering], broken_before })
+    stage = Stage.of(rendering, keeps_faults)
+    list.push(Spell { from: rendering.at, until: none, stages: [stage], broken_before })
   }
 }
 

@@ -5,7 +5,7 @@ fn second(n: Int) -> Moment { Moment.from_seconds(n) }
 // Each character is a rendering, ten seconds after the last: a dot if it's clean, and otherwise the
 // name of its faulty revision.
 fn spells_of(history: Str) -> Spells {
-  var replay = Replay.new()
+  var replay = Replay.new(keeps_faults: false)
   for index, name in history.char_list() {
     faults: List<Fault> = if name == '.' { [] } else { [Fault { revision: "{name}", chain: [0] }] }
     replay.add(Rendering { at: second(index * 10), faults })
