@@ -76,9 +76,23 @@ pub spec fn are_the_faults(wiki: Wiki, page: PageId, faults: [Fault], moment: Mo
     }
 }
 
+// A mark for each page, which a search sets as it finds them, and clears before it returns. Using
+// these again is much quicker than filling a new Set for each rendering.
+pub type Marks { pub readonly is_found: List<Bool> }
+  claim every is_found in @is_found { not is_found }
+
+pub fn Marks.of(wiki: Wiki) -> Marks {
+  claim result.are_for(wiki)
+
+  Marks { is_found: List.filled(wiki.pages.size, false) }
+}
+
+pub spec fn Marks.are_for(self, wiki: Wiki) -> Bool { @is_found.size == wiki.pages.size }
+
 // Lists the page and all that it included at that moment, directly or not. The search is breadth
 // first, so each template is reached by its shortest chain.
-pub fn parts_of(wiki: Wiki, page: PageId, moment: Moment) -> List<Part> {
+pub fn parts_of(wiki: Wiki, page: PageId, moment: Moment, edit marks: Marks) -> List<Part> {
+  claim marks.is_found.size == (old marks).is_found.size
   claim terminates  // Even if templates include each other.
   claim is_tree(wiki, page, result, moment)
 
@@ -93,11 +107,12 @@ pub fn parts_of(wiki: Wiki, page: PageId, moment: Moment) -> List<Part> {
   claim every i in 0..result.size, j in 0..i { result[i].page != result[j].page }
 
   var parts: List<Part> = [Part { page, parent: none, depth: proof_only(0) }]
-  var seen = Set.of([page])
+  edit seen = marks.is_found
+  seen[page] = true
   var next = 0
   while next < parts.size {
     decreases wiki.pages.size - next
-    invariant every id: PageId { seen.has(id) == lists(parts, id) }
+    invariant every id, is_seen in seen { is_seen == lists(parts, id) }
     invariant every part in parts[..next] { part.page < wiki.pages.size }
     invariant every i in 0..parts.size, j in 0..i { parts[i].page != parts[j].page }
 
@@ -120,7 +135,7 @@ pub fn parts_of(wiki: Wiki, page: PageId, moment: Moment) -> List<Part> {
     spec parts_before = parts
     for done, inclusion in inclusions {
       invariant every i in 0..parts.size, j in 0..i { parts[i].page != parts[j].page }
-      invariant every id: PageId { seen.has(id) == lists(parts, id) }
+      invariant every id, is_seen in seen { is_seen == lists(parts, id) }
       invariant parts_before.size <= parts.size
         and every i, part in parts_before { identical(parts[i], part) }
       invariant every j in 0..parts.size, i in 0..j { parts[i].depth <= parts[j].depth }
@@ -130,10 +145,11 @@ pub fn parts_of(wiki: Wiki, page: PageId, moment: Moment) -> List<Part> {
       }
 
       invariant every earlier in inclusions[..done] {
-        if earlier.stands_at(moment) { seen.has(earlier.template) }
+        if earlier.stands_at(moment) { lists(parts, earlier.template) }
       }
 
-      if inclusion.stands_at(moment) and seen.add(inclusion.template) {
+      if inclusion.stands_at(moment) and not seen[inclusion.template] {
+        seen[inclusion.template] = true
         parts.push(Part {
           page: inclusion.template,
           parent: next,
@@ -143,6 +159,14 @@ pub fn parts_of(wiki: Wiki, page: PageId, moment: Moment) -> List<Part> {
     }
 
     next += 1
+  }
+
+  for done, part in parts {
+    invariant every id, is_seen in seen {
+      if is_seen { lists(parts[done..], id) }
+    }
+
+    seen[part.page] = false
   }
 
   parts
@@ -175,11 +199,31 @@ fn chain_to(parts: [Part], index: Size) -> List<PageId> {
 }
 
 // Returns one fault for each faulty revision that a rendering at this moment used, nearest first.
-pub fn faults_of(wiki: Wiki, page: PageId, moment: Moment) -> List<Fault> {
+pub fn faults_of(wiki: Wiki, page: PageId, moment: Moment, edit marks: Marks) -> List<Fault> {
+  proved require marks.are_for(wiki)
+  claim marks.are_for(wiki)
   claim are_the_faults(wiki, page, result, moment)
   claim result.is_empty() == not reaches_fault(wiki, page, moment)
 
-  parts = parts_of(wiki, page, moment)
+  // Earlier searches play no part, so asking again gives the same chains.
+  claim result == faults_afresh(wiki, page, moment)
+
+  prove identical(marks, Marks.of(wiki))
+  faults_among(wiki, page, moment, edit marks)
+}
+
+// Only claims use this.
+pub fn faults_afresh(wiki: Wiki, page: PageId, moment: Moment) -> List<Fault> {
+  var marks = Marks.of(wiki)
+  faults_among(wiki, page, moment, edit marks)
+}
+
+fn faults_among(wiki: Wiki, page: PageId, moment: Moment, edit marks: Marks) -> List<Fault> {
+  claim marks.is_found.size == (old marks).is_found.size
+  claim are_the_faults(wiki, page, result, moment)
+  claim result.is_empty() == not reaches_fault(wiki, page, moment)
+
+  parts = parts_of(wiki, page, moment, edit marks)
   var faults = List<Fault>()
   for index, part in parts {
     invariant every fault in faults { is_true_fault(wiki, page, fault, moment) }

@@ -1,5 +1,5 @@
 // How far the breakage spread: every page's spells, the views that saw them, and what's left to do.
-import ./chains { Fault, are_the_faults, faults_of, reaches_fault }
+import ./chains { Fault, Marks, are_the_faults, faults_afresh, faults_of, reaches_fault }
 import ./counts { counts_of, is_in, micros_in, one_more_row }
 import ./periods { Period, Tally, row_end, row_length }
 import ./spells {
@@ -98,7 +98,7 @@ pub spec fn have_true_faults(wiki: Wiki, page: PageId, spells: Spells) -> Bool {
   page < wiki.pages.size and every spell in spells.list, stage in spell.stages {
     wiki.pages[page].rendered_at.has(stage.at)
       and are_the_faults(wiki, page, stage.faults, stage.at)
-      and stage.faults == faults_of(wiki, page, stage.at)
+      and stage.faults == faults_afresh(wiki, page, stage.at)
   }
 }
 
@@ -121,8 +121,11 @@ fn spells_of(
   wiki: Wiki,
   page: PageId,
   keeps_faults: Bool,
+  edit marks: Marks,
   edit used_faults: Set<(PageId, Text)>,
 ) -> Spells {
+  proved require marks.are_for(wiki)
+  claim marks.are_for(wiki)
   claim are_true_spells(wiki, page, result)
   claim have_true_faults(wiki, page, result)
   claim leave_out_no_rendering(wiki, page, result)
@@ -135,11 +138,11 @@ fn spells_of(
     invariant every i, rendering in replay.renderings {
       rendering.at == times[i]
         and are_the_faults(wiki, page, rendering.faults, rendering.at)
-        and rendering.faults == faults_of(wiki, page, rendering.at)
+        and rendering.faults == faults_afresh(wiki, page, rendering.at)
         and rendering.is_faulty() == reaches_fault(wiki, page, rendering.at)
     }
 
-    faults = faults_of(wiki, page, at)
+    faults = faults_of(wiki, page, at, edit marks)
     if faults != replay.latest_faults {
       for fault in faults { used_faults.add((fault.template(), fault.revision)) }
     }
@@ -163,9 +166,11 @@ pub fn Incident.of(take wiki: Wiki, period: Period? = none, pages_shown: Int? = 
   // of the pages that are shown are found again.
   keeps_faults =
     not (pages_shown is some(limit) and limit < wiki.pages.count(page => page.rendered_at.size > 0))
-  var used_faults = Set<(PageId, Text)>()
-  spells =
-    List.filled_by(wiki.pages.size, page => spells_of(wiki, page, keeps_faults, edit used_faults))
+  var marks = Marks.of(wiki), used_faults = Set<(PageId, Text)>()
+  spells = List.filled_by(
+    wiki.pages.size,
+    page => spells_of(wiki, page, keeps_faults, edit marks, edit used_faults),
+  )
   prove every page, found in spells {
     have_true_views(wiki, page, found, [], row_length(period))
   } by {
@@ -331,7 +336,9 @@ pub type Refresh =
   | blocked_by(List<Fault>)  // The page is broken, and rendering it again would use these.
 
 // Says whether the page is still broken when the logs end, and whether a refresh then would help.
-pub fn Incident.refresh_for(self, page: PageId) -> Refresh {
+pub fn Incident.refresh_for(self, page: PageId, edit marks: Marks) -> Refresh {
+  proved require marks.are_for(@wiki)
+  claim marks.are_for(@wiki)
   claim (result is :not_needed) == not was_last_rendered_faulty(@wiki, page)
   claim if result is :would_mend {
     @ends_at is some(end) and not reaches_fault(@wiki, page, end)
@@ -342,6 +349,7 @@ pub fn Incident.refresh_for(self, page: PageId) -> Refresh {
   }
 
   if not @spells[page].is_ongoing() { return :not_needed }
-  faults = faults_of(@wiki, page, @ends_at else panic("the logs have this page's rendering"))
+  now = @ends_at else panic("the logs have this page's rendering")
+  faults = faults_of(@wiki, page, now, edit marks)
   if faults.is_empty() { :would_mend } else { :blocked_by(faults) }
 }

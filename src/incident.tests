@@ -24,7 +24,9 @@ fn Builder.mend_flag(edit self, at: Moment) {
 
 fn refresh_for_paris(take builder: Builder) -> Refresh {
   incident = Incident.of(builder.finish())
-  incident.refresh_for(incident.wiki.find("Paris") else panic("the test added that page"))
+  paris = incident.wiki.find("Paris") else panic("the test added that page")
+  var marks = Marks.of(incident.wiki)
+  incident.refresh_for(paris, edit marks)
 }
 
 test "views are affected from the faulty rendering on, even after the template is mended" {

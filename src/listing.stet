@@ -1,6 +1,6 @@
 // Lists what went into each rendering, as CSV.
 import csv
-import ./chains { parts_of }
+import ./chains { Marks, parts_of }
 import ./logs { Status }
 import ./wiki { PageId, Wiki }
 import ./words
@@ -8,10 +8,10 @@ import ./words
 pub const header = "time,page,template,revision,status,included_by\n"
 
 // Returns a row for each part of one rendering, starting with the page itself.
-pub fn rows_for(wiki: Wiki, page: PageId, moment: Moment) -> Text {
+pub fn rows_for(wiki: Wiki, page: PageId, moment: Moment, edit marks: Marks) -> Text {
   var out = csv.Writer.for_programs(',', line_ending: :lf)
   time = words.timestamp(moment)
-  parts = parts_of(wiki, page, moment)
+  parts = parts_of(wiki, page, moment, edit marks)
   for part in parts {
     out.write_cell(time)
     out.write_cell(wiki.pages[page].title)

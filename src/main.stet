@@ -3,6 +3,7 @@ import cli
 import io
 import json
 import system
+import ./chains { Marks }
 import ./cut { Cut, Top }
 import ./listing
 import ./logs { BadLog }
@@ -74,10 +75,13 @@ fn list_renderings(folder: Path, title: Text?) {
   pages = wiki.rendered_pages().filter(page => title is none or title == wiki.pages[page].title)
   if title is some(missing) and pages.is_empty() { fail NeverRendered { title: missing } }
 
+  var marks = Marks.of(wiki)
   io.with_stdout(add => {
     add(listing.header)
     for page in pages {
-      for moment in wiki.pages[page].rendered_at { add(listing.rows_for(wiki, page, moment)) }
+      for moment in wiki.pages[page].rendered_at {
+        add(listing.rows_for(wiki, page, moment, edit marks))
+      }
     }
   })
 }

@@ -1,6 +1,6 @@
 // What the report says about an incident, with titles in place of page ids.
 import json { Json }
-import ./chains { Fault, are_the_faults, faults_of, reaches_fault }
+import ./chains { Fault, Marks, are_the_faults, faults_of, reaches_fault }
 import ./counts {
   Scope, counts_of, exact_count, rows_of_an_instant_are_exact, weight_is_within_bounds,
 }
@@ -202,9 +202,12 @@ pub fn Report.of(assessed: Incident) -> Report {
   }
 
   ranked = most_affected_first(assessed, broken)
+  var marks = Marks.of(assessed.wiki)
   shown = assessed.pages_shown else ranked.size
-  broken_pages =
-    List.filled_by(ranked.size, rank => broken_page(assessed, ranked[rank], rank < shown))
+  broken_pages = List.filled_by(
+    ranked.size,
+    rank => broken_page(assessed, ranked[rank], rank < shown, edit marks),
+  )
   prove every id, page in assessed.wiki.pages {
     ranked.has(id) == any listed in broken_pages { listed.title == page.title }
   }
@@ -241,7 +244,9 @@ fn most_affected_first(assessed: Incident, pages: [PageId]) -> List<PageId> {
   pages.sorted_by(page => -page_views(assessed, page).figures().estimate)
 }
 
-fn broken_page(assessed: Incident, page: PageId, is_shown: Bool) -> BrokenPage {
+fn broken_page(assessed: Incident, page: PageId, is_shown: Bool, edit marks: Marks) -> BrokenPage {
+  proved require marks.are_for(assessed.wiki)
+  claim marks.are_for(assessed.wiki)
   claim describes(assessed, page, result)
   claim if is_shown {
     are_all_spells(assessed, page, result.spells, result.affected_views)
@@ -255,7 +260,7 @@ fn broken_page(assessed: Incident, page: PageId, is_shown: Bool) -> BrokenPage {
   }
 
   proof figures_are_right(assessed, :broken_page(page), assessed.spells[page].views)
-  (refresh, blocked_by) = match assessed.refresh_for(page) {
+  (refresh, blocked_by) = match assessed.refresh_for(page, edit marks) {
     :not_needed => (Refresh.not_needed, List<Cause>())
     :would_mend => (Refresh.would_mend, List<Cause>())
     :blocked_by(faults) => (Refresh.blocked, causes(assessed.wiki, faults))
@@ -264,13 +269,15 @@ fn broken_page(assessed: Incident, page: PageId, is_shown: Bool) -> BrokenPage {
   BrokenPage {
     title: assessed.wiki.pages[page].title,
     affected_views: page_views(assessed, page),
-    spells: if is_shown { spells_of(assessed, page) } else { [] },
+    spells: if is_shown { spells_of(assessed, page, edit marks) } else { [] },
     refresh,
     blocked_by,
   }
 }
 
-fn spells_of(assessed: Incident, page: PageId) -> List<Spell> {
+fn spells_of(assessed: Incident, page: PageId, edit marks: Marks) -> List<Spell> {
+  proved require marks.are_for(assessed.wiki)
+  claim marks.are_for(assessed.wiki)
   claim are_all_spells(assessed, page, result, page_views(assessed, page))
 
   found = assessed.spells[page]
@@ -289,7 +296,7 @@ fn spells_of(assessed: Incident, page: PageId) -> List<Spell> {
       rendered_at: stage.at,
       faults: match stage.kept_faults {
         some(faults) => causes(assessed.wiki, faults)
-        none => causes(assessed.wiki, faults_of(assessed.wiki, page, stage.at))
+        none => causes(assessed.wiki, faults_of(assessed.wiki, page, stage.at, edit marks))
       },
     }),
   })
