@@ -113,6 +113,7 @@ pub fn parts_of(wiki: Wiki, page: PageId, moment: Moment, edit marks: Marks) -> 
   while next < parts.size {
     decreases wiki.pages.size - next
     invariant every id, is_seen in seen { is_seen == lists(parts, id) }
+    invariant is_tree(wiki, page, parts, moment)
     invariant every part in parts[..next] { part.page < wiki.pages.size }
     invariant every i in 0..parts.size, j in 0..i { parts[i].page != parts[j].page }
 
@@ -136,6 +137,7 @@ pub fn parts_of(wiki: Wiki, page: PageId, moment: Moment, edit marks: Marks) -> 
     for done, inclusion in inclusions {
       invariant every i in 0..parts.size, j in 0..i { parts[i].page != parts[j].page }
       invariant every id, is_seen in seen { is_seen == lists(parts, id) }
+      invariant is_tree(wiki, page, parts, moment)
       invariant parts_before.size <= parts.size
         and every i, part in parts_before { identical(parts[i], part) }
       invariant every j in 0..parts.size, i in 0..j { parts[i].depth <= parts[j].depth }

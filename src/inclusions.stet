@@ -14,10 +14,57 @@ fn Inclusion.has_ended_by(self, moment: Moment) -> Bool {
   @until is some(until) and until <= moment
 }
 
+pub spec fn any_stands(inclusions: [Inclusion], template: Int, moment: Moment) -> Bool {
+  any inclusion in inclusions {
+    inclusion.template == template and inclusion.stands_at(moment)
+  }
+}
+
+// Whether a change among the first `done` is in force at this moment, and says true.
+spec fn is_true_within(changes: [Change<Bool>], done: Int, moment: Moment) -> Bool {
+  0 < done <= changes.size
+    and if changes[done - 1].at <= moment {
+      changes[done - 1].value
+    } else {
+      is_true_within(changes, done - 1, moment)
+    }
+}
+
+proof fn is_true_as_looked_up(is_included: Timeline<Bool>, done: Int, moment: Moment) {
+  require 0 <= done <= is_included.changes.size
+  require every later in done..is_included.changes.size { is_included.changes[later].at > moment }
+  claim is_true_within(is_included.changes, done, moment) == (is_included.value_at(moment) == true)
+
+  if done > 0 and is_included.changes[done - 1].at > moment {
+    is_true_as_looked_up(is_included, done - 1, moment)
+  }
+}
+
 // Adds each stretch for which the template was included.
 pub fn add_stretches(edit all: List<Inclusion>, template: PageId, is_included: Timeline<Bool>) {
+  claim every id: Int, moment: Moment {
+    any_stands(all, id, moment)
+      == (any_stands(old all, id, moment)
+        or (id == template and is_included.value_at(moment) == true))
+  }
+
+  spec before = all
+  changes = is_included.changes
   var since: Moment? = none
-  for change in is_included.changes {
+  for done, change in changes {
+    invariant if since is some(from) { done > 0 and from <= changes[done - 1].at }
+    invariant every id: Int, moment: Moment {
+      if done == 0 or changes[done - 1].at <= moment {
+        any_stands(all, id, moment) == any_stands(before, id, moment)
+      }
+    }
+
+    invariant every id: Int, moment: Moment {
+      (any_stands(all, id, moment) or (id == template and since is some(from) and from <= moment))
+        == (any_stands(before, id, moment)
+          or (id == template and is_true_within(changes, done, moment)))
+    }
+
     if change.value {
       since = since else change.at
     } else if since.take() is some(from) {
@@ -26,20 +73,57 @@ pub fn add_stretches(edit all: List<Inclusion>, template: PageId, is_included: T
   }
 
   if since is some(from) { all.push(Inclusion { template, from, until: none }) }
+
+  prove every moment: Moment {
+    is_true_within(changes, changes.size, moment) == (is_included.value_at(moment) == true)
+  } by {
+    is_true_as_looked_up(is_included, changes.size, moment)
+  }
 }
 
 // Gives each era the inclusions that stood at any time in it, in the order that they're given.
 pub fn by_era(all: [Inclusion]) -> Timeline<List<Inclusion>> {
-  var eras = era_starts(all).map(at => Change { at, value: List<Inclusion>() })
-  for inclusion in all {
-    var index = eras.partition_point(era => era.at <= inclusion.from) - 1
-    while index < eras.size and not inclusion.has_ended_by(eras[index].at) {
+  // The era of a moment has every inclusion that stood then, and none that's made up.
+  claim every template: Int, moment: Moment {
+    any_stands(result.value_at(moment) else [], template, moment)
+      == any_stands(all, template, moment)
+  }
+
+  starts = era_starts(all)
+  var eras = starts.map(at => Change { at, value: List<Inclusion>() })
+  for done, inclusion in all {
+    invariant eras.size == starts.size and every i, era in eras { era.at == starts[i] }
+    invariant every era in eras, held in era.value { all.has(held) }
+    invariant every earlier in all[..done], i in 0..eras.size {
+      if lasts_into(earlier, starts, i) { eras[i].value.has(earlier) }
+    }
+
+    var index = starts.partition_point(start => start <= inclusion.from) - 1
+    while index < eras.size and not inclusion.has_ended_by(starts[index]) {
+      invariant 0 <= index <= eras.size
+      invariant eras.size == starts.size and every i, era in eras { era.at == starts[i] }
+      invariant every era in eras, held in era.value { all.has(held) }
+      invariant every earlier in all[..done], i in 0..eras.size {
+        if lasts_into(earlier, starts, i) { eras[i].value.has(earlier) }
+      }
+
+      invariant every i in 0..index {
+        if lasts_into(inclusion, starts, i) { eras[i].value.has(inclusion) }
+      }
+
       eras[index].value.push(inclusion)
       index += 1
     }
   }
 
   Timeline.of(eras)
+}
+
+// Whether the inclusion began before this era's end, and ended after its start.
+spec fn lasts_into(inclusion: Inclusion, starts: [Moment], era: Int) -> Bool {
+  0 <= era < starts.size
+    and not inclusion.has_ended_by(starts[era])
+    and every later in era + 1..starts.size { inclusion.from < starts[later] }
 }
 
 // An era holds at most this many inclusions for each that stands at any of its moments, and a few
@@ -49,14 +133,26 @@ const held_per_standing = 3
 const held_anyway = 4
 
 fn era_starts(all: [Inclusion]) -> List<Moment> {
+  claim every j in 0..result.size, i in 0..j { result[i] <= result[j] }
+  claim every inclusion in all { result.size > 0 and result[0] <= inclusion.from }
+
   var steps = List<Change<Int>>()
-  for inclusion in all {
+  for done, inclusion in all {
+    invariant every earlier in all[..done] {
+      any step in steps { step.at == earlier.from }
+    }
+
     steps.push(Change { at: inclusion.from, value: 1 })
     if inclusion.until is some(until) { steps.push(Change { at: until, value: -1 }) }
   }
 
+  steps.sort_by(step => step.at)
   var starts = List<Moment>(), standing = 0, held = 0, fewest = 0
-  for step in Timeline.of(steps).changes {
+  for done, step in steps {
+    invariant every j in 0..starts.size, i in 0..j { starts[i] <= starts[j] }
+    invariant every start in starts { done > 0 and start <= steps[done - 1].at }
+    invariant if done > 0 { starts.size > 0 and starts[0] == steps[0].at }
+
     standing += step.value
     held += max(step.value, 0)
     fewest = min(fewest, standing)

@@ -1,6 +1,6 @@
 // What the report says about an incident, with titles in place of page ids.
 import json { Json }
-import ./chains { Fault, Marks, are_the_faults, faults_of, reaches_fault }
+import ./chains { Fault, Marks, are_the_faults, faults_afresh, faults_of, reaches_fault }
 import ./counts {
   Scope, counts_of, exact_count, rows_of_an_instant_are_exact, weight_is_within_bounds,
 }
@@ -95,11 +95,13 @@ pub spec fn are_named(wiki: Wiki, faults: [Fault], causes: [Cause]) -> Bool {
 pub spec fn is_same_spell(wiki: Wiki, found: spans.Spell, listed: Spell) -> Bool {
   listed.from == found.from
     and listed.until == found.until
-    and listed.stages.size == found.stages.size
-    and every i, stage in found.stages {
-      listed.stages[i].rendered_at == stage.at
-        and are_named(wiki, stage.faults, listed.stages[i].faults)
-    }
+    and are_same_stages(wiki, found.stages, listed.stages)
+}
+
+spec fn are_same_stages(wiki: Wiki, found: [spans.Stage], listed: [Stage]) -> Bool {
+  listed.size == found.size and every i, stage in found {
+    listed[i].rendered_at == stage.at and are_named(wiki, stage.faults, listed[i].faults)
+  }
 }
 
 pub spec fn has_right_advice(assessed: Incident, page: PageId, listed: BrokenPage) -> Bool {
@@ -126,20 +128,15 @@ pub spec fn describes(assessed: Incident, page: PageId, listed: BrokenPage) -> B
     and has_right_advice(assessed, page, listed)
 }
 
-// Whether these are all of the page's spells, each with its views, which add up to the page's.
-pub spec fn are_all_spells(
-  assessed: Incident,
-  page: PageId,
-  spells: [Spell],
-  views: Views,
-) -> Bool {
+// Whether these are all of the page's spells, each with its views, whose leasts add up to this.
+pub spec fn are_all_spells(assessed: Incident, page: PageId, spells: [Spell], least: Int) -> Bool {
   page < assessed.wiki.pages.size
     and spells.size == assessed.spells[page].list.size
     and (every i, spell in assessed.spells[page].list {
       is_same_spell(assessed.wiki, spell, spells[i])
         and are_views_of(assessed, :spell(page, spell.from, spell.until), spells[i].affected_views)
     })
-    and views.figures().least == spells.sum(spell => spell.affected_views.figures().least)
+    and least == spells.sum(spell => spell.affected_views.figures().least)
 }
 
 pub spec fn comes_before(a: BrokenPage, b: BrokenPage) -> Bool {
@@ -169,7 +166,7 @@ pub fn Report.of(assessed: Incident) -> Report {
       listed.spells.size == 0
     } else {
       assessed.wiki.find(listed.title) is some(page)
-        and are_all_spells(assessed, page, listed.spells, listed.affected_views)
+        and are_all_spells(assessed, page, listed.spells, listed.affected_views.bound(:least))
     }
   }
 
@@ -245,11 +242,11 @@ fn most_affected_first(assessed: Incident, pages: [PageId]) -> List<PageId> {
 }
 
 fn broken_page(assessed: Incident, page: PageId, is_shown: Bool, edit marks: Marks) -> BrokenPage {
-  proved require marks.are_for(assessed.wiki)
+  proved require marks.are_for(assessed.wiki), page < assessed.spells.size
   claim marks.are_for(assessed.wiki)
   claim describes(assessed, page, result)
   claim if is_shown {
-    are_all_spells(assessed, page, result.spells, result.affected_views)
+    are_all_spells(assessed, page, result.spells, result.affected_views.bound(:least))
   } else {
     result.spells.size == 0
   }
@@ -276,12 +273,13 @@ fn broken_page(assessed: Incident, page: PageId, is_shown: Bool, edit marks: Mar
 }
 
 fn spells_of(assessed: Incident, page: PageId, edit marks: Marks) -> List<Spell> {
-  proved require marks.are_for(assessed.wiki)
+  proved require marks.are_for(assessed.wiki), page < assessed.spells.size
   claim marks.are_for(assessed.wiki)
-  claim are_all_spells(assessed, page, result, page_views(assessed, page))
+  claim are_all_spells(assessed, page, result, assessed.spells[page].views.least)
 
   found = assessed.spells[page]
   tallies = found.tallies(row_length(assessed.period))
+  proof figures_are_right(assessed, :broken_page(page), found.views)
   prove every i, spell in found.list {
     if Views.of(tallies[i], assessed.period) returns views {
       are_views_of(assessed, :spell(page, spell.from, spell.until), views)
@@ -292,13 +290,7 @@ fn spells_of(assessed: Incident, page: PageId, edit marks: Marks) -> List<Spell>
     from: found.list[i].from,
     until: found.list[i].until,
     affected_views: Views.of(tallies[i], assessed.period),
-    stages: found.list[i].stages.map(stage => Stage {
-      rendered_at: stage.at,
-      faults: match stage.kept_faults {
-        some(faults) => causes(assessed.wiki, faults)
-        none => causes(assessed.wiki, faults_of(assessed.wiki, page, stage.at, edit marks))
-      },
-    }),
+    stages: stages_of(assessed.wiki, page, found.list[i], edit marks),
   })
 
   prove every i, spell in spells {
@@ -307,6 +299,24 @@ fn spells_of(assessed: Incident, page: PageId, edit marks: Marks) -> List<Spell>
 
   prove spells.sum(spell => spell.affected_views.figures().least) == found.views.least
   spells
+}
+
+fn stages_of(history: Wiki, page: PageId, spell: spans.Spell, edit marks: Marks) -> List<Stage> {
+  proved require marks.are_for(history)
+  proved require every stage in spell.stages {
+    stage.faults == faults_afresh(history, page, stage.at)
+  }
+
+  claim marks.are_for(history)
+  claim are_same_stages(history, spell.stages, result)
+
+  spell.stages.map(stage => Stage {
+    rendered_at: stage.at,
+    faults: match stage.kept_faults {
+      some(faults) => causes(history, faults)
+      none => causes(history, faults_of(history, page, stage.at, edit marks))
+    },
+  })
 }
 
 fn causes(history: Wiki, faults: [Fault]) -> List<Cause> {

@@ -1,6 +1,6 @@
 // The encyclopedia's history: each page's revisions, inclusions and renderings. A template is just
 // a page that another one includes.
-import ./inclusions { Inclusion, add_stretches, by_era }
+import ./inclusions { Inclusion, add_stretches, any_stands, by_era }
 import ./rows {
   Row, has_given_inclusions, has_verdict, inclusions_in, is_as_given, is_built_from, is_end_of,
   is_rendered_in, revisions_in,
@@ -68,9 +68,7 @@ pub fn Page.inclusions_around(self, moment: Moment) -> [Inclusion] {
 
 // Whether the page included the template directly at that moment.
 pub spec fn Page.includes(self, template: Int, moment: Moment) -> Bool {
-  any inclusion in @inclusions_around(moment) {
-    inclusion.template == template and inclusion.stands_at(moment)
-  }
+  any_stands(@inclusions_around(moment), template, moment)
 }
 
 // A page with no revision on record isn't known to be faulty.
@@ -187,12 +185,8 @@ pub fn Builder.finish(take self) -> Wiki {
       page.title == titles[id] and are_in_order(page.rendered_at)
     }
 
-    prove every id, template in titles {
-      if inclusions_in(old @rows, draft.title, template).size > 0 {
-        any entry in draft.inclusions { entry.0 == id }
-      }
-    } by {
-      prove changes_to(draft.inclusions, id).size > 0
+    prove every id: Int {
+      if not (0 <= id < titles.size) { changes_to(draft.inclusions, id).size == 0 }
     }
 
     pages.push(draft.finish(titles))
@@ -223,13 +217,39 @@ fn stretches_by_title(
   take entries: List<(PageId, Change<Bool>)>,
   titles: [Text],
 ) -> List<Inclusion> {
+  proved require every entry in entries { entry.0 < titles.size }
+  claim every template: Int, moment: Moment {
+    any_stands(result, template, moment) == is_true_at(changes_to(old entries, template), moment)
+  }
+
   var timelines = entries
     .group_by(((template, _)) => template)
     .map((template, group) => (template, Timeline.of(group.map(((_, change)) => change))))
+  prove every each in timelines {
+    each.0 < titles.size and follows(each.1, changes_to(old entries, each.0))
+  }
+
+  prove every entry in old entries {
+    any each in timelines { each.0 == entry.0 }
+  }
+
   timelines.sort_by(((template, _)) => titles[template][..])
 
+  spec sorted = timelines
+  prove every template: Int, moment: Moment {
+    is_true_at(changes_to(old entries, template), moment)
+      == any each in sorted { each.0 == template and each.1.value_at(moment) == true }
+  }
+
   var all = List<Inclusion>()
-  for (template, is_included) in take timelines { add_stretches(edit all, template, is_included) }
+  for done, (template, is_included) in take timelines {
+    invariant every id: Int, moment: Moment {
+      any_stands(all, id, moment)
+        == any each in sorted[..done] { each.0 == id and each.1.value_at(moment) == true }
+    }
+
+    add_stretches(edit all, template, is_included)
+  }
 
   all
 }
