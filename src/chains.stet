@@ -76,6 +76,33 @@ pub spec fn are_the_faults(wiki: Wiki, page: PageId, faults: [Fault], moment: Mo
     }
 }
 
+// Whether a rendering of `page` at this moment would use this revision of the template, as a fault.
+pub spec fn uses_fault(
+  wiki: Wiki,
+  page: PageId,
+  moment: Moment,
+  template: Int,
+  name: Text,
+) -> Bool {
+  is_faulty(wiki, template, moment)
+    and wiki.pages[template].revisions.value_at(moment) is some(revision)
+    and revision.name == name
+    and any chain: List<PageId> {
+      is_chain(wiki, page, chain, moment) and chain[chain.size - 1] == template
+    }
+}
+
+pub spec fn has_fault(faults: [Fault], template: Int, name: Text) -> Bool {
+  any fault in faults { fault.template() == template and fault.revision == name }
+}
+
+pub proof fn the_faults_are_those_used(wiki: Wiki, page: PageId, faults: [Fault], moment: Moment) {
+  require are_the_faults(wiki, page, faults, moment)
+  claim every template: PageId, name: Text {
+    has_fault(faults, template, name) == uses_fault(wiki, page, moment, template, name)
+  }
+}
+
 // A mark for each page, which a search sets as it finds them, and clears before it returns. Using
 // these again is much quicker than filling a new Set for each rendering.
 pub type Marks { pub readonly is_found: List<Bool> }

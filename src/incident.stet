@@ -1,5 +1,8 @@
 // How far the breakage spread: every page's spells, the views that saw them, and what's left to do.
-import ./chains { Fault, Marks, are_the_faults, faults_afresh, faults_of, reaches_fault }
+import ./chains {
+  Fault, Marks, are_the_faults, faults_afresh, faults_of, has_fault, reaches_fault,
+  the_faults_are_those_used, uses_fault,
+}
 import ./counts { counts_of, is_in, micros_in, one_more_row }
 import ./periods { Period, Tally, row_end, row_length }
 import ./spells {
@@ -29,6 +32,9 @@ pub type Incident {
   claim every page, spells in @spells { are_true_spells(@wiki, page, spells) }
   claim every page, spells in @spells { have_true_faults(@wiki, page, spells) }
   claim every page, spells in @spells { leave_out_no_rendering(@wiki, page, spells) }
+  claim every template: PageId, name: Text {
+    @used_faults.has((template, name)) == was_used(@wiki, template, name)
+  }
   claim every row in @view_log { is_period(row.at, row_length(@period)) }
   // Each count is of just the views that it should be, and has each of them once.
   claim @views == @view_log.sum(view => view.count)
@@ -81,6 +87,16 @@ pub spec fn was_broken(wiki: Wiki, page: PageId, moment: Moment) -> Bool {
   }
 }
 
+// Whether any logged rendering of any page used this faulty revision of the template.
+pub spec fn was_used(wiki: Wiki, template: PageId, name: Text) -> Bool {
+  any page in 0..wiki.pages.size { was_used_by(wiki, page, template, name) }
+}
+
+spec fn was_used_by(wiki: Wiki, page: PageId, template: PageId, name: Text) -> Bool {
+  page < wiki.pages.size
+    and any at in wiki.pages[page].rendered_at { uses_fault(wiki, page, at, template, name) }
+}
+
 pub spec fn was_last_rendered_faulty(wiki: Wiki, page: PageId) -> Bool {
   page < wiki.pages.size
     and wiki.pages[page].rendered_at.last() is some(last)
@@ -130,6 +146,10 @@ fn spells_of(
   claim have_true_faults(wiki, page, result)
   claim leave_out_no_rendering(wiki, page, result)
   claim result.views == Tally {} and every spell in result.list { spell.has_no_views() }
+  claim every template: PageId, name: Text {
+    used_faults.has((template, name))
+      == ((old used_faults).has((template, name)) or was_used_by(wiki, page, template, name))
+  }
 
   times = wiki.pages[page].rendered_at
   var replay = Replay.new(keeps_faults)
@@ -142,9 +162,26 @@ fn spells_of(
         and rendering.is_faulty() == reaches_fault(wiki, page, rendering.at)
     }
 
+    invariant every fault in replay.latest_faults {
+      used_faults.has((fault.template(), fault.revision))
+    }
+
+    invariant every template: PageId, name: Text {
+      used_faults.has((template, name))
+        == ((old used_faults).has((template, name))
+          or any earlier in times[..done] { uses_fault(wiki, page, earlier, template, name) })
+    }
+
     faults = faults_of(wiki, page, at, edit marks)
+    spec used_before = used_faults
     if faults != replay.latest_faults {
       for fault in faults { used_faults.add((fault.template(), fault.revision)) }
+    }
+
+    proof the_faults_are_those_used(wiki, page, faults, at)
+    prove every template: PageId, name: Text {
+      used_faults.has((template, name))
+        == (used_before.has((template, name)) or has_fault(faults, template, name))
     }
 
     replay.add(Rendering { at, faults })
@@ -167,10 +204,15 @@ pub fn Incident.of(take wiki: Wiki, period: Period? = none, pages_shown: Int? = 
   keeps_faults =
     not (pages_shown is some(limit) and limit < wiki.pages.count(page => page.rendered_at.size > 0))
   var marks = Marks.of(wiki), used_faults = Set<(PageId, Text)>()
-  spells = List.filled_by(
-    wiki.pages.size,
-    page => spells_of(wiki, page, keeps_faults, edit marks, edit used_faults),
-  )
+  spells = List.filled_by(wiki.pages.size, page => {
+    invariant every template: PageId, name: Text {
+      used_faults.has((template, name))
+        == any earlier in 0..page { was_used_by(wiki, earlier, template, name) }
+    }
+
+    spells_of(wiki, page, keeps_faults, edit marks, edit used_faults)
+  })
+
   prove every page, found in spells {
     have_true_views(wiki, page, found, [], row_length(period))
   } by {

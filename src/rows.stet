@@ -57,9 +57,11 @@ pub spec fn is_end_of(rows: [Row], end: Moment?) -> Bool {
 
 // Whether the page has just the revisions and renderings that the rows give its title.
 pub spec fn is_as_given(page: Page, rows: [Row]) -> Bool {
-  follows(page.revisions, revisions_in(rows, page.title)) and every moment: Moment {
-    page.rendered_at.has(moment) == is_rendered_in(rows, page.title, moment)
-  }
+  follows(page.revisions, revisions_in(rows, page.title))
+    and is_permutation(page.revisions.changes, revisions_in(rows, page.title))
+    and every moment: Moment {
+      page.rendered_at.has(moment) == is_rendered_in(rows, page.title, moment)
+    }
 }
 
 // Whether the page has each inclusion that the rows give its title, and each comes and goes as they
@@ -106,4 +108,11 @@ pub proof fn faults_follow_the_rows(wiki: Wiki, rows: [Row], page: PageId, momen
   spec changes = revisions_in(rows, wiki.pages[page].title)
   claim is_faulty(wiki, page, moment)
     == any i, change in changes { wins(changes, i, moment) and change.value.is_faulty }
+}
+
+// The claims about unused revisions speak of `had_fault`, which means that some row gave it as
+// faulty.
+pub proof fn faulty_revisions_follow_the_rows(wiki: Wiki, rows: [Row], page: PageId, name: Text) {
+  require is_built_from(wiki, rows), page < wiki.pages.size
+  claim wiki.pages[page].had_fault(name) == has_verdict(rows, wiki.pages[page].title, name, true)
 }

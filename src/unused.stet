@@ -1,5 +1,5 @@
 // The faulty revisions that no rendering used, which may mean that the logs missed their harm.
-import ./incident { Incident }
+import ./incident { Incident, was_used }
 
 pub data Unused { template: Str, revision: Str }
 
@@ -8,11 +8,48 @@ pub fn Unused.warning(self) -> Text {
     + "(check its title, and where the renderings end)"
 }
 
+spec fn names(unused: [Unused], title: Text, name: Text) -> Bool {
+  any fault in unused { fault.template == title and fault.revision == name }
+}
+
+spec fn is_unused(assessed: Incident, title: Text, name: Text) -> Bool {
+  assessed.wiki.find(title) is some(id)
+    and assessed.wiki.pages[id].had_fault(name)
+    and not was_used(assessed.wiki, id, name)
+}
+
 // Lists them once each, by template and then by revision.
 pub fn unused_faults(assessed: Incident) -> List<Unused> {
+  // Each faulty revision either went into a rendering or is named, and never both.
+  claim every title: Text, name: Text {
+    names(result, title, name) == is_unused(assessed, title, name)
+  }
+
+  claim every j in 0..result.size, i in 0..j {
+    (result[i].template, result[i].revision) < (result[j].template, result[j].revision)
+  }
+
   var unused = List<Unused>()
   for id, page in assessed.wiki.pages {
-    for change in page.revisions.changes {
+    invariant every title: Text, name: Text {
+      names(unused, title, name)
+        == (is_unused(assessed, title, name)
+          and assessed.wiki.find(title) is some(earlier)
+          and earlier < id)
+    }
+
+    spec before = unused
+    for done, change in page.revisions.changes {
+      invariant every title: Text, name: Text {
+        names(unused, title, name)
+          == (names(before, title, name)
+            or (title == page.title
+              and not assessed.used_faults.has((id, name))
+              and any earlier in page.revisions.changes[..done] {
+                earlier.value.is_faulty and earlier.value.name == name
+              }))
+      }
+
       revision = change.value
       if revision.is_faulty and not assessed.used_faults.has((id, revision.name)) {
         unused.push(Unused { template: page.title, revision: revision.name })

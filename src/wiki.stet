@@ -76,6 +76,11 @@ pub fn Page.is_faulty_at(self, moment: Moment) -> Bool {
   @revisions.value_at(moment) is some(revision) and revision.is_faulty
 }
 
+// Whether it ever had this faulty revision, even one that was replaced within the instant.
+pub spec fn Page.had_fault(self, name: Text) -> Bool {
+  any change in @revisions.changes { change.value.is_faulty and change.value.name == name }
+}
+
 // Collects the history in any order.
 pub type Builder {
   drafts: List<Draft> = [],
@@ -203,6 +208,7 @@ fn Draft.finish(take self, titles: [Text]) -> Page {
 
   claim result.title == old @title and are_in_order(result.rendered_at)
   claim follows(result.revisions, old @revisions)
+  claim is_permutation(result.revisions.changes, old @revisions)
   claim every moment: Moment {
     result.rendered_at.has(moment) == (old @rendered_at).has(moment)
   }
