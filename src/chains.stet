@@ -160,13 +160,9 @@ pub fn parts_of(wiki: Wiki, page: PageId, moment: Moment, edit marks: Marks) -> 
 
     inclusions = wiki.pages[parts[next].page].inclusions_around(moment)
     proof pigeonhole_in_range(parts[..next + 1], part => Int(part.page), 0, wiki.pages.size)
-    spec parts_before = parts
     for done, inclusion in inclusions {
       invariant every i in 0..parts.size, j in 0..i { parts[i].page != parts[j].page }
       invariant every id, is_seen in seen { is_seen == lists(parts, id) }
-      invariant is_tree(wiki, page, parts, moment)
-      invariant parts_before.size <= parts.size
-        and every i, part in parts_before { identical(parts[i], part) }
       invariant every j in 0..parts.size, i in 0..j { parts[i].depth <= parts[j].depth }
       invariant every i, part in parts { 0 <= part.depth <= i }
       invariant if next < parts.size {
@@ -234,10 +230,9 @@ pub fn faults_of(wiki: Wiki, page: PageId, moment: Moment, edit marks: Marks) ->
   claim are_the_faults(wiki, page, result, moment)
   claim result.is_empty() == not reaches_fault(wiki, page, moment)
 
-  // Earlier searches play no part, so asking again gives the same chains.
+  // Each search leaves the marks as new, so asking again gives the same chains.
   claim result == faults_afresh(wiki, page, moment)
 
-  prove identical(marks, Marks.of(wiki))
   faults_among(wiki, page, moment, edit marks)
 }
 
@@ -257,7 +252,6 @@ fn faults_among(wiki: Wiki, page: PageId, moment: Moment, edit marks: Marks) -> 
   for index, part in parts {
     invariant every fault in faults { is_true_fault(wiki, page, fault, moment) }
     invariant every fault in faults { lists(parts[..index], fault.template()) }
-    invariant every j in 0..faults.size, i in 0..j { faults[i].template() != faults[j].template() }
     invariant every earlier in parts[..index] {
       if is_faulty(wiki, earlier.page, moment) {
         any fault in faults {

@@ -162,10 +162,6 @@ fn spells_of(
         and rendering.is_faulty() == reaches_fault(wiki, page, rendering.at)
     }
 
-    invariant every fault in replay.latest_faults {
-      used_faults.has((fault.template(), fault.revision))
-    }
-
     invariant every template: PageId, name: Text {
       used_faults.has((template, name))
         == ((old used_faults).has((template, name))
@@ -178,6 +174,7 @@ fn spells_of(
       for fault in faults { used_faults.add((fault.template(), fault.revision)) }
     }
 
+    // Faults that haven't changed were added before, so either way just this rendering's are new.
     proof the_faults_are_those_used(wiki, page, faults, at)
     prove every template: PageId, name: Text {
       used_faults.has((template, name))

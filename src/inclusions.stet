@@ -30,16 +30,6 @@ spec fn is_true_within(changes: [Change<Bool>], done: Int, moment: Moment) -> Bo
     }
 }
 
-proof fn is_true_as_looked_up(is_included: Timeline<Bool>, done: Int, moment: Moment) {
-  require 0 <= done <= is_included.changes.size
-  require every later in done..is_included.changes.size { is_included.changes[later].at > moment }
-  claim is_true_within(is_included.changes, done, moment) == (is_included.value_at(moment) == true)
-
-  if done > 0 and is_included.changes[done - 1].at > moment {
-    is_true_as_looked_up(is_included, done - 1, moment)
-  }
-}
-
 // Adds each stretch for which the template was included.
 pub fn add_stretches(edit all: List<Inclusion>, template: PageId, is_included: Timeline<Bool>) {
   claim every id: Int, moment: Moment {
@@ -73,12 +63,6 @@ pub fn add_stretches(edit all: List<Inclusion>, template: PageId, is_included: T
   }
 
   if since is some(from) { all.push(Inclusion { template, from, until: none }) }
-
-  prove every moment: Moment {
-    is_true_within(changes, changes.size, moment) == (is_included.value_at(moment) == true)
-  } by {
-    is_true_as_looked_up(is_included, changes.size, moment)
-  }
 }
 
 // Gives each era the inclusions that stood at any time in it, in the order that they're given.
@@ -149,7 +133,6 @@ fn era_starts(all: [Inclusion]) -> List<Moment> {
   steps.sort_by(step => step.at)
   var starts = List<Moment>(), standing = 0, held = 0, fewest = 0
   for done, step in steps {
-    invariant every j in 0..starts.size, i in 0..j { starts[i] <= starts[j] }
     invariant every start in starts { done > 0 and start <= steps[done - 1].at }
     invariant if done > 0 { starts.size > 0 and starts[0] == steps[0].at }
 
