@@ -198,6 +198,16 @@ test "a warning is one whole line, whatever a name holds" with scenarios {
   })
 }
 
+test "no warning is lost or repeated among thousands" with scenarios {
+  names = List.filled_by(2000, i => "{i}")
+  rows = names.map(name => "{noon},Unused,{name},faulty\n")
+  with_example(() => {
+    write_file("logs/revisions.csv", example_log("revisions.csv") + rows.join(""))
+    expect run_command("report logs").stderr
+      == names.sorted().map(name => unused(name, "Unused")).join("")
+  })
+}
+
 fn cut_off(name: Str) -> Text {
   "breakage: warning: {name} doesn't end with a line break, so it may be cut off\n"
 }

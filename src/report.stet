@@ -236,8 +236,10 @@ fn page_views(assessed: Incident, page: PageId) -> Views {
   Views.of(assessed.spells[page].views, assessed.period)
 }
 
-// Pages that tie stay in their order.
 fn most_affected_first(assessed: Incident, pages: [PageId]) -> List<PageId> {
+  claim is_permutation(result, pages)
+
+  // Pages that tie stay in their order, which is by title.
   pages.sorted_by(page => -page_views(assessed, page).figures().estimate)
 }
 

@@ -60,7 +60,7 @@ test "renderings are put in order, and those of one instant are one" {
 // or mostly shrink, a few at a time or many at once, and templates come back.
 test "whatever a page's history, finding what it included looks at little else" (seed: u64) {
   var rng = random.new(seed), builder = Builder.new()
-  var standing = List<Text>(), standing_at: List<List<Text>> = [[]]
+  var standing = List<Text>(), standing_at: List<List<Text>> = [[]], adds = 0
   templates = [3, 40, 1000][rng.below(3)]
   builder.add_rendering(second(0), "Main")
   for _ in 0..5 {
@@ -73,6 +73,7 @@ test "whatever a page's history, finding what it included looks at little else" 
         builder.set_inclusion(second(standing_at.size), "Main", title, is_added)
         standing.retain(other => other != title)
         if is_added { standing.push(title) }
+        adds += Int(is_added)
       }
 
       standing_at.push(standing.sorted())
@@ -80,6 +81,9 @@ test "whatever a page's history, finding what it included looks at little else" 
   }
 
   wiki = builder.finish()
+
+  // The eras take memory in proportion to the rows, and not to the rows times the templates.
+  expect wiki.page_named("Main").inclusions.changes.sum(era => era.value.size) <= 3 * adds
   for now, expected in standing_at {
     for moment in [second(now), second(now + 1) - 1us] {
       expect wiki.templates_at("Main", moment) == expected
