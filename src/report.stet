@@ -237,9 +237,20 @@ fn page_views(assessed: Incident, page: PageId) -> Views {
 }
 
 fn most_affected_first(assessed: Incident, pages: [PageId]) -> List<PageId> {
-  claim is_permutation(result, pages)
+  proved require every page in pages { page < assessed.wiki.pages.size }
+  proved require every j in 0..pages.size, i in 0..j {
+    assessed.wiki.pages[pages[i]].title < assessed.wiki.pages[pages[j]].title
+  }
 
-  // Pages that tie stay in their order, which is by title.
+  claim is_permutation(result, pages)
+  claim every j in 0..result.size, i in 0..j {
+    of_i = page_views(assessed, result[i]).figures().estimate
+    of_j = page_views(assessed, result[j]).figures().estimate
+    of_i > of_j
+      or (of_i == of_j
+        and assessed.wiki.pages[result[i]].title < assessed.wiki.pages[result[j]].title)
+  }
+
   pages.sorted_by(page => -page_views(assessed, page).figures().estimate)
 }
 
