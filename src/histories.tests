@@ -2,6 +2,7 @@
 // rival chains are common, but its titles and times are awkward ones.
 import random
 import time
+import ./fixtures { Log, Logs }
 
 pub type Slot = a | b | c | d | e       // Stands for one of a history's five titles.
 pub type Tick = Int where 0 <= it <= 9  // Stands for one of its ten instants.
@@ -141,24 +142,22 @@ fn row(cells: [Text], edit rng: random.Rng) -> Text {
 }
 
 // Writes a log with its columns in any order, and perhaps one more, which is to be ignored.
-fn log_of(rows: [List<Text>], edit rng: random.Rng) -> Text {
-  var order = List.filled_by(rows[0].size + rng.below(2), column => column)
+fn file_of(log: Log, rows: [List<Text>], edit rng: random.Rng) -> (Text, Text) {
+  header: List<Text> = log.header.split(',').map(name => copy name)
+  var order = List.filled_by(header.size + rng.below(2), column => column)
   rng.shuffle(edit order)
   var text = if rng.below(4) == 0 { "\u{feff}" } else { "" }
-  for cells in rows {
+  for cells in [header] + rows {
     with_extra = cells + [titles[rng.below(titles.size)]]
     text.add(row(order.map(column => with_extra[column]), edit rng))
   }
 
-  if rng.below(4) == 0 { text.trim_suffix("\n").trim_suffix("\r") } else { text }
+  (log.file(), if rng.below(4) == 0 { text.trim_suffix("\n").trim_suffix("\r") } else { text })
 }
 
-// Returns the name and the contents of each log.
-pub fn History.logs(self) -> List<(Text, Text)> {
-  var revisions: List<List<Text>> = [["time", "template", "revision", "status"]]
-  var inclusions: List<List<Text>> = [["time", "page", "change", "template"]]
-  var renderings: List<List<Text>> = [["time", "page"]]
-  var views: List<List<Text>> = [["time", "page", "count"]]
+pub fn History.logs(self) -> Logs {
+  var revisions = List<List<Text>>(), inclusions = List<List<Text>>()
+  var renderings = List<List<Text>>(), views = List<List<Text>>()
   var rng = random.new(@seed)
   for event in @events {
     (_, in_utc, elsewhere) = @instants[event.tick]
@@ -176,9 +175,9 @@ pub fn History.logs(self) -> List<(Text, Text)> {
   }
 
   [
-    ("revisions.csv", log_of(revisions, edit rng)),
-    ("inclusions.csv", log_of(inclusions, edit rng)),
-    ("renderings.csv", log_of(renderings, edit rng)),
-    ("views.csv", log_of(views, edit rng)),
+    file_of(:revisions, revisions, edit rng),
+    file_of(:inclusions, inclusions, edit rng),
+    file_of(:renderings, renderings, edit rng),
+    file_of(:views, views, edit rng),
   ]
 }

@@ -1,9 +1,8 @@
 import random
 import tasks
+import ./fixtures { second }
 import ./report { Figures, Report }
 import ./wiki { Builder, Revision }
-
-fn second(n: Int) -> Moment { Moment.from_seconds(n) }
 
 // Paris reaches Flag by two chains. Flag is faulty from 10, and Paris is rendered at 5 and 20.
 fn broken_paris() -> Builder {

@@ -1,47 +1,54 @@
-// These tests run the real main on a simulated machine, which starts with the logs in example/.
+// These tests run the real main on a simulated machine.
 import random
 import tasks
 import server/scenarios { CommandResult, main_host, read_file, run_command, write_file }
+import ./fixtures { Day, Log, Logs, example, example_json, example_report, flagged, noon }
 import ./histories { Event, History, cell, periods }
 import ./model { World, escaped }
 import ./report { Views }
 
-const example = embed "../example/"
-
-fn with_example(scene: fn()) {
-  scenarios.run(main, autostart: false, () => {
-    for (name, contents) in example { write_file("logs/{name}", contents) }
-
-    scene()
-  })
+// Runs the scene on a machine that has these files in its folder `logs`.
+fn with_logs(logs: Logs, scene: fn()) {
+  scenarios.run(main, autostart: false, () => write_logs_and(logs, scene))
 }
+
+// The same, on a machine where the program has 2 MB of memory.
+fn with_logs_in_little_memory(logs: Logs, scene: fn()) {
+  scenarios.run(main_in_little_memory, autostart: false, () => write_logs_and(logs, scene))
+}
+
+fn main_in_little_memory() -> u8 {
+  tasks.isolated(limits: tasks.Limits { memory: 2 << 20 }, () => main()) catch _ { 102 }
+}
+
+fn write_logs_and(logs: Logs, scene: fn()) {
+  for (name, contents) in logs { write_file("logs/{name}", contents) }
+
+  scene()
+}
+
+// Replaces a log partway through a scene.
+fn write_log(log: Log, contents: [u8]) { write_file("logs/{log.file()}", contents) }
+
+// Replaces a log with these rows, under its usual header.
+fn write_rows(log: Log, rows: [Text]) { write_log(log, log.with_rows(rows)) }
 
 fn refused(message: Str, exit_code: u8 = 1) -> CommandResult {
   CommandResult { exit_code, stderr: "breakage: {message}\n" }
 }
 
-const noon = "2026-03-01T12:00:00Z"
-
-const example_report: [u8] = embed "../example/report.txt"
-const example_json: [u8] = embed "../example/report.json"
-
 test "reports the example" with scenarios {
-  with_example(() => {
-    expect run_command("report logs") == CommandResult { stdout: example_report.utf8_lossy() }
-    expect run_command("report logs --json") == CommandResult { stdout: example_json.utf8_lossy() }
+  with_logs(example(), () => {
+    expect run_command("report logs") == CommandResult { stdout: example_report }
+    expect run_command("report logs --json") == CommandResult { stdout: example_json }
   })
 }
 
-fn empty_the_logs() {
-  write_file("logs/revisions.csv", "time,template,revision,status\n")
-  write_file("logs/inclusions.csv", "time,page,change,template\n")
-  write_file("logs/renderings.csv", "time,page\n")
-  write_file("logs/views.csv", "time,page\n")
-}
-
 test "reports logs in which nothing happened" with scenarios {
-  with_example(() => {
-    empty_the_logs()
+  with_logs(Day { revisions: [] }.logs(), () => {
+    expect run_command("report logs") == CommandResult { stdout: "The logs are empty.\n" }
+
+    write_log(:views, "time,page\n")
     expect run_command("report logs") == CommandResult { stdout: "The logs are empty.\n" }
   })
 }
@@ -57,29 +64,29 @@ test "reports as JSON" with scenarios {
   ].join("")
     .replace("NOON", `"2026-03-01T12:00:00.000Z"`)
     .replace("CAUSE", `{"template":"Map","revision":"7","chain":["Seine","Map"]}`)
-  with_example(() => {
-    write_file("logs/revisions.csv", "time,template,revision,status\n{noon},Map,7,faulty\n")
-    write_file("logs/inclusions.csv", "time,page,change,template\n{noon},Seine,add,Map\n")
-    write_file("logs/renderings.csv", "time,page\n{noon},Seine\n")
-    write_file("logs/views.csv", "time,page\n{noon},Seine\n")
+  with_logs(example(), () => {
+    write_rows(:revisions, ["{noon},Map,7,faulty"])
+    write_rows(:inclusions, ["{noon},Seine,add,Map"])
+    write_rows(:renderings, ["{noon},Seine"])
+    write_log(:views, "time,page\n{noon},Seine\n")
     expect run_command("report logs --json") == CommandResult { stdout: expected }
   })
 }
 
 test "without a count, each row is one view" with scenarios {
-  with_example(() => {
-    write_file("logs/views.csv", "time,page\n{noon},Lyon\n{noon},Lyon\n{noon},Paris\n")
+  with_logs(example(), () => {
+    write_log(:views, "time,page\n{noon},Lyon\n{noon},Lyon\n{noon},Paris\n")
     expect run_command("report logs").stdout.contains("Views affected:    2 of 3\n")
   })
 }
 
 test "a count column in other capitals is refused, and not taken for one view a row"
     with scenarios {
-  with_example(() => {
-    write_file("logs/views.csv", "time,page,Count\n{noon},Lyon,50\n")
+  with_logs(example(), () => {
+    write_log(:views, "time,page,Count\n{noon},Lyon,50\n")
     expect run_command("report logs") == refused("views.csv: the column Count must be called count")
 
-    write_file("logs/views.csv", "time,page,Count,count\n{noon},Lyon,50,7\n")
+    write_log(:views, "time,page,Count,count\n{noon},Lyon,50,7\n")
     expect run_command("report logs").stdout.contains("Views affected:    7 of 7\n")
   })
 }
@@ -87,16 +94,16 @@ test "a count column in other capitals is refused, and not taken for one view a 
 const no_count = "breakage: warning: views.csv has no column called count, so each row is one view."
 
 test "without a count, the user is told which columns were ignored" with scenarios {
-  with_example(() => {
-    write_file("logs/views.csv", "time,views,page,agent\n{noon},900,Lyon,bot\n")
+  with_logs(example(), () => {
+    write_log(:views, "time,views,page,agent\n{noon},900,Lyon,bot\n")
     result = run_command(each("report logs", "report logs --json"))
     expect result.exit_code == 0
     expect result.stderr == "{no_count} Ignored: \"views\", \"agent\"\n"
 
-    write_file("logs/views.csv", "time,page,\"count\n\"\n{noon},Lyon,900\n")
+    write_log(:views, "time,page,\"count\n\"\n{noon},Lyon,900\n")
     expect run_command("report logs").stderr.ends_with(`Ignored: "count\x0a"` + "\n")
 
-    write_file("logs/views.csv", "time,\tpage \n{noon},Lyon\n")
+    write_log(:views, "time,\tpage \n{noon},Lyon\n")
     expect run_command("report logs").stderr == ""
   })
 }
@@ -107,8 +114,8 @@ test "whatever their column is called, counts are never dropped without a word" 
   after: Text,
 ) with scenarios {
   column = cell(before + ["count", "Count", "views", ""][Int(word) % 4] + after)
-  with_example(() => {
-    write_file("logs/views.csv", "time,{column},page\n{noon},900,Lyon\n")
+  with_logs(example(), () => {
+    write_log(:views, "time,{column},page\n{noon},900,Lyon\n")
     result = run_command("report logs")
     if result.stdout.contains("Views affected:    900 of 900\n") {
       expect result.exit_code == 0 and result.stderr == ""
@@ -116,11 +123,6 @@ test "whatever their column is called, counts are never dropped without a word" 
       expect result.stderr.contains("views.csv") and result.stderr.lines().size == 1
     }
   })
-}
-
-fn example_log(name: Str) -> Text {
-  (_, contents) = example.first_where(((each, _)) => each == name) else panic("no such example")
-  contents.utf8_lossy()
 }
 
 fn unused(revision: Str, template: Str) -> Text {
@@ -138,8 +140,8 @@ test "a title that's spelled differently doesn't give a silent all-clear" with s
 
     """
   stderr = unused("101", "template:Flag") + unused("205", "template:Map")
-  with_example(() => {
-    write_file("logs/revisions.csv", example_log("revisions.csv").replace("Template:", "template:"))
+  with_logs(example(), () => {
+    write_log(:revisions, Log.revisions.example().replace("Template:", "template:"))
     expect run_command("report logs") == CommandResult { stdout, stderr }
     expect run_command("renderings logs").stderr == ""
   })
@@ -150,8 +152,8 @@ test "renderings that end too soon don't give a silent all-clear" with scenarios
     + `"affected_views":0,"unknown_views":6,"broken_pages":[]}`
     + "\n"
   stderr = unused("101", "Template:Flag") + unused("205", "Template:Map")
-  with_example(() => {
-    write_file("logs/renderings.csv", example_log("renderings.csv").lines()[..4].join("\n") + "\n")
+  with_logs(example(), () => {
+    write_log(:renderings, Log.renderings.example().lines()[..4].join("\n") + "\n")
     expect run_command("report logs --json") == CommandResult { stdout, stderr }
   })
 }
@@ -162,21 +164,16 @@ test "an unused faulty revision is named even if another of its template was use
     2026-03-01T11:02:00Z,Template:Flag,102,clean
 
     """
-  with_example(() => {
-    write_file("logs/revisions.csv", example_log("revisions.csv") + more)
-    expect run_command("report logs") == CommandResult {
-      stdout: example_report.utf8_lossy(),
-      stderr: unused("7003", "Template:Flag"),
-    }
+  with_logs(example(), () => {
+    write_log(:revisions, Log.revisions.example() + more)
+    expect run_command("report logs")
+      == CommandResult { stdout: example_report, stderr: unused("7003", "Template:Flag") }
   })
 }
 
 test "a refresh that's only advised doesn't use a revision" with scenarios {
-  with_example(() => {
-    write_file(
-      "logs/revisions.csv",
-      example_log("revisions.csv") + "{noon},Template:Map,206,faulty\n",
-    )
+  with_logs(example(), () => {
+    write_log(:revisions, Log.revisions.example() + "{noon},Template:Map,206,faulty\n")
     result = run_command("report logs")
     expect result.stdout.ends_with("  Seine > Template:Map, revision 206\n")
     expect result.stderr == unused("206", "Template:Map")
@@ -189,11 +186,8 @@ test "a warning is one whole line, whatever a name holds" with scenarios {
     ("A\u{85}\u{2028}B", `A\xc2\x85\xe2\x80\xa8B`),
     ("x".repeat(100_000), "x".repeat(100_000)),
   )
-  with_example(() => {
-    write_file(
-      "logs/revisions.csv",
-      "time,template,revision,status\n{noon},{given},{given},faulty\n",
-    )
+  with_logs(example(), () => {
+    write_rows(:revisions, ["{noon},{given},{given},faulty"])
     expect run_command("report logs").stderr == unused(written, written)
   })
 }
@@ -201,20 +195,20 @@ test "a warning is one whole line, whatever a name holds" with scenarios {
 test "no warning is lost or repeated among thousands" with scenarios {
   names = List.filled_by(2000, i => "{i}")
   rows = names.map(name => "{noon},Unused,{name},faulty\n")
-  with_example(() => {
-    write_file("logs/revisions.csv", example_log("revisions.csv") + rows.join(""))
+  with_logs(example(), () => {
+    write_log(:revisions, Log.revisions.example() + rows.join(""))
     expect run_command("report logs").stderr
       == names.sorted().map(name => unused(name, "Unused")).join("")
   })
 }
 
-fn cut_off(name: Str) -> Text {
-  "breakage: warning: {name} doesn't end with a line break, so it may be cut off\n"
+fn cut_off(log: Log) -> Text {
+  "breakage: warning: {log.file()} doesn't end with a line break, so it may be cut off\n"
 }
 
-fn cut_the_log(name: Str, bytes: Int) {
-  whole = example_log(name)
-  write_file("logs/{name}", whole[..whole.size - bytes])
+fn cut_the_log(log: Log, bytes: Int) {
+  whole = log.example()
+  write_log(log, whole[..whole.size - bytes])
 }
 
 test "a log that's cut off in a row is still read, with a warning" with scenarios {
@@ -238,15 +232,15 @@ test "a log that's cut off in a row is still read, with a warning" with scenario
       Lyon
 
     """
-  with_example(() => {
-    cut_the_log("renderings.csv", 3)
+  with_logs(example(), () => {
+    cut_the_log(:renderings, 3)
     expect run_command("report logs")
-      == CommandResult { stdout, stderr: cut_off("renderings.csv") + unused("205", "Template:Map") }
+      == CommandResult { stdout, stderr: cut_off(:renderings) + unused("205", "Template:Map") }
 
     // Asking for the lost page isn't a mistake in a log, and the warning says why it's missing.
     expect run_command("renderings logs --page Seine") == CommandResult {
       exit_code: 1,
-      stderr: cut_off("renderings.csv") + "breakage: renderings.csv has no page called Seine\n",
+      stderr: cut_off(:renderings) + "breakage: renderings.csv has no page called Seine\n",
     }
   })
 }
@@ -258,34 +252,34 @@ test "`renderings` warns of the logs that it reads, and so not of the views" wit
     2026-03-01T11:40:00Z,Seine,Template:Map,205,faulty,Seine
 
     """
-  with_example(() => {
-    cut_the_log("inclusions.csv", 1)
-    cut_the_log("views.csv", 1)
+  with_logs(example(), () => {
+    cut_the_log(:inclusions, 1)
+    cut_the_log(:views, 1)
     expect run_command("renderings logs --page Seine")
-      == CommandResult { stdout, stderr: cut_off("inclusions.csv") }
+      == CommandResult { stdout, stderr: cut_off(:inclusions) }
   })
 }
 
 test "warnings come in order, even for lone headers, and never with a mistake" with scenarios {
-  with_example(() => {
-    cut_the_log("revisions.csv", 1)
-    write_file("logs/inclusions.csv", "time,page,change,template")
-    write_file("logs/renderings.csv", "time,page")
-    write_file("logs/views.csv", "time,page,hits")
+  with_logs(example(), () => {
+    cut_the_log(:revisions, 1)
+    write_log(:inclusions, Log.inclusions.header)
+    write_log(:renderings, Log.renderings.header)
+    write_log(:views, "time,page,hits")
     result = run_command("report logs")
     expect result.exit_code == 0
     expect result.stderr
       == [
-        cut_off("revisions.csv"),
-        cut_off("inclusions.csv"),
-        cut_off("renderings.csv"),
-        cut_off("views.csv"),
+        cut_off(:revisions),
+        cut_off(:inclusions),
+        cut_off(:renderings),
+        cut_off(:views),
         "{no_count} Ignored: \"hits\"\n",
         unused("101", "Template:Flag"),
         unused("205", "Template:Map"),
       ].join("")
 
-    write_file("logs/views.csv", "time,page,count\n{noon},Lyon,")
+    write_log(:views, "{Log.views.header}\n{noon},Lyon,")
     expect run_command("report logs")
       == refused("views.csv: line 2: count: is empty, but must be a whole number")
   })
@@ -293,10 +287,8 @@ test "warnings come in order, even for lone headers, and never with a mistake" w
 
 test "a title can't control the terminal or forge a line" with scenarios {
   title = "\"A\u{1b}[2J\nB\""
-  with_example(() => {
-    empty_the_logs()
-    write_file("logs/revisions.csv", "time,template,revision,status\n{noon},{title},1,faulty\n")
-    write_file("logs/renderings.csv", "time,page\n{noon},{title}\n")
+  day = Day { revisions: ["12:00:00Z,{title},1,faulty"], renderings: ["12:00:00Z,{title}"] }
+  with_logs(day.logs(), () => {
     expect run_command("report logs").stdout.lines().last() == "  A\u{fffd}[2J\u{fffd}B, revision 1"
   })
 }
@@ -307,8 +299,8 @@ test "a bad count is refused, and no report is printed" with scenarios {
     ("-1", "count: must be at least 0"),
     ("{Int.max_value()}", "the views add up to more than 9223372036854775807"),
   )
-  with_example(() => {
-    write_file("logs/views.csv", "time,page,count\n{noon},Lyon,1\n{noon},Rome,{count}\n")
+  with_logs(example(), () => {
+    write_rows(:views, ["{noon},Lyon,1", "{noon},Rome,{count}"])
     expect run_command("report logs") == refused("views.csv: line 3: {message}")
   })
 }
@@ -324,7 +316,7 @@ test "lists the revisions in a page's renderings" with scenarios {
     2026-03-01T10:45:00Z,Lyon,Template:Flag,101,faulty,Template:City
 
     """
-  with_example(() => {
+  with_logs(example(), () => {
     expect run_command("renderings logs --page Lyon") == CommandResult { stdout: expected }
     expect run_command("renderings logs").stdout.starts_with(expected)
     expect run_command("renderings logs --page Ly")
@@ -337,9 +329,9 @@ test "lists the revisions in a page's renderings" with scenarios {
 }
 
 test "reads CSV as spreadsheets and databases write it" with scenarios {
-  with_example(() => {
-    write_file(
-      "logs/renderings.csv",
+  with_logs(example(), () => {
+    write_log(
+      :renderings,
       "\u{feff}page,note, time\r\n\r\n\" Paris, Texas \",\"two\r\nlines\", 2026-03-01T13:00:00.5+01:00",
     )
     expect run_command("renderings logs").stdout.lines()[1..]
@@ -349,8 +341,8 @@ test "reads CSV as spreadsheets and databases write it" with scenarios {
 
 test "a line break in a title is kept as it was written" with scenarios {
   (crlf, lf) = ("\"A\r\nB\"", "\"A\nB\"")
-  with_example(() => {
-    write_file("logs/renderings.csv", "time,page\n{noon},{crlf}\n{noon},{lf}\n")
+  with_logs(example(), () => {
+    write_rows(:renderings, ["{noon},{crlf}", "{noon},{lf}"])
     expect run_command("renderings logs").stdout.cut('\n').1
       == "{noon},{lf},{lf},,unknown,\n{noon},{crlf},{crlf},,unknown,\n"
   })
@@ -361,11 +353,11 @@ test "a time is printed as it was given, or else refused" with scenarios {
     ("0000-01-01T00:00:00Z", "0000-01-01T00:59:59.999999+01:00"),
     ("9999-12-31T23:59:59.999999Z", "9999-12-31T23:00:00-01:00"),
   )
-  with_example(() => {
-    write_file("logs/renderings.csv", "time,page\n{last_good},A\n")
+  with_logs(example(), () => {
+    write_rows(:renderings, ["{last_good},A"])
     expect run_command("renderings logs").stdout.lines()[1..] == ["{last_good},A,A,,unknown,"]
 
-    write_file("logs/renderings.csv", "time,page\n{first_bad},A\n")
+    write_rows(:renderings, ["{first_bad},A"])
     expect run_command("renderings logs")
       == refused("renderings.csv: line 2: time: must be in the years 0 to 9999 in UTC")
   })
@@ -373,17 +365,17 @@ test "a time is printed as it was given, or else refused" with scenarios {
 
 test "times in the same microsecond are one instant, in which edits come first" with scenarios {
   (rendered, edited) = ("2026-03-01T12:00:00.000000100Z", "2026-03-01T12:00:00.000000900Z")
-  with_example(() => {
-    write_file("logs/revisions.csv", "time,template,revision,status\n{edited},A,1,faulty\n")
-    write_file("logs/renderings.csv", "time,page\n{rendered},A\n")
+  with_logs(example(), () => {
+    write_rows(:revisions, ["{edited},A,1,faulty"])
+    write_rows(:renderings, ["{rendered},A"])
     expect run_command("renderings logs").stdout.lines()[1..] == ["{noon},A,A,1,faulty,"]
   })
 }
 
 test "a row can be longer than the reader's buffer" with scenarios {
   title = "x".repeat(300_000)
-  with_example(() => {
-    write_file("logs/renderings.csv", "time,page\n{noon},{title}\n{noon},y{title}")
+  with_logs(example(), () => {
+    write_log(:renderings, "{Log.renderings.header}\n{noon},{title}\n{noon},y{title}")
     expect run_command("renderings logs").stdout.lines()[1..]
       == ["{noon},{title},{title},,unknown,", "{noon},y{title},y{title},,unknown,"]
   })
@@ -391,60 +383,59 @@ test "a row can be longer than the reader's buffer" with scenarios {
 
 test "a mistake in a log is refused, with its place" with scenarios {
   bad_time = "time: must be a date and time, such as 2026-01-02T03:04:05Z"
-  (name, contents, message) = each(
-    ("renderings.csv", "", "the header has no column called time"),
-    ("renderings.csv", "{noon},Paris\n", "the header has no column called time"),
+  (log, rows, message) = each<(Log, List<Text>, Text)>(
+    (:renderings, ["{noon},Paris", "2026-02-30T00:00:00Z,Paris"], "line 3: {bad_time}"),
+    (:renderings, ["2026-03-01T12:00:00,Paris"], "line 2: {bad_time}"),
+    (:renderings, ["{noon}, "], "line 2: page: can't be blank"),
     (
-      "renderings.csv",
-      "time,title\n{noon},Paris\n",
-      "line 2: page: there's no column with this name (no field matches 'title')",
-    ),
-    (
-      "renderings.csv",
-      "time,page\n{noon},Paris\n2026-02-30T00:00:00Z,Paris\n",
-      "line 3: {bad_time}",
-    ),
-    ("renderings.csv", "time,page\n2026-03-01T12:00:00,Paris\n", "line 2: {bad_time}"),
-    ("renderings.csv", "time,page\n{noon}, \n", "line 2: page: can't be blank"),
-    (
-      "renderings.csv",
-      "time,page\n{noon},Paris, Texas\n",
+      :renderings,
+      ["{noon},Paris, Texas"],
       "line 2: a row has a different number of cells than the header",
     ),
-    ("renderings.csv", "time,page\n{noon},\"Paris\n{noon},Lyon\n", "line 2: a quote isn't closed"),
+    (:renderings, ["{noon},\"Paris", "{noon},Lyon"], "line 2: a quote isn't closed"),
+    (:renderings, ["{noon}, \"Paris\""], "line 2: an unquoted cell contains a quote"),
     (
-      "renderings.csv",
-      "time,page\n{noon}, \"Paris\"\n",
-      "line 2: an unquoted cell contains a quote",
-    ),
-    ("renderings.csv", "time,page,id,id\n", "line 1: two columns have the same name"),
-    ("renderings.csv", "time,page\r\n{noon},Paris\r", "line 2: a CR isn't followed by an LF"),
-    (
-      "inclusions.csv",
-      "time,page,change,template\n{noon},A,drop,B\n",
+      :inclusions,
+      ["{noon},A,drop,B"],
       "line 2: change: must be one of the allowed values (add, remove)",
     ),
     (
-      "revisions.csv",
-      "time,template,revision,status\n{noon},A,1,\n",
+      :revisions,
+      ["{noon},A,1,"],
       "line 2: status: is empty, but must be one of the allowed values (clean, faulty)",
     ),
     (
-      "revisions.csv",
-      "time,template,revision,status\n{noon},A,1,clean\n{noon},A,1,faulty\n",
+      :revisions,
+      ["{noon},A,1,clean", "{noon},A,1,faulty"],
       "line 3: A revision 1 is both faulty and clean",
     ),
   )
-  with_example(() => {
-    write_file("logs/{name}", contents)
-    expect run_command("renderings logs") == refused("{name}: {message}")
+  with_logs(example(), () => {
+    write_rows(log, rows)
+    expect run_command("renderings logs") == refused("{log.file()}: {message}")
+  })
+}
+
+test "a wrong header or line ending is refused" with scenarios {
+  (contents, message) = each<(Text, Text)>(
+    ("", "the header has no column called time"),
+    ("{noon},Paris\n", "the header has no column called time"),
+    (
+      "time,title\n{noon},Paris\n",
+      "line 2: page: there's no column with this name (no field matches 'title')",
+    ),
+    ("time,page,id,id\n", "line 1: two columns have the same name"),
+    ("time,page\r\n{noon},Paris\r", "line 2: a CR isn't followed by an LF"),
+  )
+  with_logs(example(), () => {
+    write_log(:renderings, contents)
+    expect run_command("renderings logs") == refused("renderings.csv: {message}")
   })
 }
 
 test "a bad row stops the report, wherever in whichever log it is" with scenarios {
-  logs = example.filter(((name, _)) => name.ends_with(".csv"))
-  (name, contents) = logs[each(0..logs.size)]
-  text = contents.utf8_lossy()
+  log = each(Log.all)
+  text = log.example()
   var lines = text.lines().map(line => copy line)
   index = each(1..lines.size)
   (_, some(other_cells)) = lines[index].cut(',') else panic("a row has several cells")
@@ -454,21 +445,21 @@ test "a bad row stops the report, wherever in whichever log it is" with scenario
     ("\"{lines[index]}", "a quote isn't closed"),
   )
   lines[index] = bad_row
-  with_example(() => {
-    write_file("logs/{name}", lines.join("\n"))
-    expect run_command("report logs") == refused("{name}: line {index + 1}: {reason}")
+  with_logs(example(), () => {
+    write_log(log, lines.join("\n"))
+    expect run_command("report logs") == refused("{log.file()}: line {index + 1}: {reason}")
   })
 }
 
 test "a disk that fails never gives a shorter report" with scenarios {
-  with_example(() => {
+  with_logs(example(), () => {
     var refusals = List<CommandResult>()
     loop {
       // Each run gets one call further before the disk fails, until a run makes no more calls.
       main_host().edit_disk(disk => disk.failing_calls = [refusals.size])
       result = run_command("report logs")
       if main_host().edit_disk(disk => not disk.failing_calls.is_empty()) {
-        expect result == CommandResult { stdout: example_report.utf8_lossy() }
+        expect result == CommandResult { stdout: example_report }
         break
       }
 
@@ -483,43 +474,17 @@ test "a disk that fails never gives a shorter report" with scenarios {
 }
 
 test "a log that can't be read, or a wrong command line, exits with 2" with scenarios {
-  with_example(() => {
+  with_logs(example(), () => {
     expect run_command("renderings elsewhere")
       == refused("elsewhere/revisions.csv: no such file or folder", 2)
     expect run_command("renderings").exit_code == 2
   })
 }
 
-// Logs of one day, whose rows begin with a time of day.
-data Logs {
-  revisions: List<Text> = [
-    "10:00:00Z,Template:Flag,101,faulty",
-    "11:00:00Z,Template:Flag,102,clean",
-  ],
-  flagged: List<Text>,  // The pages that include Template:Flag from 08:00.
-  renderings: List<Text>,
-  views: List<Text>,
-}
-
-fn write_log(name: Str, header: Str, rows: [Text]) {
-  write_file("logs/{name}.csv", "{header}\n" + rows.map(row => "2026-03-01T{row}\n").join(""))
-}
-
-fn with_logs(logs: Logs, scene: fn()) {
-  scenarios.run(main, autostart: false, () => {
-    inclusions = logs.flagged.map(page => "08:00:00Z,{page},add,Template:Flag")
-    write_log("revisions", "time,template,revision,status", logs.revisions)
-    write_log("inclusions", "time,page,change,template", inclusions)
-    write_log("renderings", "time,page", logs.renderings)
-    write_log("views", "time,page,count", logs.views)
-    scene()
-  })
-}
-
 test "hourly counts give an estimate and its bounds, which can change the pages' order"
     with scenarios {
-  logs = Logs {
-    flagged: ["Paris", "Lyon", "Nice"],
+  day = Day {
+    inclusions: flagged(["Paris", "Lyon", "Nice"]),
     renderings: [
       "09:00:00Z,Paris", "10:15:00Z,Paris", "12:30:00Z,Paris", "09:00:00Z,Lyon", "10:05:00Z,Lyon",
       "11:00:00Z,Lyon", "09:00:00Z,Nice", "10:45:00Z,Nice",
@@ -574,19 +539,19 @@ test "hourly counts give an estimate and its bounds, which can change the pages'
       Nice
 
     """
-  with_logs(logs, () => {
+  with_logs(day.logs(), () => {
     expect run_command("report logs --period 1h") == CommandResult { stdout: hourly }
     expect run_command("report logs") == CommandResult { stdout: instant }
   })
 }
 
 test "a row that touches two spells is in the most of each, but once in the page's" with scenarios {
-  logs = Logs {
+  day = Day {
     revisions: [
       "10:10:00Z,Template:Flag,101,faulty", "10:20:00Z,Template:Flag,100,clean",
       "10:40:00Z,Template:Flag,101,faulty", "12:00:00Z,Template:Flag,100,clean",
     ],
-    flagged: ["Paris"],
+    inclusions: flagged(["Paris"]),
     renderings: [
       "09:00:00Z,Paris", "10:10:00Z,Paris", "10:20:00Z,Paris", "10:40:00Z,Paris", "12:00:00Z,Paris",
     ],
@@ -612,14 +577,14 @@ test "a row that touches two spells is in the most of each, but once in the page
       "CAUSE",
       `{"template":"Template:Flag","revision":"101","chain":["Paris","Template:Flag"]}`,
     )
-  with_logs(logs, () => {
+  with_logs(day.logs(), () => {
     expect run_command("report logs --period 60m --json") == CommandResult { stdout: expected }
   })
 }
 
 test "a period that's off by a microsecond isn't wholly in a spell" with scenarios {
-  logs = Logs {
-    flagged: ["Paris", "Lyon"],
+  day = Day {
+    inclusions: flagged(["Paris", "Lyon"]),
     renderings: [
       "09:00:00Z,Paris", "10:00:00Z,Paris", "10:30:00Z,Paris", "11:00:00Z,Paris", "09:00:00Z,Lyon",
       "10:00:00Z,Lyon", "11:00:00Z,Lyon",
@@ -645,14 +610,14 @@ test "a period that's off by a microsecond isn't wholly in a spell" with scenari
         2026-03-01T10:00:00Z  Lyon > Template:Flag, revision 101
 
     """
-  with_logs(logs, () => {
+  with_logs(day.logs(), () => {
     expect run_command("report logs --period 3600s") == CommandResult { stdout: expected }
   })
 }
 
 test "each estimate is rounded by itself, and pages that tie go by title" with scenarios {
-  logs = Logs {
-    flagged: ["Arles", "Brest", "Caen"],
+  day = Day {
+    inclusions: flagged(["Arles", "Brest", "Caen"]),
     renderings: ["10:30:00Z,Arles", "10:20:00Z,Brest", "10:15:00Z,Caen"],
     views: ["10:00:00Z,Caen,1", "10:00:00Z,Brest,1", "10:00:00Z,Arles,1", "10:00:00Z,Dijon,3"],
   }
@@ -682,14 +647,14 @@ test "each estimate is rounded by itself, and pages that tie go by title" with s
       Caen
 
     """
-  with_logs(logs, () => {
+  with_logs(day.logs(), () => {
     expect run_command("report logs --period 1h") == CommandResult { stdout: expected }
   })
 }
 
 test "an estimate is exact for a huge count" with scenarios {
-  logs = Logs {
-    flagged: ["Paris"],
+  day = Day {
+    inclusions: flagged(["Paris"]),
     renderings: ["00:00:00Z,Paris", "10:00:00Z,Paris", "18:00:00Z,Paris"],
     views: ["00:00:00Z,Paris,9000000000000000002"],
   }
@@ -705,13 +670,13 @@ test "an estimate is exact for a huge count" with scenarios {
         2026-03-01T10:00:00Z  Paris > Template:Flag, revision 101
 
     """
-  with_logs(logs, () => {
+  with_logs(day.logs(), () => {
     expect run_command("report logs --period 1d") == CommandResult { stdout: expected }
   })
 }
 
 test "a wrong period is a wrong command line" with scenarios {
-  with_example(() => {
+  with_logs(example(), () => {
     result = run_command("report logs --period={each("0h", "367d", "1", "1h30m", "")}")
     expect result.exit_code == 2 and result.stdout == ""
     expect result.stderr.contains("--period") and result.stderr.contains("from 1s to 366d")
@@ -723,27 +688,27 @@ test "a wrong period is a wrong command line" with scenarios {
 
 test "a period that ends after the year 9999 is refused" with scenarios {
   last_row = each("23:30:00Z,Paris,1", "23:00:00Z,Paris,1", "23:00:00Z,Paris,0")
-  with_example(() => {
-    write_file("logs/views.csv", "time,page,count\n{noon},Paris,400\n9999-12-31T{last_row}\n")
+  with_logs(example(), () => {
+    write_rows(:views, ["{noon},Paris,400", "9999-12-31T{last_row}"])
     expect run_command("report logs --period 1h")
       == refused("views.csv: line 3: the row's period ends after the year 9999")
 
-    write_file("logs/views.csv", "time,page\n9999-12-31T22:59:59.999999Z,Paris\n")
+    write_log(:views, "time,page\n9999-12-31T22:59:59.999999Z,Paris\n")
     expect run_command("report logs --period 1h").stdout.lines()[0]
       == "Logs end:          9999-12-31T23:59:59.999999Z"
 
-    write_file("logs/views.csv", "time,page\n9999-12-31T23:59:59.999999Z,Paris\n")
+    write_log(:views, "time,page\n9999-12-31T23:59:59.999999Z,Paris\n")
     expect run_command("report logs").exit_code == 0
   })
 }
 
 test "--top shows the worst-hit pages, and sums up the rest if there are any" with scenarios {
-  logs = Logs {
+  day = Day {
     revisions: [
       "10:00:00Z,Template:Flag,101,faulty", "11:00:00Z,Template:Flag,102,clean",
       "12:00:00Z,Template:Flag,101,faulty", "12:30:00Z,Template:Flag,102,clean",
     ],
-    flagged: ["Paris", "Lyon", "Nice", "Metz", "Rouen"],
+    inclusions: flagged(["Paris", "Lyon", "Nice", "Metz", "Rouen"]),
     renderings: [
       "10:15:00Z,Paris", "11:15:00Z,Paris", "10:15:00Z,Lyon", "11:15:00Z,Lyon", "10:15:00Z,Nice",
       "11:15:00Z,Nice", "10:15:00Z,Metz", "11:15:00Z,Metz", "12:10:00Z,Paris", "12:40:00Z,Paris",
@@ -782,7 +747,7 @@ test "--top shows the worst-hit pages, and sums up the rest if there are any" wi
         2026-03-01T10:15:00Z  Metz > Template:Flag, revision 101
 
     """
-  with_logs(logs, () => {
+  with_logs(day.logs(), () => {
     expect run_command("report logs --top {each("2", "002")}") == CommandResult {
       stdout: "{first_two}\nNot shown: 2 more pages, with 1,045 affected views\n",
     }
@@ -793,8 +758,8 @@ test "--top shows the worst-hit pages, and sums up the rest if there are any" wi
 }
 
 test "a tie at the cut goes by title" with scenarios {
-  logs = Logs {
-    flagged: ["Brest", "Arles"],
+  day = Day {
+    inclusions: flagged(["Brest", "Arles"]),
     renderings: ["10:15:00Z,Brest", "11:15:00Z,Brest", "10:15:00Z,Arles", "11:15:00Z,Arles"],
     views: ["10:30:00Z,Brest,1", "10:30:00Z,Arles,1"],
   }
@@ -812,15 +777,15 @@ test "a tie at the cut goes by title" with scenarios {
     Not shown: 1 more page, with 1 affected view
 
     """
-  with_logs(logs, () => {
+  with_logs(day.logs(), () => {
     expect run_command("report logs --top 1") == CommandResult { stdout: expected }
   })
 }
 
 // The pages' own estimates add up to 3, and the total's less Paris's is 1.
 test "the estimate for the pages not shown is rounded once" with scenarios {
-  logs = Logs {
-    flagged: ["Paris", "Arles", "Brest", "Caen"],
+  day = Day {
+    inclusions: flagged(["Paris", "Arles", "Brest", "Caen"]),
     renderings: [
       "09:00:00Z,Paris", "10:15:00Z,Paris", "09:00:00Z,Arles", "10:30:00Z,Arles", "11:00:00Z,Arles",
       "09:00:00Z,Brest", "10:20:00Z,Brest", "11:00:00Z,Brest", "09:00:00Z,Caen", "10:15:00Z,Caen",
@@ -845,14 +810,14 @@ test "the estimate for the pages not shown is rounded once" with scenarios {
       Paris
 
     """
-  with_logs(logs, () => {
+  with_logs(day.logs(), () => {
     expect run_command("report logs --top 1 --period 1h") == CommandResult { stdout: expected }
   })
 }
 
 test "pages not shown are counted even if they had no affected views" with scenarios {
-  logs = Logs {
-    flagged: ["Paris", "Lyon", "Nice"],
+  day = Day {
+    inclusions: flagged(["Paris", "Lyon", "Nice"]),
     renderings: [
       "10:15:00Z,Paris", "11:15:00Z,Paris", "10:15:00Z,Lyon", "11:15:00Z,Lyon", "10:15:00Z,Nice",
       "11:15:00Z,Nice",
@@ -873,13 +838,13 @@ test "pages not shown are counted even if they had no affected views" with scena
     Not shown: 2 more pages, with 0 affected views
 
     """
-  with_logs(logs, () => {
+  with_logs(day.logs(), () => {
     expect run_command("report logs --period 30m --top 1") == CommandResult { stdout: expected }
   })
 }
 
 test "a page that isn't shown is still listed if it needs a refresh" with scenarios {
-  (before_lyon, _) = example_report.utf8_lossy().cut_text("Lyon: ")
+  (before_lyon, _) = example_report.cut_text("Lyon: ")
   ending = """
     Not shown: 2 more pages, with 41 affected views
 
@@ -890,33 +855,25 @@ test "a page that isn't shown is still listed if it needs a refresh" with scenar
       Seine > Template:Map, revision 205
 
     """
-  with_example(() => {
+  with_logs(example(), () => {
     expect run_command("report logs --top 1") == CommandResult { stdout: before_lyon + ending }
   })
 }
 
 // Runs the command with 2 MB of memory, and expects what it prints with no limit.
-fn expect_it_takes_little_memory(command: Str, write_logs: fn()) {
+fn expect_it_takes_little_memory(command: Str, logs: Logs) {
   var expected = CommandResult {}
-  scenarios.run(main, autostart: false, () => {
-    write_logs()
+  with_logs(logs, () => {
     expected = run_command(command)
     expect expected.exit_code == 0
   })
 
-  scenarios.run(main_in_little_memory, autostart: false, () => {
-    write_logs()
-    expect run_command(command) == expected
-  })
-}
-
-fn main_in_little_memory() -> u8 {
-  tasks.isolated(limits: tasks.Limits { memory: 2 << 20 }, () => main()) catch _ { 102 }
+  with_logs_in_little_memory(logs, () => { expect run_command(command) == expected })
 }
 
 // Every page includes Nav, which includes the flags. Flag i is faulty from hour 1 + i mod `hours`,
 // and all are mended an hour after the last. Each page is rendered in every hour, up to that one.
-fn write_flags(pages: Int, flags: Int, hours: Int) {
+fn day_of_flags(pages: Int, flags: Int, hours: Int) -> Day {
   var revisions = List<Text>(), inclusions = List<Text>(), renderings = List<Text>()
   for i in 0..flags {
     revisions.push("{(1 + i % hours).zero_pad(2)}:00:00Z,Template:Flag {i},1,faulty")
@@ -929,16 +886,13 @@ fn write_flags(pages: Int, flags: Int, hours: Int) {
     for hour in 1..=hours + 1 { renderings.push("{hour.zero_pad(2)}:30:00Z,Page {i}") }
   }
 
-  write_log("revisions", "time,template,revision,status", revisions)
-  write_log("inclusions", "time,page,change,template", inclusions)
-  write_log("renderings", "time,page", renderings)
-  write_log("views", "time,page,count", [])
+  Day { revisions, inclusions, renderings }
 }
 
 test "--top takes little memory for many pages with many faults" with scenarios {
   expect_it_takes_little_memory(
     "report logs --top 1",
-    () => write_flags(pages: 100, flags: 200, hours: 10),
+    day_of_flags(pages: 100, flags: 200, hours: 10).logs(),
   )
 }
 
@@ -949,7 +903,7 @@ fn at_second(second: Int) -> Text {
 // Only Lead is viewed, and it has one short chain. The other pages, whether there's one or
 // hundreds, have 400 renderings whose faults all differ, and whose chains are many or long. They
 // may each have one spell or many, and all could be refreshed at the end.
-fn write_hidden_chains(seed: u64) {
+fn day_of_hidden_chains(seed: u64) -> Day {
   var rng = random.new(seed)
   (pages, depth, is_flapping) =
     (1 + rng.below([1, 10, 400][rng.below(3)]), rng.below(60), rng.below(2) == 0)
@@ -975,19 +929,26 @@ fn write_hidden_chains(seed: u64) {
     }
   }
 
-  write_log("revisions", "time,template,revision,status", revisions)
-  write_log("inclusions", "time,page,change,template", inclusions)
-  write_log("renderings", "time,page", renderings)
-  write_log("views", "time,page,count", ["00:00:00Z,Lead,5"])
+  Day { revisions, inclusions, renderings, views: ["00:00:00Z,Lead,5"] }
 }
 
 test "whatever the chains of the pages not shown, they aren't kept" (seed: u64, has_period: Bool)
     with scenarios {
   command = "report logs --top 1{if has_period { " --period 1h" } else { "" }}"
-  expect_it_takes_little_memory(command, () => write_hidden_chains(seed))
+  expect_it_takes_little_memory(command, day_of_hidden_chains(seed).logs())
 }
 
 test "the page that --top shows has each of its stages" with scenarios {
+  day = Day {
+    ..day_of_flags(pages: 3, flags: 3, hours: 3),
+    views: [
+      "02:00:00Z,Page 0,5",
+      "02:00:00Z,Page 1,7",
+      "04:29:00Z,Page 2,9",
+      "04:30:00Z,Page 1,100",
+    ],
+  }
+
   expected = """
     Logs end:          2026-03-01T04:30:00Z
     Pages broken:      3 of 3 rendered
@@ -1006,24 +967,17 @@ test "the page that --top shows has each of its stages" with scenarios {
     Not shown: 2 more pages, with 12 affected views
 
     """
-  scenarios.run(main, autostart: false, () => {
-    write_flags(pages: 3, flags: 3, hours: 3)
-    write_log("views", "time,page,count", [
-      "02:00:00Z,Page 0,5",
-      "02:00:00Z,Page 1,7",
-      "04:29:00Z,Page 2,9",
-      "04:30:00Z,Page 1,100",
-    ])
+  with_logs(day.logs(), () => {
     expect run_command("report logs --top 1") == CommandResult { stdout: expected }
   })
 }
 
 fn paris_and_lyon(take views: List<Text>) -> Logs {
-  Logs {
-    flagged: ["Paris", "Lyon"],
+  Day {
+    inclusions: flagged(["Paris", "Lyon"]),
     renderings: ["10:15:00Z,Paris", "11:15:00Z,Paris", "10:15:00Z,Lyon", "11:15:00Z,Lyon"],
     views,
-  }
+  }.logs()
 }
 
 test "a wrong --top, or one with --json, is a wrong command line" with scenarios {
@@ -1050,9 +1004,17 @@ test "a mistake in a row of a page that wouldn't be shown still stops the comman
 }
 
 test "a subpage that's swapped out and back is used just while it's included" with scenarios {
-  logs = Logs {
+  day = Day {
     revisions: ["00:00:00Z,Template:Today/2,1,faulty"],
-    flagged: [],
+    inclusions: [
+      "00:00:00Z,Main,add,Template:Today", "00:00:00Z,Template:Today,add,Template:Today/1",
+      "06:00:00Z,Template:Today,remove,Template:Today/1",
+      "06:00:00Z,Template:Today,add,Template:Today/2",
+      "12:00:00Z,Template:Today,remove,Template:Today/2",
+      "12:00:00Z,Template:Today,add,Template:Today/3",
+      "18:00:00Z,Template:Today,remove,Template:Today/3",
+      "18:00:00Z,Template:Today,add,Template:Today/2",
+    ],
     renderings: [
       "05:59:59Z,Main", "06:00:00Z,Main", "11:59:59Z,Main", "12:00:00Z,Main", "17:59:59Z,Main",
       "18:00:00Z,Main",
@@ -1060,15 +1022,6 @@ test "a subpage that's swapped out and back is used just while it's included" wi
     views: ["05:59:59Z,Main,1", "06:00:00Z,Main,10", "12:00:00Z,Main,100", "19:00:00Z,Main,1000"],
   }
 
-  inclusions: List<Text> = [
-    "00:00:00Z,Main,add,Template:Today", "00:00:00Z,Template:Today,add,Template:Today/1",
-    "06:00:00Z,Template:Today,remove,Template:Today/1",
-    "06:00:00Z,Template:Today,add,Template:Today/2",
-    "12:00:00Z,Template:Today,remove,Template:Today/2",
-    "12:00:00Z,Template:Today,add,Template:Today/3",
-    "18:00:00Z,Template:Today,remove,Template:Today/3",
-    "18:00:00Z,Template:Today,add,Template:Today/2",
-  ]
   expected = """
     Logs end:          2026-03-01T19:00:00Z
     Pages broken:      1 of 1 rendered
@@ -1085,17 +1038,14 @@ test "a subpage that's swapped out and back is used just while it's included" wi
       Main > Template:Today > Template:Today/2, revision 1
 
     """
-  with_logs(logs, () => {
-    write_log("inclusions", "time,page,change,template", inclusions)
+  with_logs(day.logs(), () => {
     expect run_command("report logs") == CommandResult { stdout: expected }
   })
 }
 
 fn expect_the_model_agrees(history: History) {
   world = World.after(history)
-  scenarios.run(main, autostart: false, () => {
-    for (name, contents) in history.logs() { write_file("logs/{name}", contents) }
-
+  with_logs(history.logs(), () => {
     stderr = world.warnings()
     expect run_command("report logs") == CommandResult { stdout: world.text(), stderr }
     expect run_command("report logs --json")
@@ -1138,9 +1088,7 @@ test "the steady seeds reach the rarer parts of a report" {
 test "each faulty revision is in a listed rendering or in a warning, and never both" (seed: u64)
     with scenarios {
   history = History.busy(seed)
-  scenarios.run(main, autostart: false, () => {
-    for (name, contents) in history.logs() { write_file("logs/{name}", contents) }
-
+  with_logs(history.logs(), () => {
     listing = run_command("renderings logs").stdout
     warnings = run_command("report logs --top 1").stderr
     for event in history.events {
@@ -1159,9 +1107,7 @@ fn ends_too_late(found: Report) -> Bool { found.logs_end is some(end) and end > 
 
 fn expect_the_model_agrees_on_periods(history: History, option: Str, period: Duration) {
   world = World.after(history, period)
-  scenarios.run(main, autostart: false, () => {
-    for (name, contents) in history.logs() { write_file("logs/{name}", contents) }
-
+  with_logs(history.logs(), () => {
     as_text = run_command("report logs --period {option}")
     as_json = run_command("report logs --json --period {option}")
     if ends_too_late(world.report()) {
@@ -1214,9 +1160,7 @@ test "the steady seeds reach the rarer figures" {
 // A history has five pages, so this tries every place for the cut.
 fn expect_the_model_agrees_on_top(history: History, options: Str = "", period: Duration? = none) {
   world = World.after(history, period)
-  scenarios.run(main, autostart: false, () => {
-    for (name, contents) in history.logs() { write_file("logs/{name}", contents) }
-
+  with_logs(history.logs(), () => {
     for top in 1..=5 {
       result = run_command("report logs --top {top}{options}")
       if ends_too_late(world.report()) {
@@ -1246,16 +1190,17 @@ test "matches the model on the steady seeds with --top" with scenarios {
 }
 
 test "wherever in a row a log is cut off, it's refused or there's a warning" with scenarios {
-  name = each("revisions.csv", "inclusions.csv", "renderings.csv", "views.csv")
-  whole = example_log(name)
-  with_example(() => {
+  log = each(Log.all)
+  whole = log.example()
+  with_logs(example(), () => {
     for size in 0..=whole.size {
-      write_file("logs/{name}", whole[..size])
+      write_log(log, whole[..size])
       result = run_command("report logs")
       if result.exit_code == 0 {
-        expect result.stderr.contains(cut_off(name)) == not whole[..size].ends_with("\n")
+        expect result.stderr.contains(cut_off(log)) == not whole[..size].ends_with("\n")
       } else {
-        expect result.stderr.starts_with("breakage: {name}: ") and result.stderr.lines().size == 1
+        expect result.stderr.starts_with("breakage: {log.file()}: ")
+          and result.stderr.lines().size == 1
       }
     }
   })
@@ -1285,19 +1230,18 @@ test "a damaged log gives a report or a refusal, and never a crash" (
   position: u16,
   new_byte: u8?,
 ) with scenarios {
-  logs = example.filter(((name, _)) => name.ends_with(".csv"))
-  (name, contents) = logs[Int(file) % logs.size]
-  var damaged = copy contents
+  log = Log.all[Int(file) % Log.all.size]
+  var damaged = log.example().into_bytes()
   index = Int(position) % damaged.size
   if new_byte is some(byte) { damaged[index] = byte } else { damaged.truncate(index) }
-  with_example(() => {
-    write_file("logs/{name}", damaged)
+  with_logs(example(), () => {
+    write_log(log, damaged)
     result = run_command("report logs")
     if result.exit_code == 0 {
       expect result.stdout.starts_with("Logs end:")
       last = unused_in(read_file("logs/revisions.csv") else panic("the test wrote that log"))
-      first = if damaged.ends_with("\n") { "" } else { cut_off(name) }
-      if name == "views.csv" and has_lost_its_count(damaged.utf8_lossy()) {
+      first = if damaged.ends_with("\n") { "" } else { cut_off(log) }
+      if log == :views and has_lost_its_count(damaged.utf8_lossy()) {
         expect result.stderr.starts_with(first + no_count)
         expect result.stderr[first.size..].cut('\n').1 == last
       } else {
@@ -1305,7 +1249,7 @@ test "a damaged log gives a report or a refusal, and never a crash" (
       }
     } else {
       expect result.exit_code == 1 and result.stdout == ""
-      expect result.stderr.starts_with("breakage: {name}: ")
+      expect result.stderr.starts_with("breakage: {log.file()}: ")
     }
   })
 }

@@ -1,6 +1,5 @@
 import random
-
-fn second(n: Int) -> Moment { Moment.from_seconds(n) }
+import ./fixtures { second }
 
 // Each character is a rendering, ten seconds after the last: a dot if it's clean, and otherwise the
 // name of its faulty revision.

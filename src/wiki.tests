@@ -1,6 +1,5 @@
 import random
-
-fn second(n: Int) -> Moment { Moment.from_seconds(n) }
+import ./fixtures { second }
 
 fn Wiki.page_named(self, title: Str) -> read Page {
   @pages[@find(title) else panic("the test added that page")]
