@@ -8,12 +8,12 @@ import ./model { World, escaped }
 import ./report { Views }
 
 // Runs the scene on a machine that has these files in its folder `logs`.
-fn with_logs(logs: Logs, scene: fn()) {
+pub fn with_logs(logs: Logs, scene: fn()) {
   scenarios.run(main, autostart: false, () => write_logs_and(logs, scene))
 }
 
 // The same, on a machine where the program has 2 MB of memory.
-fn with_logs_in_little_memory(logs: Logs, scene: fn()) {
+pub fn with_logs_in_little_memory(logs: Logs, scene: fn()) {
   scenarios.run(main_in_little_memory, autostart: false, () => write_logs_and(logs, scene))
 }
 
@@ -28,13 +28,26 @@ fn write_logs_and(logs: Logs, scene: fn()) {
 }
 
 // Replaces a log partway through a scene.
-fn write_log(log: Log, contents: [u8]) { write_file("logs/{log.file()}", contents) }
+pub fn write_log(log: Log, contents: [u8]) { write_file("logs/{log.file()}", contents) }
 
 // Replaces a log with these rows, under its usual header.
-fn write_rows(log: Log, rows: [Text]) { write_log(log, log.with_rows(rows)) }
+pub fn write_rows(log: Log, rows: [Text]) { write_log(log, log.with_rows(rows)) }
 
-fn refused(message: Str, exit_code: u8 = 1) -> CommandResult {
+pub fn refused(message: Str, exit_code: u8 = 1) -> CommandResult {
   CommandResult { exit_code, stderr: "breakage: {message}\n" }
+}
+
+// The three kinds of warning.
+pub fn cut_off(log: Log) -> Text {
+  "breakage: warning: {log.file()} doesn't end with a line break, so it may be cut off\n"
+}
+
+pub const no_count =
+  "breakage: warning: views.csv has no column called count, so each row is one view."
+
+pub fn unused(revision: Str, template: Str) -> Text {
+  "breakage: warning: no rendering used faulty revision {revision} of {template} "
+    + "(check its title, and where the renderings end)\n"
 }
 
 test "reports the example" with scenarios {
@@ -73,235 +86,11 @@ test "reports as JSON" with scenarios {
   })
 }
 
-test "without a count, each row is one view" with scenarios {
-  with_logs(example(), () => {
-    write_log(:views, "time,page\n{noon},Lyon\n{noon},Lyon\n{noon},Paris\n")
-    expect run_command("report logs").stdout.contains("Views affected:    2 of 3\n")
-  })
-}
-
-test "a count column in other capitals is refused, and not taken for one view a row"
-    with scenarios {
-  with_logs(example(), () => {
-    write_log(:views, "time,page,Count\n{noon},Lyon,50\n")
-    expect run_command("report logs") == refused("views.csv: the column Count must be called count")
-
-    write_log(:views, "time,page,Count,count\n{noon},Lyon,50,7\n")
-    expect run_command("report logs").stdout.contains("Views affected:    7 of 7\n")
-  })
-}
-
-const no_count = "breakage: warning: views.csv has no column called count, so each row is one view."
-
-test "without a count, the user is told which columns were ignored" with scenarios {
-  with_logs(example(), () => {
-    write_log(:views, "time,views,page,agent\n{noon},900,Lyon,bot\n")
-    result = run_command(each("report logs", "report logs --json"))
-    expect result.exit_code == 0
-    expect result.stderr == "{no_count} Ignored: \"views\", \"agent\"\n"
-
-    write_log(:views, "time,page,\"count\n\"\n{noon},Lyon,900\n")
-    expect run_command("report logs").stderr.ends_with(`Ignored: "count\x0a"` + "\n")
-
-    write_log(:views, "time,\tpage \n{noon},Lyon\n")
-    expect run_command("report logs").stderr == ""
-  })
-}
-
-test "whatever their column is called, counts are never dropped without a word" (
-  before: Text,
-  word: u8,
-  after: Text,
-) with scenarios {
-  column = cell(before + ["count", "Count", "views", ""][Int(word) % 4] + after)
-  with_logs(example(), () => {
-    write_log(:views, "time,{column},page\n{noon},900,Lyon\n")
-    result = run_command("report logs")
-    if result.stdout.contains("Views affected:    900 of 900\n") {
-      expect result.exit_code == 0 and result.stderr == ""
-    } else {
-      expect result.stderr.contains("views.csv") and result.stderr.lines().size == 1
-    }
-  })
-}
-
-fn unused(revision: Str, template: Str) -> Text {
-  "breakage: warning: no rendering used faulty revision {revision} of {template} "
-    + "(check its title, and where the renderings end)\n"
-}
-
-test "a title that's spelled differently doesn't give a silent all-clear" with scenarios {
-  stdout = """
-    Logs end:          2026-03-01T12:00:00Z
-    Pages broken:      0 of 4 rendered
-    Still broken:      0
-    Views affected:    0 of 2,066
-    Views not judged:  5, with no earlier rendering logged
-
-    """
-  stderr = unused("101", "template:Flag") + unused("205", "template:Map")
-  with_logs(example(), () => {
-    write_log(:revisions, Log.revisions.example().replace("Template:", "template:"))
-    expect run_command("report logs") == CommandResult { stdout, stderr }
-    expect run_command("renderings logs").stderr == ""
-  })
-}
-
-test "renderings that end too soon don't give a silent all-clear" with scenarios {
-  stdout = `{"logs_end":"2026-03-01T12:00:00.000Z","rendered_pages":3,"views":2066,`
-    + `"affected_views":0,"unknown_views":6,"broken_pages":[]}`
-    + "\n"
-  stderr = unused("101", "Template:Flag") + unused("205", "Template:Map")
-  with_logs(example(), () => {
-    write_log(:renderings, Log.renderings.example().lines()[..4].join("\n") + "\n")
-    expect run_command("report logs --json") == CommandResult { stdout, stderr }
-  })
-}
-
-test "an unused faulty revision is named even if another of its template was used" with scenarios {
-  more = """
-    2026-03-01T11:01:00Z,Template:Flag,7003,faulty
-    2026-03-01T11:02:00Z,Template:Flag,102,clean
-
-    """
-  with_logs(example(), () => {
-    write_log(:revisions, Log.revisions.example() + more)
-    expect run_command("report logs")
-      == CommandResult { stdout: example_report, stderr: unused("7003", "Template:Flag") }
-  })
-}
-
-test "a refresh that's only advised doesn't use a revision" with scenarios {
-  with_logs(example(), () => {
-    write_log(:revisions, Log.revisions.example() + "{noon},Template:Map,206,faulty\n")
-    result = run_command("report logs")
-    expect result.stdout.ends_with("  Seine > Template:Map, revision 206\n")
-    expect result.stderr == unused("206", "Template:Map")
-  })
-}
-
-test "a warning is one whole line, whatever a name holds" with scenarios {
-  (given, written) = each<(Text, Text)>(
-    ("\"A\r\n\u{1b}[2JB\"", `A\x0d\x0a\x1b[2JB`),
-    ("A\u{85}\u{2028}B", `A\xc2\x85\xe2\x80\xa8B`),
-    ("x".repeat(100_000), "x".repeat(100_000)),
-  )
-  with_logs(example(), () => {
-    write_rows(:revisions, ["{noon},{given},{given},faulty"])
-    expect run_command("report logs").stderr == unused(written, written)
-  })
-}
-
-test "no warning is lost or repeated among thousands" with scenarios {
-  names = List.filled_by(2000, i => "{i}")
-  rows = names.map(name => "{noon},Unused,{name},faulty\n")
-  with_logs(example(), () => {
-    write_log(:revisions, Log.revisions.example() + rows.join(""))
-    expect run_command("report logs").stderr
-      == names.sorted().map(name => unused(name, "Unused")).join("")
-  })
-}
-
-fn cut_off(log: Log) -> Text {
-  "breakage: warning: {log.file()} doesn't end with a line break, so it may be cut off\n"
-}
-
-fn cut_the_log(log: Log, bytes: Int) {
-  whole = log.example()
-  write_log(log, whole[..whole.size - bytes])
-}
-
-test "a log that's cut off in a row is still read, with a warning" with scenarios {
-  stdout = """
-    Logs end:          2026-03-01T12:00:00Z
-    Pages broken:      2 of 4 rendered
-    Still broken:      1
-    Views affected:    1,290 of 2,066
-    Views not judged:  6, with no earlier rendering logged
-
-    Paris: 1,250 affected views
-      Broken from 2026-03-01T10:05:00Z until 2026-03-01T11:20:00Z (1h 15m), 1,250 views
-        2026-03-01T10:05:00Z  Paris > Template:Capitals > Template:Flag, revision 101
-        2026-03-01T10:30:00Z  Paris > Template:City > Template:Flag, revision 101
-
-    Lyon: 40 affected views
-      Broken since 2026-03-01T10:45:00Z (1h 15m so far), 40 views
-        2026-03-01T10:45:00Z  Lyon > Template:City > Template:Flag, revision 101
-
-    Refresh now:
-      Lyon
-
-    """
-  with_logs(example(), () => {
-    cut_the_log(:renderings, 3)
-    expect run_command("report logs")
-      == CommandResult { stdout, stderr: cut_off(:renderings) + unused("205", "Template:Map") }
-
-    // Asking for the lost page isn't a mistake in a log, and the warning says why it's missing.
-    expect run_command("renderings logs --page Seine") == CommandResult {
-      exit_code: 1,
-      stderr: cut_off(:renderings) + "breakage: renderings.csv has no page called Seine\n",
-    }
-  })
-}
-
-test "`renderings` warns of the logs that it reads, and so not of the views" with scenarios {
-  stdout = """
-    time,page,template,revision,status,included_by
-    2026-03-01T11:40:00Z,Seine,Seine,,unknown,
-    2026-03-01T11:40:00Z,Seine,Template:Map,205,faulty,Seine
-
-    """
-  with_logs(example(), () => {
-    cut_the_log(:inclusions, 1)
-    cut_the_log(:views, 1)
-    expect run_command("renderings logs --page Seine")
-      == CommandResult { stdout, stderr: cut_off(:inclusions) }
-  })
-}
-
-test "warnings come in order, even for lone headers, and never with a mistake" with scenarios {
-  with_logs(example(), () => {
-    cut_the_log(:revisions, 1)
-    write_log(:inclusions, Log.inclusions.header)
-    write_log(:renderings, Log.renderings.header)
-    write_log(:views, "time,page,hits")
-    result = run_command("report logs")
-    expect result.exit_code == 0
-    expect result.stderr
-      == [
-        cut_off(:revisions),
-        cut_off(:inclusions),
-        cut_off(:renderings),
-        cut_off(:views),
-        "{no_count} Ignored: \"hits\"\n",
-        unused("101", "Template:Flag"),
-        unused("205", "Template:Map"),
-      ].join("")
-
-    write_log(:views, "{Log.views.header}\n{noon},Lyon,")
-    expect run_command("report logs")
-      == refused("views.csv: line 2: count: is empty, but must be a whole number")
-  })
-}
-
 test "a title can't control the terminal or forge a line" with scenarios {
   title = "\"A\u{1b}[2J\nB\""
   day = Day { revisions: ["12:00:00Z,{title},1,faulty"], renderings: ["12:00:00Z,{title}"] }
   with_logs(day.logs(), () => {
     expect run_command("report logs").stdout.lines().last() == "  A\u{fffd}[2J\u{fffd}B, revision 1"
-  })
-}
-
-test "a bad count is refused, and no report is printed" with scenarios {
-  (count, message) = each(
-    ("", "count: is empty, but must be a whole number"),
-    ("-1", "count: must be at least 0"),
-    ("{Int.max_value()}", "the views add up to more than 9223372036854775807"),
-  )
-  with_logs(example(), () => {
-    write_rows(:views, ["{noon},Lyon,1", "{noon},Rome,{count}"])
-    expect run_command("report logs") == refused("views.csv: line 3: {message}")
   })
 }
 
@@ -325,159 +114,6 @@ test "lists the revisions in a page's renderings" with scenarios {
       == refused("renderings.csv has no page called Template:City")
     expect run_command("renderings logs --page Rome")
       == refused("renderings.csv has no page called Rome")
-  })
-}
-
-test "reads CSV as spreadsheets and databases write it" with scenarios {
-  with_logs(example(), () => {
-    write_log(
-      :renderings,
-      "\u{feff}page,note, time\r\n\r\n\" Paris, Texas \",\"two\r\nlines\", 2026-03-01T13:00:00.5+01:00",
-    )
-    expect run_command("renderings logs").stdout.lines()[1..]
-      == [`2026-03-01T12:00:00.500Z,"Paris, Texas","Paris, Texas",,unknown,`]
-  })
-}
-
-test "a line break in a title is kept as it was written" with scenarios {
-  (crlf, lf) = ("\"A\r\nB\"", "\"A\nB\"")
-  with_logs(example(), () => {
-    write_rows(:renderings, ["{noon},{crlf}", "{noon},{lf}"])
-    expect run_command("renderings logs").stdout.cut('\n').1
-      == "{noon},{lf},{lf},,unknown,\n{noon},{crlf},{crlf},,unknown,\n"
-  })
-}
-
-test "a time is printed as it was given, or else refused" with scenarios {
-  (last_good, first_bad) = each(
-    ("0000-01-01T00:00:00Z", "0000-01-01T00:59:59.999999+01:00"),
-    ("9999-12-31T23:59:59.999999Z", "9999-12-31T23:00:00-01:00"),
-  )
-  with_logs(example(), () => {
-    write_rows(:renderings, ["{last_good},A"])
-    expect run_command("renderings logs").stdout.lines()[1..] == ["{last_good},A,A,,unknown,"]
-
-    write_rows(:renderings, ["{first_bad},A"])
-    expect run_command("renderings logs")
-      == refused("renderings.csv: line 2: time: must be in the years 0 to 9999 in UTC")
-  })
-}
-
-test "times in the same microsecond are one instant, in which edits come first" with scenarios {
-  (rendered, edited) = ("2026-03-01T12:00:00.000000100Z", "2026-03-01T12:00:00.000000900Z")
-  with_logs(example(), () => {
-    write_rows(:revisions, ["{edited},A,1,faulty"])
-    write_rows(:renderings, ["{rendered},A"])
-    expect run_command("renderings logs").stdout.lines()[1..] == ["{noon},A,A,1,faulty,"]
-  })
-}
-
-test "a row can be longer than the reader's buffer" with scenarios {
-  title = "x".repeat(300_000)
-  with_logs(example(), () => {
-    write_log(:renderings, "{Log.renderings.header}\n{noon},{title}\n{noon},y{title}")
-    expect run_command("renderings logs").stdout.lines()[1..]
-      == ["{noon},{title},{title},,unknown,", "{noon},y{title},y{title},,unknown,"]
-  })
-}
-
-test "a mistake in a log is refused, with its place" with scenarios {
-  bad_time = "time: must be a date and time, such as 2026-01-02T03:04:05Z"
-  (log, rows, message) = each<(Log, List<Text>, Text)>(
-    (:renderings, ["{noon},Paris", "2026-02-30T00:00:00Z,Paris"], "line 3: {bad_time}"),
-    (:renderings, ["2026-03-01T12:00:00,Paris"], "line 2: {bad_time}"),
-    (:renderings, ["{noon}, "], "line 2: page: can't be blank"),
-    (
-      :renderings,
-      ["{noon},Paris, Texas"],
-      "line 2: a row has a different number of cells than the header",
-    ),
-    (:renderings, ["{noon},\"Paris", "{noon},Lyon"], "line 2: a quote isn't closed"),
-    (:renderings, ["{noon}, \"Paris\""], "line 2: an unquoted cell contains a quote"),
-    (
-      :inclusions,
-      ["{noon},A,drop,B"],
-      "line 2: change: must be one of the allowed values (add, remove)",
-    ),
-    (
-      :revisions,
-      ["{noon},A,1,"],
-      "line 2: status: is empty, but must be one of the allowed values (clean, faulty)",
-    ),
-    (
-      :revisions,
-      ["{noon},A,1,clean", "{noon},A,1,faulty"],
-      "line 3: A revision 1 is both faulty and clean",
-    ),
-  )
-  with_logs(example(), () => {
-    write_rows(log, rows)
-    expect run_command("renderings logs") == refused("{log.file()}: {message}")
-  })
-}
-
-test "a wrong header or line ending is refused" with scenarios {
-  (contents, message) = each<(Text, Text)>(
-    ("", "the header has no column called time"),
-    ("{noon},Paris\n", "the header has no column called time"),
-    (
-      "time,title\n{noon},Paris\n",
-      "line 2: page: there's no column with this name (no field matches 'title')",
-    ),
-    ("time,page,id,id\n", "line 1: two columns have the same name"),
-    ("time,page\r\n{noon},Paris\r", "line 2: a CR isn't followed by an LF"),
-  )
-  with_logs(example(), () => {
-    write_log(:renderings, contents)
-    expect run_command("renderings logs") == refused("renderings.csv: {message}")
-  })
-}
-
-test "a bad row stops the report, wherever in whichever log it is" with scenarios {
-  log = each(Log.all)
-  text = log.example()
-  var lines = text.lines().map(line => copy line)
-  index = each(1..lines.size)
-  (_, some(other_cells)) = lines[index].cut(',') else panic("a row has several cells")
-  (bad_row, reason) = each(
-    ("noon,{other_cells}", "time: must be a date and time, such as 2026-01-02T03:04:05Z"),
-    (copy noon, "a row has a different number of cells than the header"),
-    ("\"{lines[index]}", "a quote isn't closed"),
-  )
-  lines[index] = bad_row
-  with_logs(example(), () => {
-    write_log(log, lines.join("\n"))
-    expect run_command("report logs") == refused("{log.file()}: line {index + 1}: {reason}")
-  })
-}
-
-test "a disk that fails never gives a shorter report" with scenarios {
-  with_logs(example(), () => {
-    var refusals = List<CommandResult>()
-    loop {
-      // Each run gets one call further before the disk fails, until a run makes no more calls.
-      main_host().edit_disk(disk => disk.failing_calls = [refusals.size])
-      result = run_command("report logs")
-      if main_host().edit_disk(disk => not disk.failing_calls.is_empty()) {
-        expect result == CommandResult { stdout: example_report }
-        break
-      }
-
-      refusals.push(result)
-    }
-
-    refusals.dedup()
-    expect refusals == ["revisions", "inclusions", "renderings", "views"].map(
-      name => refused("logs/{name}.csv: the system reported an error", 2)
-    )
-  })
-}
-
-test "a log that can't be read, or a wrong command line, exits with 2" with scenarios {
-  with_logs(example(), () => {
-    expect run_command("renderings elsewhere")
-      == refused("elsewhere/revisions.csv: no such file or folder", 2)
-    expect run_command("renderings").exit_code == 2
   })
 }
 
@@ -1111,23 +747,6 @@ test "the steady seeds reach the rarer parts of a report" {
   expect spells.any(spell => spell.stages.any(stage => stage.faults.size > 2))
 }
 
-// This goes by what the two commands print, and not by the model.
-test "each faulty revision is in a listed rendering or in a warning, and never both" (seed: u64)
-    with scenarios {
-  history = History.busy(seed)
-  with_logs(history.logs(), () => {
-    listing = run_command("renderings logs").stdout
-    warnings = run_command("report logs --top 1").stderr
-    for event in history.events {
-      :save(number) = event.action else continue
-      (title, revision) = (history.title(event.page), event.revision(number))
-      is_listed = listing.contains(",{cell(title)},{cell(revision.name)},faulty,")
-      is_named = warnings.contains(unused(revision.name, escaped(title)))
-      expect Int(is_listed) + Int(is_named) == Int(revision.status == "faulty")
-    }
-  })
-}
-
 test "matches the model with a period" (events: List<Event>, seed: u64, choice: u8) with scenarios {
   expect_the_model_agrees(History.of(events, seed), reports, periods[Int(choice) % periods.size])
 }
@@ -1175,69 +794,4 @@ test "matches the model on the steady seeds with --top" with scenarios {
   seed = each(0..steady_seeds)
   expect_the_model_agrees(History.busy(u64(seed)), tops)
   expect_the_model_agrees(History.busy(u64(seed)), tops, periods[seed % periods.size])
-}
-
-test "wherever in a row a log is cut off, it's refused or there's a warning" with scenarios {
-  log = each(Log.all)
-  whole = log.example()
-  with_logs(example(), () => {
-    for size in 0..=whole.size {
-      write_log(log, whole[..size])
-      result = run_command("report logs")
-      if result.exit_code == 0 {
-        expect result.stderr.contains(cut_off(log)) == not whole[..size].ends_with("\n")
-      } else {
-        expect result.stderr.starts_with("breakage: {log.file()}: ")
-          and result.stderr.lines().size == 1
-      }
-    }
-  })
-}
-
-fn has_lost_its_count(views: Str) -> Bool {
-  views.lines()[0].strip_prefix("time,page,") is some(column) and column != "count"
-}
-
-// The warnings for the faulty revisions in a log with no quotes that `renderings` doesn't list.
-fn unused_in(revisions: Str) -> Text {
-  listing = run_command("renderings logs").stdout
-  var faults = List<(Text, Text)>()
-  for line in revisions.lines() {
-    [_, template, name, "faulty"] =
-      line.split(',').map(text => text.trim_chars(" ").trim_chars("\t")) else continue
-    if not listing.contains(",{template},{name},faulty,") { faults.push((template, name)) }
-  }
-
-  faults.sorted().map(((template, name)) => unused(as_logged(name), as_logged(template))).join("")
-}
-
-fn as_logged(name: Str) -> Text { system.unquoted_line(name).unquoted() }
-
-test "a damaged log gives a report or a refusal, and never a crash" (
-  file: u8,
-  position: u16,
-  new_byte: u8?,
-) with scenarios {
-  log = Log.all[Int(file) % Log.all.size]
-  var damaged = log.example().into_bytes()
-  index = Int(position) % damaged.size
-  if new_byte is some(byte) { damaged[index] = byte } else { damaged.truncate(index) }
-  with_logs(example(), () => {
-    write_log(log, damaged)
-    result = run_command("report logs")
-    if result.exit_code == 0 {
-      expect result.stdout.starts_with("Logs end:")
-      last = unused_in(read_file("logs/revisions.csv") else panic("the test wrote that log"))
-      first = if damaged.ends_with("\n") { "" } else { cut_off(log) }
-      if log == :views and has_lost_its_count(damaged.utf8_lossy()) {
-        expect result.stderr.starts_with(first + no_count)
-        expect result.stderr[first.size..].cut('\n').1 == last
-      } else {
-        expect result.stderr == first + last
-      }
-    } else {
-      expect result.exit_code == 1 and result.stdout == ""
-      expect result.stderr.starts_with("breakage: {log.file()}: ")
-    }
-  })
 }
