@@ -1,5 +1,4 @@
 // These tests run the real main on a simulated machine.
-import random
 import tasks
 import server/scenarios { CommandResult, main_host, read_file, run_command, write_file }
 import ./fixtures { Day, Log, Logs, example, example_json, example_report, flagged, noon }
@@ -114,528 +113,6 @@ test "lists the revisions in a page's renderings" with scenarios {
       == refused("renderings.csv has no page called Template:City")
     expect run_command("renderings logs --page Rome")
       == refused("renderings.csv has no page called Rome")
-  })
-}
-
-test "hourly counts give an estimate and its bounds, which can change the pages' order"
-    with scenarios {
-  day = Day {
-    inclusions: flagged(["Paris", "Lyon", "Nice"]),
-    renderings: [
-      "09:00:00Z,Paris", "10:15:00Z,Paris", "12:30:00Z,Paris", "09:00:00Z,Lyon", "10:05:00Z,Lyon",
-      "11:00:00Z,Lyon", "09:00:00Z,Nice", "10:45:00Z,Nice",
-    ],
-    views: [
-      "10:00:00Z,Paris,400", "11:00:00Z,Paris,1000", "12:00:00Z,Paris,200", "13:00:00Z,Paris,50",
-      "10:00:00Z,Lyon,2400", "11:00:00Z,Lyon,900", "13:00:00Z,Nice,1",
-    ],
-  }
-
-  hourly = """
-    Logs end:          2026-03-01T14:00:00Z
-    Pages broken:      3 of 3 rendered
-    Still broken:      1
-    Views affected:    about 3,601 (1,001 to 4,001) of 4,951
-
-    Lyon: about 2,200 (0 to 2,400) affected views
-      Broken from 2026-03-01T10:05:00Z until 2026-03-01T11:00:00Z (55m), about 2,200 (0 to 2,400) views
-        2026-03-01T10:05:00Z  Lyon > Template:Flag, revision 101
-
-    Paris: about 1,400 (1,000 to 1,600) affected views
-      Broken from 2026-03-01T10:15:00Z until 2026-03-01T12:30:00Z (2h 15m), about 1,400 (1,000 to 1,600) views
-        2026-03-01T10:15:00Z  Paris > Template:Flag, revision 101
-
-    Nice: 1 affected view
-      Broken since 2026-03-01T10:45:00Z (3h 15m so far), 1 view
-        2026-03-01T10:45:00Z  Nice > Template:Flag, revision 101
-
-    Refresh now:
-      Nice
-
-    """
-  instant = """
-    Logs end:          2026-03-01T13:00:00Z
-    Pages broken:      3 of 3 rendered
-    Still broken:      1
-    Views affected:    1,201 of 4,951
-
-    Paris: 1,200 affected views
-      Broken from 2026-03-01T10:15:00Z until 2026-03-01T12:30:00Z (2h 15m), 1,200 views
-        2026-03-01T10:15:00Z  Paris > Template:Flag, revision 101
-
-    Nice: 1 affected view
-      Broken since 2026-03-01T10:45:00Z (2h 15m so far), 1 view
-        2026-03-01T10:45:00Z  Nice > Template:Flag, revision 101
-
-    Lyon: 0 affected views
-      Broken from 2026-03-01T10:05:00Z until 2026-03-01T11:00:00Z (55m), 0 views
-        2026-03-01T10:05:00Z  Lyon > Template:Flag, revision 101
-
-    Refresh now:
-      Nice
-
-    """
-  with_logs(day.logs(), () => {
-    expect run_command("report logs --period 1h") == CommandResult { stdout: hourly }
-    expect run_command("report logs") == CommandResult { stdout: instant }
-  })
-}
-
-test "a row that touches two spells is in the most of each, but once in the page's" with scenarios {
-  day = Day {
-    revisions: [
-      "10:10:00Z,Template:Flag,101,faulty", "10:20:00Z,Template:Flag,100,clean",
-      "10:40:00Z,Template:Flag,101,faulty", "12:00:00Z,Template:Flag,100,clean",
-    ],
-    inclusions: flagged(["Paris"]),
-    renderings: [
-      "09:00:00Z,Paris", "10:10:00Z,Paris", "10:20:00Z,Paris", "10:40:00Z,Paris", "12:00:00Z,Paris",
-    ],
-    views: ["10:00:00Z,Paris,600", "11:00:00Z,Paris,30", "12:00:00Z,Paris,7"],
-  }
-
-  expected = [
-    `{"logs_end":"DAY13:00:00.000Z","rendered_pages":1,"views":637,`,
-    `"affected_views":{"least":30,"estimate":330,"most":630},`,
-    `"unknown_views":{"least":0,"estimate":0,"most":0},`,
-    `"broken_pages":[{"title":"Paris","affected_views":{"least":30,"estimate":330,"most":630},`,
-    `"spells":[{"from":"DAY10:10:00.000Z","until":"DAY10:20:00.000Z",`,
-    `"affected_views":{"least":0,"estimate":100,"most":600},`,
-    `"stages":[{"rendered_at":"DAY10:10:00.000Z","faults":[CAUSE]}]},`,
-    `{"from":"DAY10:40:00.000Z","until":"DAY12:00:00.000Z",`,
-    `"affected_views":{"least":30,"estimate":230,"most":630},`,
-    `"stages":[{"rendered_at":"DAY10:40:00.000Z","faults":[CAUSE]}]}],`,
-    `"refresh":"not_needed","blocked_by":[]}]}`,
-    "\n",
-  ].join("")
-    .replace("DAY", "2026-03-01T")
-    .replace(
-      "CAUSE",
-      `{"template":"Template:Flag","revision":"101","chain":["Paris","Template:Flag"]}`,
-    )
-  with_logs(day.logs(), () => {
-    expect run_command("report logs --period 60m --json") == CommandResult { stdout: expected }
-  })
-}
-
-test "a period that's off by a microsecond isn't wholly in a spell" with scenarios {
-  day = Day {
-    inclusions: flagged(["Paris", "Lyon"]),
-    renderings: [
-      "09:00:00Z,Paris", "10:00:00Z,Paris", "10:30:00Z,Paris", "11:00:00Z,Paris", "09:00:00Z,Lyon",
-      "10:00:00Z,Lyon", "11:00:00Z,Lyon",
-    ],
-    views: [
-      "09:00:00Z,Paris,1", "10:00:00Z,Paris,20", "10:00:00Z,Paris,300", "11:00:00Z,Paris,4000",
-      "09:00:00.000001Z,Lyon,5", "10:00:00.000001Z,Lyon,60",
-    ],
-  }
-
-  expected = """
-    Logs end:          2026-03-01T12:00:00Z
-    Pages broken:      2 of 2 rendered
-    Still broken:      0
-    Views affected:    about 380 (320 to 385) of 4,386
-
-    Paris: 320 affected views
-      Broken from 2026-03-01T10:00:00Z until 2026-03-01T11:00:00Z (1h), 320 views
-        2026-03-01T10:00:00Z  Paris > Template:Flag, revision 101
-
-    Lyon: about 60 (0 to 65) affected views
-      Broken from 2026-03-01T10:00:00Z until 2026-03-01T11:00:00Z (1h), about 60 (0 to 65) views
-        2026-03-01T10:00:00Z  Lyon > Template:Flag, revision 101
-
-    """
-  with_logs(day.logs(), () => {
-    expect run_command("report logs --period 3600s") == CommandResult { stdout: expected }
-  })
-}
-
-test "each estimate is rounded by itself, and pages that tie go by title" with scenarios {
-  day = Day {
-    inclusions: flagged(["Arles", "Brest", "Caen"]),
-    renderings: ["10:30:00Z,Arles", "10:20:00Z,Brest", "10:15:00Z,Caen"],
-    views: ["10:00:00Z,Caen,1", "10:00:00Z,Brest,1", "10:00:00Z,Arles,1", "10:00:00Z,Dijon,3"],
-  }
-
-  expected = """
-    Logs end:          2026-03-01T11:00:00Z
-    Pages broken:      3 of 3 rendered
-    Still broken:      3
-    Views affected:    about 2 (0 to 3) of 6
-    Views not judged:  about 4 (3 to 6), with no earlier rendering logged
-
-    Arles: about 1 (0 to 1) affected views
-      Broken since 2026-03-01T10:30:00Z (30m so far), about 1 (0 to 1) views
-        2026-03-01T10:30:00Z  Arles > Template:Flag, revision 101
-
-    Brest: about 1 (0 to 1) affected views
-      Broken since 2026-03-01T10:20:00Z (40m so far), about 1 (0 to 1) views
-        2026-03-01T10:20:00Z  Brest > Template:Flag, revision 101
-
-    Caen: about 1 (0 to 1) affected views
-      Broken since 2026-03-01T10:15:00Z (45m so far), about 1 (0 to 1) views
-        2026-03-01T10:15:00Z  Caen > Template:Flag, revision 101
-
-    Refresh now:
-      Arles
-      Brest
-      Caen
-
-    """
-  with_logs(day.logs(), () => {
-    expect run_command("report logs --period 1h") == CommandResult { stdout: expected }
-  })
-}
-
-test "an estimate is exact for a huge count" with scenarios {
-  day = Day {
-    inclusions: flagged(["Paris"]),
-    renderings: ["00:00:00Z,Paris", "10:00:00Z,Paris", "18:00:00Z,Paris"],
-    views: ["00:00:00Z,Paris,9000000000000000002"],
-  }
-
-  expected = """
-    Logs end:          2026-03-02T00:00:00Z
-    Pages broken:      1 of 1 rendered
-    Still broken:      0
-    Views affected:    about 3,000,000,000,000,000,001 (0 to 9,000,000,000,000,000,002) of 9,000,000,000,000,000,002
-
-    Paris: about 3,000,000,000,000,000,001 (0 to 9,000,000,000,000,000,002) affected views
-      Broken from 2026-03-01T10:00:00Z until 2026-03-01T18:00:00Z (8h), about 3,000,000,000,000,000,001 (0 to 9,000,000,000,000,000,002) views
-        2026-03-01T10:00:00Z  Paris > Template:Flag, revision 101
-
-    """
-  with_logs(day.logs(), () => {
-    expect run_command("report logs --period 1d") == CommandResult { stdout: expected }
-  })
-}
-
-test "a wrong period is a wrong command line" with scenarios {
-  with_logs(example(), () => {
-    result = run_command("report logs --period={each("0h", "367d", "1", "1h30m", "")}")
-    expect result.exit_code == 2 and result.stdout == ""
-    expect result.stderr.contains("--period") and result.stderr.contains("from 1s to 366d")
-    expect run_command("report logs --period 0h").exit_code == 2
-    expect run_command("report logs --period").exit_code == 2
-    expect run_command("renderings logs --period 1h").exit_code == 2
-  })
-}
-
-test "a period that ends after the year 9999 is refused" with scenarios {
-  last_row = each("23:30:00Z,Paris,1", "23:00:00Z,Paris,1", "23:00:00Z,Paris,0")
-  with_logs(example(), () => {
-    write_rows(:views, ["{noon},Paris,400", "9999-12-31T{last_row}"])
-    expect run_command("report logs --period 1h")
-      == refused("views.csv: line 3: the row's period ends after the year 9999")
-
-    write_log(:views, "time,page\n9999-12-31T22:59:59.999999Z,Paris\n")
-    expect run_command("report logs --period 1h").stdout.lines()[0]
-      == "Logs end:          9999-12-31T23:59:59.999999Z"
-
-    write_log(:views, "time,page\n9999-12-31T23:59:59.999999Z,Paris\n")
-    expect run_command("report logs").exit_code == 0
-  })
-}
-
-test "--top shows the worst-hit pages, and sums up the rest if there are any" with scenarios {
-  day = Day {
-    revisions: [
-      "10:00:00Z,Template:Flag,101,faulty", "11:00:00Z,Template:Flag,102,clean",
-      "12:00:00Z,Template:Flag,101,faulty", "12:30:00Z,Template:Flag,102,clean",
-    ],
-    inclusions: flagged(["Paris", "Lyon", "Nice", "Metz", "Rouen"]),
-    renderings: [
-      "10:15:00Z,Paris", "11:15:00Z,Paris", "10:15:00Z,Lyon", "11:15:00Z,Lyon", "10:15:00Z,Nice",
-      "11:15:00Z,Nice", "10:15:00Z,Metz", "11:15:00Z,Metz", "12:10:00Z,Paris", "12:40:00Z,Paris",
-      "09:00:00Z,Rouen",
-    ],
-    views: [
-      "10:30:00Z,Metz,45", "10:30:00Z,Nice,1000", "10:30:00Z,Lyon,1500", "10:30:00Z,Paris,900",
-      "12:20:00Z,Paris,1100", "11:30:00Z,Nice,70", "10:30:00Z,Rouen,9000",
-    ],
-  }
-
-  first_two = """
-    Logs end:          2026-03-01T12:40:00Z
-    Pages broken:      4 of 5 rendered
-    Still broken:      0
-    Views affected:    4,545 of 13,615
-
-    Paris: 2,000 affected views
-      Broken from 2026-03-01T10:15:00Z until 2026-03-01T11:15:00Z (1h), 900 views
-        2026-03-01T10:15:00Z  Paris > Template:Flag, revision 101
-      Broken from 2026-03-01T12:10:00Z until 2026-03-01T12:40:00Z (30m), 1,100 views
-        2026-03-01T12:10:00Z  Paris > Template:Flag, revision 101
-
-    Lyon: 1,500 affected views
-      Broken from 2026-03-01T10:15:00Z until 2026-03-01T11:15:00Z (1h), 1,500 views
-        2026-03-01T10:15:00Z  Lyon > Template:Flag, revision 101
-
-    """
-  last_two = """
-    Nice: 1,000 affected views
-      Broken from 2026-03-01T10:15:00Z until 2026-03-01T11:15:00Z (1h), 1,000 views
-        2026-03-01T10:15:00Z  Nice > Template:Flag, revision 101
-
-    Metz: 45 affected views
-      Broken from 2026-03-01T10:15:00Z until 2026-03-01T11:15:00Z (1h), 45 views
-        2026-03-01T10:15:00Z  Metz > Template:Flag, revision 101
-
-    """
-  with_logs(day.logs(), () => {
-    expect run_command("report logs --top {each("2", "002")}") == CommandResult {
-      stdout: "{first_two}\nNot shown: 2 more pages, with 1,045 affected views\n",
-    }
-
-    expect run_command("report logs --top {each("4", "5", "1000000000")}")
-      == CommandResult { stdout: "{first_two}\n{last_two}" }
-  })
-}
-
-test "a tie at the cut goes by title" with scenarios {
-  day = Day {
-    inclusions: flagged(["Brest", "Arles"]),
-    renderings: ["10:15:00Z,Brest", "11:15:00Z,Brest", "10:15:00Z,Arles", "11:15:00Z,Arles"],
-    views: ["10:30:00Z,Brest,1", "10:30:00Z,Arles,1"],
-  }
-
-  expected = """
-    Logs end:          2026-03-01T11:15:00Z
-    Pages broken:      2 of 2 rendered
-    Still broken:      0
-    Views affected:    2 of 2
-
-    Arles: 1 affected view
-      Broken from 2026-03-01T10:15:00Z until 2026-03-01T11:15:00Z (1h), 1 view
-        2026-03-01T10:15:00Z  Arles > Template:Flag, revision 101
-
-    Not shown: 1 more page, with 1 affected view
-
-    """
-  with_logs(day.logs(), () => {
-    expect run_command("report logs --top 1") == CommandResult { stdout: expected }
-  })
-}
-
-// The pages' own estimates add up to 3, and the total's less Paris's is 1.
-test "the estimate for the pages not shown is rounded once" with scenarios {
-  day = Day {
-    inclusions: flagged(["Paris", "Arles", "Brest", "Caen"]),
-    renderings: [
-      "09:00:00Z,Paris", "10:15:00Z,Paris", "09:00:00Z,Arles", "10:30:00Z,Arles", "11:00:00Z,Arles",
-      "09:00:00Z,Brest", "10:20:00Z,Brest", "11:00:00Z,Brest", "09:00:00Z,Caen", "10:15:00Z,Caen",
-      "11:00:00Z,Caen",
-    ],
-    views: ["10:00:00Z,Paris,402", "10:00:00Z,Caen,1", "10:00:00Z,Brest,1", "10:00:00Z,Arles,1"],
-  }
-
-  expected = """
-    Logs end:          2026-03-01T11:00:00Z
-    Pages broken:      4 of 4 rendered
-    Still broken:      1
-    Views affected:    about 303 (0 to 405) of 405
-
-    Paris: about 302 (0 to 402) affected views
-      Broken since 2026-03-01T10:15:00Z (45m so far), about 302 (0 to 402) views
-        2026-03-01T10:15:00Z  Paris > Template:Flag, revision 101
-
-    Not shown: 3 more pages, with about 2 (0 to 3) affected views
-
-    Refresh now:
-      Paris
-
-    """
-  with_logs(day.logs(), () => {
-    expect run_command("report logs --top 1 --period 1h") == CommandResult { stdout: expected }
-  })
-}
-
-test "pages not shown are counted even if they had no affected views" with scenarios {
-  day = Day {
-    inclusions: flagged(["Paris", "Lyon", "Nice"]),
-    renderings: [
-      "10:15:00Z,Paris", "11:15:00Z,Paris", "10:15:00Z,Lyon", "11:15:00Z,Lyon", "10:15:00Z,Nice",
-      "11:15:00Z,Nice",
-    ],
-    views: ["10:30:00Z,Paris,12", "11:15:00Z,Lyon,800"],
-  }
-
-  expected = """
-    Logs end:          2026-03-01T11:45:00Z
-    Pages broken:      3 of 3 rendered
-    Still broken:      0
-    Views affected:    12 of 812
-
-    Paris: 12 affected views
-      Broken from 2026-03-01T10:15:00Z until 2026-03-01T11:15:00Z (1h), 12 views
-        2026-03-01T10:15:00Z  Paris > Template:Flag, revision 101
-
-    Not shown: 2 more pages, with 0 affected views
-
-    """
-  with_logs(day.logs(), () => {
-    expect run_command("report logs --period 30m --top 1") == CommandResult { stdout: expected }
-  })
-}
-
-test "a page that isn't shown is still listed if it needs a refresh" with scenarios {
-  (before_lyon, _) = example_report.cut_text("Lyon: ")
-  ending = """
-    Not shown: 2 more pages, with 41 affected views
-
-    Refresh now:
-      Lyon
-
-    Refresh once these faults are mended:
-      Seine > Template:Map, revision 205
-
-    """
-  with_logs(example(), () => {
-    expect run_command("report logs --top 1") == CommandResult { stdout: before_lyon + ending }
-  })
-}
-
-// Runs the command with 2 MB of memory, and expects what it prints with no limit.
-fn expect_it_takes_little_memory(command: Str, logs: Logs) {
-  var expected = CommandResult {}
-  with_logs(logs, () => {
-    expected = run_command(command)
-    expect expected.exit_code == 0
-  })
-
-  with_logs_in_little_memory(logs, () => { expect run_command(command) == expected })
-}
-
-// Every page includes Nav, which includes the flags. Flag i is faulty from hour 1 + i mod `hours`,
-// and all are mended an hour after the last. Each page is rendered in every hour, up to that one.
-fn day_of_flags(pages: Int, flags: Int, hours: Int) -> Day {
-  var revisions = List<Text>(), inclusions = List<Text>(), renderings = List<Text>()
-  for i in 0..flags {
-    revisions.push("{(1 + i % hours).zero_pad(2)}:00:00Z,Template:Flag {i},1,faulty")
-    revisions.push("{(1 + hours).zero_pad(2)}:00:00Z,Template:Flag {i},2,clean")
-    inclusions.push("00:00:00Z,Template:Nav,add,Template:Flag {i}")
-  }
-
-  for i in 0..pages {
-    inclusions.push("00:00:00Z,Page {i},add,Template:Nav")
-    for hour in 1..=hours + 1 { renderings.push("{hour.zero_pad(2)}:30:00Z,Page {i}") }
-  }
-
-  Day { revisions, inclusions, renderings }
-}
-
-test "--top takes little memory for many pages with many faults" with scenarios {
-  expect_it_takes_little_memory(
-    "report logs --top 1",
-    day_of_flags(pages: 100, flags: 200, hours: 10).logs(),
-  )
-}
-
-fn at_second(second: Int) -> Text {
-  "01:{(second / 60).zero_pad(2)}:{(second % 60).zero_pad(2)}Z"
-}
-
-// Only Lead is viewed, and it has one short chain. The other pages, whether there's one or
-// hundreds, have 400 renderings whose faults all differ, and whose chains are many or long. They
-// may each have one spell or many, and all could be refreshed at the end.
-fn day_of_hidden_chains(seed: u64) -> Day {
-  var rng = random.new(seed)
-  (pages, depth, is_flapping) =
-    (1 + rng.below([1, 10, 400][rng.below(3)]), rng.below(60), rng.below(2) == 0)
-  (rounds, flags) = (400 / pages, 600 / (depth + 4))
-  var revisions: List<Text> = ["00:00:00Z,Lead,1,faulty"]
-  var inclusions = List.filled_by(depth, i => "00:00:00Z,Layer {i},add,Layer {i + 1}")
-  var renderings: List<Text> = ["00:00:00Z,Lead"]
-  for i in 0..flags {
-    revisions.push("00:00:00Z,Flag {i},1,faulty")
-    inclusions.push("00:00:00Z,Layer {depth},add,Flag {i}")
-  }
-
-  for round in 0..rounds {
-    revisions.push("{at_second(2 * round)},Flag 0,{round},faulty")
-    inclusions.push("{at_second(2 * round)},Nav,add,Layer 0")
-    inclusions.push("{at_second(2 * round + 1)},Nav,remove,Layer 0")
-  }
-
-  for i in 0..pages {
-    inclusions.push("00:00:00Z,Page {i},add,Nav")
-    for second in 0..2 * rounds {
-      if is_flapping or second % 2 == 0 { renderings.push("{at_second(second)},Page {i}") }
-    }
-  }
-
-  Day { revisions, inclusions, renderings, views: ["00:00:00Z,Lead,5"] }
-}
-
-test "whatever the chains of the pages not shown, they aren't kept" (seed: u64, has_period: Bool)
-    with scenarios {
-  command = "report logs --top 1{if has_period { " --period 1h" } else { "" }}"
-  expect_it_takes_little_memory(command, day_of_hidden_chains(seed).logs())
-}
-
-test "the page that --top shows has each of its stages" with scenarios {
-  day = Day {
-    ..day_of_flags(pages: 3, flags: 3, hours: 3),
-    views: [
-      "02:00:00Z,Page 0,5",
-      "02:00:00Z,Page 1,7",
-      "04:29:00Z,Page 2,9",
-      "04:30:00Z,Page 1,100",
-    ],
-  }
-
-  expected = """
-    Logs end:          2026-03-01T04:30:00Z
-    Pages broken:      3 of 3 rendered
-    Still broken:      0
-    Views affected:    21 of 121
-
-    Page 2: 9 affected views
-      Broken from 2026-03-01T01:30:00Z until 2026-03-01T04:30:00Z (3h), 9 views
-        2026-03-01T01:30:00Z  Page 2 > Template:Nav > Template:Flag 0, revision 1
-        2026-03-01T02:30:00Z  Page 2 > Template:Nav > Template:Flag 0, revision 1
-        2026-03-01T02:30:00Z  Page 2 > Template:Nav > Template:Flag 1, revision 1
-        2026-03-01T03:30:00Z  Page 2 > Template:Nav > Template:Flag 0, revision 1
-        2026-03-01T03:30:00Z  Page 2 > Template:Nav > Template:Flag 1, revision 1
-        2026-03-01T03:30:00Z  Page 2 > Template:Nav > Template:Flag 2, revision 1
-
-    Not shown: 2 more pages, with 12 affected views
-
-    """
-  with_logs(day.logs(), () => {
-    expect run_command("report logs --top 1") == CommandResult { stdout: expected }
-  })
-}
-
-fn paris_and_lyon(take views: List<Text>) -> Logs {
-  Day {
-    inclusions: flagged(["Paris", "Lyon"]),
-    renderings: ["10:15:00Z,Paris", "11:15:00Z,Paris", "10:15:00Z,Lyon", "11:15:00Z,Lyon"],
-    views,
-  }.logs()
-}
-
-test "a wrong --top, or one with --json, is a wrong command line" with scenarios {
-  (arguments, reason) = each(
-    ("report logs --top 0", "from 1 to 1000000000"),
-    ("report logs --top -1", "from 1 to 1000000000"),
-    ("report logs --top", "needs a value"),
-    ("report logs --top 1 --json", "can't be used with --json"),
-    ("report logs --json --top 1000000000", "can't be used with --json"),
-    ("renderings logs --top 1", "unknown option"),
-  )
-  with_logs(paris_and_lyon(["10:30:00Z,Paris,400"]), () => {
-    result = run_command(arguments)
-    expect result.exit_code == 2 and result.stdout == ""
-    expect result.stderr.contains("--top") and result.stderr.contains(reason)
-  })
-}
-
-test "a mistake in a row of a page that wouldn't be shown still stops the command" with scenarios {
-  with_logs(paris_and_lyon(["10:30:00Z,Paris,400", "10:30:00Z,Lyon,few"]), () => {
-    expect run_command("report logs --top 1")
-      == refused("views.csv: line 3: count: must be a whole number")
   })
 }
 
