@@ -1,8 +1,7 @@
 // Logs that don't end with a line break.
 import server/scenarios { CommandResult, run_command }
-import ../fixtures { Log, Logs, example, noon }
+import ../fixtures { Log, example, noon }
 import ../main { cut_off, no_count, refused, unused, with_logs, write_log }
-import ../report { Views }
 
 fn cut_the_log(log: Log, bytes: Int) {
   whole = log.example()

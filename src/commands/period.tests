@@ -1,8 +1,7 @@
 // `report --period`.
 import server/scenarios { CommandResult, run_command }
-import ../fixtures { Day, Logs, example, flagged, noon }
+import ../fixtures { Day, example, flagged, noon }
 import ../main { refused, with_logs, write_log, write_rows }
-import ../report { Views }
 
 test "hourly counts give an estimate and its bounds, which can change the pages' order"
     with scenarios {

@@ -3,7 +3,6 @@ import random
 import server/scenarios { CommandResult, run_command }
 import ../fixtures { Day, Logs, example, example_report, flagged }
 import ../main { refused, with_logs, with_logs_in_little_memory }
-import ../report { Views }
 
 test "--top shows the worst-hit pages, and sums up the rest if there are any" with scenarios {
   day = Day {

@@ -1,10 +1,9 @@
 // The warnings of faulty revisions that no rendering used.
 import server/scenarios { CommandResult, run_command }
-import ../fixtures { Log, Logs, example, example_report, noon }
+import ../fixtures { Log, example, example_report, noon }
 import ../histories { History, cell }
 import ../main { unused, with_logs, write_log, write_rows }
 import ../model { escaped }
-import ../report { Views }
 
 test "a title that's spelled differently doesn't give a silent all-clear" with scenarios {
   stdout = """
