@@ -1,7 +1,7 @@
 // Logs that are wrong, damaged or unreadable.
 import system
 import server/scenarios { CommandResult, main_host, read_file, run_command }
-import ../fixtures { Log, example, example_report, noon }
+import ../fixtures { Day, Log, example, example_report, flagged, noon }
 import ../main { cut_off, no_count, refused, unused, with_logs, write_log, write_rows }
 
 test "a mistake in a log is refused, with its place" with scenarios {
@@ -36,6 +36,19 @@ test "a mistake in a log is refused, with its place" with scenarios {
   with_logs(example(), () => {
     write_rows(log, rows)
     expect run_command("renderings logs") == refused("{log.file()}: {message}")
+  })
+}
+
+test "a revision that's given as faulty and later as clean stops the report" with scenarios {
+  day = Day {
+    revisions: ["10:00:00Z,Template:Flag,101,faulty", "11:00:00Z,Template:Flag,101,clean"],
+    inclusions: flagged(["Paris"]),
+    renderings: ["10:05:00Z,Paris"],
+  }
+
+  with_logs(day.logs(), () => {
+    expect run_command("report logs")
+      == refused("revisions.csv: line 3: Template:Flag revision 101 is both faulty and clean")
   })
 }
 

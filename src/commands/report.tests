@@ -86,3 +86,75 @@ test "a subpage that's swapped out and back is used just while it's included" wi
     expect run_command("report logs") == CommandResult { stdout: expected }
   })
 }
+
+test "a spell goes on through overlapping faults, and a template's own page breaks" with scenarios {
+  day = Day {
+    revisions: [
+      "10:00:00Z,Template:Box,2,faulty", "10:20:00Z,Template:Flag,9,faulty",
+      "10:40:00Z,Template:Box,3,clean", "11:00:00Z,Template:Flag,10,clean",
+    ],
+    inclusions: ["08:00:00Z,Lyon,add,Template:Box", "08:00:00Z,Template:Box,add,Template:Flag"],
+    renderings: [
+      "10:10:00Z,Template:Box", "10:10:00Z,Lyon", "10:15:00Z,Lyon", "10:30:00Z,Lyon",
+      "10:50:00Z,Lyon", "11:10:05Z,Lyon",
+    ],
+    views: [
+      "10:45:00Z,Lyon,6", "11:10:04Z,Lyon,1", "11:10:05Z,Lyon,50", "11:30:00Z,Template:Box,2",
+    ],
+  }
+
+  expected = """
+    Logs end:          2026-03-01T11:30:00Z
+    Pages broken:      2 of 2 rendered
+    Still broken:      1
+    Views affected:    9 of 59
+
+    Lyon: 7 affected views
+      Broken from 2026-03-01T10:10:00Z until 2026-03-01T11:10:05Z (1h 5s), 7 views
+        2026-03-01T10:10:00Z  Lyon > Template:Box, revision 2
+        2026-03-01T10:30:00Z  Lyon > Template:Box, revision 2
+        2026-03-01T10:30:00Z  Lyon > Template:Box > Template:Flag, revision 9
+        2026-03-01T10:50:00Z  Lyon > Template:Box > Template:Flag, revision 9
+
+    Template:Box: 2 affected views
+      Broken since 2026-03-01T10:10:00Z (1h 20m so far), 2 views
+        2026-03-01T10:10:00Z  Template:Box, revision 2
+
+    Refresh now:
+      Template:Box
+
+    """
+  with_logs(day.logs(), () => {
+    expect run_command("report logs") == CommandResult { stdout: expected }
+  })
+}
+
+test "sorted newest first, a fault and its revert at one instant are never mended" with scenarios {
+  day = Day {
+    revisions: [
+      "10:00:00Z,Template:Flag,102,clean", "10:00:00Z,Template:Flag,101,faulty",
+      "08:00:00Z,Template:Flag,100,clean",
+    ],
+    inclusions: ["08:00:00Z,Paris,add,Template:Flag"],
+    renderings: ["10:05:00Z,Paris", "09:00:00Z,Paris"],
+    views: ["10:30:00Z,Paris,8"],
+  }
+
+  expected = """
+    Logs end:          2026-03-01T10:30:00Z
+    Pages broken:      1 of 1 rendered
+    Still broken:      1
+    Views affected:    8 of 8
+
+    Paris: 8 affected views
+      Broken since 2026-03-01T10:05:00Z (25m so far), 8 views
+        2026-03-01T10:05:00Z  Paris > Template:Flag, revision 101
+
+    Refresh once these faults are mended:
+      Paris > Template:Flag, revision 101
+
+    """
+  with_logs(day.logs(), () => {
+    expect run_command("report logs") == CommandResult { stdout: expected }
+  })
+}

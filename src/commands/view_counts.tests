@@ -1,6 +1,6 @@
 // The column `count` of views.csv, and logs that lack it.
-import server/scenarios { run_command }
-import ../fixtures { example, noon }
+import server/scenarios { CommandResult, run_command }
+import ../fixtures { Day, example, noon }
 import ../histories { cell }
 import ../main { no_count, refused, with_logs, write_log, write_rows }
 
@@ -63,5 +63,32 @@ test "a bad count is refused, and no report is printed" with scenarios {
   with_logs(example(), () => {
     write_rows(:views, ["{noon},Lyon,1", "{noon},Rome,{count}"])
     expect run_command("report logs") == refused("views.csv: line 3: {message}")
+  })
+}
+
+test "a spreadsheet's rows with no count are one view each, in any time zone" with scenarios {
+  day = Day {
+    revisions: ["10:00:00Z,Template:Flag,101,faulty", "10:10:00Z,Template:Flag,102,clean"],
+    inclusions: ["08:00:00Z,Paris,add,Template:Flag"],
+    renderings: ["09:00:00Z,Paris", "10:05:00Z,Paris", "10:20:00Z,Paris"],
+  }
+
+  views = "\u{feff}page,hits,time\r\nParis,900,2026-03-01T11:04:59+01:00\r\n"
+    + "\"Paris\",70,2026-03-01T05:05:00-05:00\r\n Paris ,5,2026-03-01T10:19:59.5Z\r\n"
+  expected = """
+    Logs end:          2026-03-01T10:20:00Z
+    Pages broken:      1 of 1 rendered
+    Still broken:      0
+    Views affected:    2 of 3
+
+    Paris: 2 affected views
+      Broken from 2026-03-01T10:05:00Z until 2026-03-01T10:20:00Z (15m), 2 views
+        2026-03-01T10:05:00Z  Paris > Template:Flag, revision 101
+
+    """
+  with_logs(day.logs(), () => {
+    write_log(:views, views)
+    expect run_command("report logs")
+      == CommandResult { stdout: expected, stderr: "{no_count} Ignored: \"hits\"\n" }
   })
 }
