@@ -24,11 +24,11 @@ pub Top is Shown, FromText {
 pub data Cut { pages_shown: Int, pages_not_shown: Int, views_not_shown: Views }
 
 // Returns none if every page is to be shown.
-pub fn Cut.of(assessed: Incident, findings: Report, top: Top?) -> Cut? {
-  spec pages = findings.broken_pages
-  proved require are_pages_of(assessed, pages)
+pub fn Cut.of(incident: Incident, report: Report, top: Top?) -> Cut? {
+  spec pages = report.broken_pages
+  proved require are_pages_of(incident, pages)
   proved require every bound: Bound {
-    findings.affected_views.bound(bound) == pages.sum(listed => listed.affected_views.bound(bound))
+    report.affected_views.bound(bound) == pages.sum(listed => listed.affected_views.bound(bound))
   }
 
   claim (result is not none) == (top is some(limit) and pages.size > limit.pages)
@@ -38,7 +38,7 @@ pub fn Cut.of(assessed: Incident, findings: Report, top: Top?) -> Cut? {
 
   // The figures are those of the rows of just the pages that come after the cut.
   claim if result is some(cut) {
-    are_views_of(assessed, :broken_among(titles_of(pages[cut.pages_shown..])), cut.views_not_shown)
+    are_views_of(incident, :broken_among(titles_of(pages[cut.pages_shown..])), cut.views_not_shown)
   }
 
   // The cut loses no view, and counts none twice.
@@ -46,63 +46,63 @@ pub fn Cut.of(assessed: Incident, findings: Report, top: Top?) -> Cut? {
     every bound: Bound {
       pages[..cut.pages_shown].sum(listed => listed.affected_views.bound(bound))
           + cut.views_not_shown.bound(bound)
-        == findings.affected_views.bound(bound)
+        == report.affected_views.bound(bound)
     }
   }
 
   Top { pages: pages_shown } = try top
-  if findings.broken_pages.size <= pages_shown { return none }
+  if report.broken_pages.size <= pages_shown { return none }
 
-  rest = findings.broken_pages[pages_shown..]
-  Cut { pages_shown, pages_not_shown: rest.size, views_not_shown: views_together(assessed, rest) }
+  rest = report.broken_pages[pages_shown..]
+  Cut { pages_shown, pages_not_shown: rest.size, views_not_shown: views_together(incident, rest) }
 }
 
 // Whether each entry is right for a page of the incident, and no two are for the same one.
-spec fn are_pages_of(assessed: Incident, pages: [BrokenPage]) -> Bool {
+spec fn are_pages_of(incident: Incident, pages: [BrokenPage]) -> Bool {
   (every j in 0..pages.size, i in 0..j { pages[i].title != pages[j].title })
     and every listed in pages {
-      any page in 0..assessed.wiki.pages.size { describes(assessed, page, listed) }
+      any page in 0..incident.wiki.pages.size { describes(incident, page, listed) }
     }
 }
 
 spec fn titles_of(pages: [BrokenPage]) -> List<Text> { pages.map(listed => listed.title) }
 
 // The pages' estimates are already rounded, so this adds up the incident's tallies.
-fn views_together(assessed: Incident, pages: [BrokenPage]) -> Views {
-  proved require are_pages_of(assessed, pages)
-  claim are_views_of(assessed, :broken_among(titles_of(pages)), result)
+fn views_together(incident: Incident, pages: [BrokenPage]) -> Views {
+  proved require are_pages_of(incident, pages)
+  claim are_views_of(incident, :broken_among(titles_of(pages)), result)
   claim every bound: Bound {
     result.bound(bound) == pages.sum(listed => listed.affected_views.bound(bound))
   }
 
-  spec length = row_length(assessed.period)
-  proof no_pages(assessed.wiki, assessed.view_log, length)
+  spec length = row_length(incident.period)
+  proof no_pages(incident.wiki, incident.view_log, length)
   var tally = Tally {}
   for done, listed in pages {
     invariant tally.counts() == counts_of(
-      assessed.wiki,
+      incident.wiki,
       :broken_among(titles_of(pages[..done])),
-      assessed.view_log,
+      incident.view_log,
       length,
     )
     invariant tally.least == pages[..done].sum(each => each.affected_views.bound(:least))
     invariant tally.most == pages[..done].sum(each => each.affected_views.bound(:most))
 
-    page = assessed.wiki.find(listed.title) else panic("the report is of this incident")
-    tally.add_all(assessed.spells[page].views)
+    page = incident.wiki.find(listed.title) else panic("the report is of this incident")
+    tally.add_all(incident.spells[page].views)
 
-    proof one_more_page(assessed.wiki, titles_of(pages[..done]), page, assessed.view_log, length)
-    proof rows_of_an_instant_are_exact(assessed.wiki, :broken_page(page), assessed.view_log)
+    proof one_more_page(incident.wiki, titles_of(pages[..done]), page, incident.view_log, length)
+    proof rows_of_an_instant_are_exact(incident.wiki, :broken_page(page), incident.view_log)
     prove titles_of(pages[..done + 1]) == titles_of(pages[..done]) + [listed.title]
   }
 
-  proof figures_are_right(assessed, :broken_among(titles_of(pages)), tally)
+  proof figures_are_right(incident, :broken_among(titles_of(pages)), tally)
   proof rows_of_an_instant_are_exact(
-    assessed.wiki,
+    incident.wiki,
     :broken_among(titles_of(pages)),
-    assessed.view_log,
+    incident.view_log,
   )
-  Views.of(tally, assessed.period)
+  Views.of(tally, incident.period)
 }
 
 proof fn no_pages(wiki: Wiki, log: [View], length: Duration) {

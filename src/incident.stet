@@ -133,7 +133,7 @@ pub spec fn leave_out_no_rendering(wiki: Wiki, page: PageId, spells: Spells) -> 
 }
 
 // Adds the faulty revisions that the page's renderings used to `used_faults`.
-fn spells_of(
+fn replay_page(
   wiki: Wiki,
   page: PageId,
   keeps_faults: Bool,
@@ -207,7 +207,7 @@ pub fn Incident.of(take wiki: Wiki, period: Period? = none, pages_shown: Int? = 
         == any earlier in 0..page { was_used_by(wiki, earlier, template, name) }
     }
 
-    spells_of(wiki, page, keeps_faults, edit marks, edit used_faults)
+    replay_page(wiki, page, keeps_faults, edit marks, edit used_faults)
   })
 
   prove every page, found in spells {

@@ -49,10 +49,10 @@ test "a period's views are shared among the time not judged, the clean time and 
     incident.add_views(second(at), title, count)
   }
 
-  found = Report.of(incident)
-  expect found.views == 310 and found.logs_end == second(50)
-  expect found.affected_views == :bounded(Figures { least: 7, estimate: 107, most: 307 })
-  expect found.unknown_views == :bounded(Figures { least: 3, estimate: 53, most: 303 })
+  report = Report.of(incident)
+  expect report.views == 310 and report.logs_end == second(50)
+  expect report.affected_views == :bounded(Figures { least: 7, estimate: 107, most: 307 })
+  expect report.unknown_views == :bounded(Figures { least: 3, estimate: 53, most: 303 })
 }
 
 test "a refresh helps once every chain to the fault is gone" {
@@ -112,7 +112,7 @@ fn tangled_wiki(seed: u64, renderings_an_hour: Int) -> Wiki {
 
 test "renderings that change nothing add nothing to the report, and take no memory" (seed: u64) {
   busy = tangled_wiki(seed, 150)
-  found =
+  report =
     tasks.isolated(limits: tasks.Limits { memory: 256 << 10 }, () => Report.of(Incident.of(busy)))
-  expect found.broken_pages == Report.of(Incident.of(tangled_wiki(seed, 1))).broken_pages
+  expect report.broken_pages == Report.of(Incident.of(tangled_wiki(seed, 1))).broken_pages
 }

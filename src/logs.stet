@@ -112,9 +112,9 @@ pub fn read_incident(
     Incident.add_views(at: row.time, title: row.page, count: row.count) called
   }
 
-  var assessed = Incident.of(read_wiki(folder, edit warnings), period, pages_shown)
+  var incident = Incident.of(read_wiki(folder, edit warnings), period, pages_shown)
   header = each_row<ViewRow>(folder, "views.csv", edit warnings, row => {
-    assessed.add_views(row.time, row.page, row.count) catch _ {
+    incident.add_views(row.time, row.page, row.count) catch _ {
       fail Refusal { reason: "the views add up to more than {Int.max_value()}" }
     }
 
@@ -124,7 +124,7 @@ pub fn read_incident(
   })
 
   if warning_about_counts(header) is some(warning) { warnings.push(warning) }
-  assessed
+  incident
 }
 
 // Without a count, any column that's ignored may be the counts under another name.

@@ -52,18 +52,18 @@ fn warn<T>(causes: [T], describe: fn(T) -> Text) {
 
 fn print_report(folder: Path, options: Reporting) {
   var warnings = List<Text>()
-  assessed = logs.read_incident(folder, options.period, options.top?.pages, edit warnings)
+  incident = logs.read_incident(folder, options.period, options.top?.pages, edit warnings)
   warn(warnings, warning => warning)
-  warn(unused_faults(assessed), fault => fault.warning())
+  warn(unused_faults(incident), fault => fault.warning())
 
   // The incident isn't used after this, so that its memory is free for the output.
-  findings = Report.of(assessed)
-  cut = Cut.of(assessed, findings, options.top)
+  report = Report.of(incident)
+  cut = Cut.of(incident, report, options.top)
   io.with_stdout(add => if options.json {
-    add(json.encode(findings))
+    add(json.encode(report))
     add("\n")
   } else {
-    prose.write(findings, cut, add)
+    prose.write(report, cut, add)
   })
 }
 

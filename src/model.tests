@@ -1,13 +1,13 @@
 // A slow, plain model of the spec. It lives through the events an instant at a time, keeps what
 // each page shows, and tries every chain. It shares only the report's data types with the program.
 import ./histories { Event, History, Revision, Slot, cell, printed }
-import ./report { BrokenPage, Cause, Figures, Report, Spell, Stage, Views }
+import ./report { BrokenPage, Cause, Figures, Report, ListedSpell, ListedStage, Views }
 
 type Page {
   revision: Revision? = none,
   includes: Set<Text> = Set(),
   shown: List<Cause>? = none,  // The faults in the stored rendering, if there is one.
-  spells: List<Spell> = [],
+  spells: List<ListedSpell> = [],
   listing: Text = "",
 }
 
@@ -164,14 +164,14 @@ fn World.render(edit self, title: Str, now: Moment) {
   before = replace(edit page.shown, faults) else []
   if faults == before { return }
   if before.is_empty() {
-    page.spells.push(Spell { from: now, until: none, affected_views: :exact(0), stages: [] })
+    page.spells.push(ListedSpell { from: now, until: none, affected_views: :exact(0), stages: [] })
   }
 
   edit spell = page.spells[page.spells.size - 1]
   if faults.is_empty() {
     spell.until = now
   } else {
-    spell.stages.push(Stage { rendered_at: now, faults })
+    spell.stages.push(ListedStage { rendered_at: now, faults })
   }
 }
 
@@ -211,7 +211,7 @@ pub fn World.report(self) -> Report {
         page.spells.sum(spell => best_guess(spell.affected_views)),
         (viewed, sight) => viewed == title and sight is :spell(_),
       ),
-      spells: List.filled_by(page.spells.size, number => Spell {
+      spells: List.filled_by(page.spells.size, number => ListedSpell {
         ..page.spells[number],
         affected_views: @views_of(
           best_guess(page.spells[number].affected_views),
@@ -282,7 +282,7 @@ fn cause_line(prefix: Str, cause: Cause) -> Text {
   "{prefix}{cause.chain.join(" > ")}, revision {cause.revision}"
 }
 
-fn spell_lines(spell: Spell, end: Moment) -> List<Text> {
+fn spell_lines(spell: ListedSpell, end: Moment) -> List<Text> {
   span = match spell.until {
     some(until) =>
       "from {printed(spell.from)} until {printed(until)} ({elapsed(spell.from, until)})"

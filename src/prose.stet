@@ -1,26 +1,26 @@
 // Writes the report for people to read.
 import printf
 import ./cut { Cut }
-import ./report { BrokenPage, Cause, Figures, Report, Spell, Views }
+import ./report { BrokenPage, Cause, Figures, Report, ListedSpell, Views }
 import ./words { counted, duration, timestamp }
 
-pub fn write<E>(findings: Report, cut: Cut?, add: fn([u8]) fails E) {
-  each_line(findings, cut, line => {
+pub fn write<E>(report: Report, cut: Cut?, add: fn([u8]) fails E) {
+  each_line(report, cut, line => {
     // Titles are other people's text, which mustn't control the terminal or forge a line.
     add(printf.replace_control_chars(line))
     add("\n")
   })
 }
 
-fn each_line<E>(findings: Report, cut: Cut?, say: fn(Str) fails E) {
-  logs_end = findings.logs_end else return say("The logs are empty.")
-  pages = findings.broken_pages
+fn each_line<E>(report: Report, cut: Cut?, say: fn(Str) fails E) {
+  logs_end = report.logs_end else return say("The logs are empty.")
+  pages = report.broken_pages
   say("Logs end:          {timestamp(logs_end)}")
-  say("Pages broken:      {share(pages.size, findings.rendered_pages)} rendered")
+  say("Pages broken:      {share(pages.size, report.rendered_pages)} rendered")
   say("Still broken:      {pages.count(page => page.refresh != :not_needed).with_commas()}")
-  say("Views affected:    {amount(findings.affected_views)} of {findings.views.with_commas()}")
-  if findings.unknown_views.figures().most > 0 {
-    say("Views not judged:  {amount(findings.unknown_views)}, with no earlier rendering logged")
+  say("Views affected:    {amount(report.affected_views)} of {report.views.with_commas()}")
+  if report.unknown_views.figures().most > 0 {
+    say("Views not judged:  {amount(report.unknown_views)}, with no earlier rendering logged")
   }
 
   for page in pages[..(cut?.pages_shown else pages.size)] {
@@ -75,7 +75,7 @@ fn amount_of(views: Views, noun: Str) -> Text {
   if least == most { counted(least, noun) } else { "{amount(views)} {noun}s" }
 }
 
-fn span(spell: Spell, logs_end: Moment) -> Text {
+fn span(spell: ListedSpell, logs_end: Moment) -> Text {
   from = timestamp(spell.from)
   until = spell.until else return "since {from} ({duration(logs_end - spell.from)} so far)"
   "from {from} until {timestamp(until)} ({duration(until - spell.from)})"

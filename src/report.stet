@@ -6,7 +6,7 @@ import ./counts {
 }
 import ./incident { Incident, was_broken, was_last_rendered_faulty }
 import ./periods { Period, Tally, row_length }
-import ./spells as spans
+import ./spells { Spell, Stage }
 import ./wiki { PageId, Wiki }
 
 pub data Report {
@@ -21,14 +21,21 @@ pub data Report {
 pub data BrokenPage {
   title: Text,
   affected_views: Views,
-  spells: List<Spell>,  // Empty if the page isn't shown.
+  spells: List<ListedSpell>,  // Empty if the page isn't shown.
   refresh: Refresh,
   blocked_by: List<Cause>,
 }
 
 pub type Refresh = not_needed | would_mend | blocked
-pub data Spell { from: Moment, until: Moment?, affected_views: Views, stages: List<Stage> }
-pub data Stage { rendered_at: Moment, faults: List<Cause> }
+
+pub data ListedSpell {
+  from: Moment,
+  until: Moment?,
+  affected_views: Views,
+  stages: List<ListedStage>,
+}
+
+pub data ListedStage { rendered_at: Moment, faults: List<Cause> }
 pub data Cause { template: Text, revision: Text, chain: List<Text> }
 
 // Views are counted exactly unless their rows have a period.
@@ -37,7 +44,7 @@ pub data Figures { least: Int, estimate: Int, most: Int }
 
 pub Views is Json { tag = :untagged }
 pub Report is Json { writes_null = true }
-pub Spell is Json { writes_null = true }
+pub ListedSpell is Json { writes_null = true }
 
 pub fn Views.of(tally: Tally, period: Period?) -> Views {
   Period { length } = period else return :exact(tally.least)
@@ -58,11 +65,11 @@ pub fn Views.figures(self) -> Figures {
 }
 
 // Whether these are the right figures for the time in question.
-pub spec fn are_views_of(assessed: Incident, scope: Scope, views: Views) -> Bool {
-  Period { length } = assessed.period else return views is :exact(count)
-    and count == exact_count(assessed.wiki, scope, assessed.view_log)
+pub spec fn are_views_of(incident: Incident, scope: Scope, views: Views) -> Bool {
+  Period { length } = incident.period else return views is :exact(count)
+    and count == exact_count(incident.wiki, scope, incident.view_log)
 
-  counts = counts_of(assessed.wiki, scope, assessed.view_log, length)
+  counts = counts_of(incident.wiki, scope, incident.view_log, length)
   views is :bounded(Figures { least, estimate, most })
     and least == counts.least
     and most == counts.most
@@ -92,49 +99,54 @@ pub spec fn are_named(wiki: Wiki, faults: [Fault], causes: [Cause]) -> Bool {
   }
 }
 
-pub spec fn is_same_spell(wiki: Wiki, found: spans.Spell, listed: Spell) -> Bool {
+pub spec fn is_same_spell(wiki: Wiki, found: Spell, listed: ListedSpell) -> Bool {
   listed.from == found.from
     and listed.until == found.until
     and are_same_stages(wiki, found.stages, listed.stages)
 }
 
-spec fn are_same_stages(wiki: Wiki, found: [spans.Stage], listed: [Stage]) -> Bool {
+spec fn are_same_stages(wiki: Wiki, found: [Stage], listed: [ListedStage]) -> Bool {
   listed.size == found.size and every i, stage in found {
     listed[i].rendered_at == stage.at and are_named(wiki, stage.faults, listed[i].faults)
   }
 }
 
-pub spec fn has_right_advice(assessed: Incident, page: PageId, listed: BrokenPage) -> Bool {
-  if not was_last_rendered_faulty(assessed.wiki, page) {
+pub spec fn has_right_advice(incident: Incident, page: PageId, listed: BrokenPage) -> Bool {
+  if not was_last_rendered_faulty(incident.wiki, page) {
     return listed.refresh == :not_needed and listed.blocked_by.size == 0
   }
 
-  end = assessed.ends_at else return false
-  if not reaches_fault(assessed.wiki, page, end) {
+  end = incident.ends_at else return false
+  if not reaches_fault(incident.wiki, page, end) {
     return listed.refresh == :would_mend and listed.blocked_by.size == 0
   }
 
   listed.refresh == :blocked and any faults: List<Fault> {
-    are_the_faults(assessed.wiki, page, faults, end)
-      and are_named(assessed.wiki, faults, listed.blocked_by)
+    are_the_faults(incident.wiki, page, faults, end)
+      and are_named(incident.wiki, faults, listed.blocked_by)
   }
 }
 
 // Whether the entry has the page's title and views, and the right advice.
-pub spec fn describes(assessed: Incident, page: PageId, listed: BrokenPage) -> Bool {
-  page < assessed.wiki.pages.size
-    and listed.title == assessed.wiki.pages[page].title
-    and are_views_of(assessed, :broken_page(page), listed.affected_views)
-    and has_right_advice(assessed, page, listed)
+pub spec fn describes(incident: Incident, page: PageId, listed: BrokenPage) -> Bool {
+  page < incident.wiki.pages.size
+    and listed.title == incident.wiki.pages[page].title
+    and are_views_of(incident, :broken_page(page), listed.affected_views)
+    and has_right_advice(incident, page, listed)
 }
 
 // Whether these are all of the page's spells, each with its views, whose leasts add up to this.
-pub spec fn are_all_spells(assessed: Incident, page: PageId, spells: [Spell], least: Int) -> Bool {
-  page < assessed.wiki.pages.size
-    and spells.size == assessed.spells[page].list.size
-    and (every i, spell in assessed.spells[page].list {
-      is_same_spell(assessed.wiki, spell, spells[i])
-        and are_views_of(assessed, :spell(page, spell.from, spell.until), spells[i].affected_views)
+pub spec fn are_all_spells(
+  incident: Incident,
+  page: PageId,
+  spells: [ListedSpell],
+  least: Int,
+) -> Bool {
+  page < incident.wiki.pages.size
+    and spells.size == incident.spells[page].list.size
+    and (every i, spell in incident.spells[page].list {
+      is_same_spell(incident.wiki, spell, spells[i])
+        and are_views_of(incident, :spell(page, spell.from, spell.until), spells[i].affected_views)
     })
     and least == spells.sum(spell => spell.affected_views.figures().least)
 }
@@ -144,10 +156,10 @@ pub spec fn comes_before(a: BrokenPage, b: BrokenPage) -> Bool {
   of_a > of_b or (of_a == of_b and a.title < b.title)
 }
 
-pub fn Report.of(assessed: Incident) -> Report {
+pub fn Report.of(incident: Incident) -> Report {
   // Every page that was ever broken is listed, once, and no other is.
-  claim every id, page in assessed.wiki.pages {
-    was_ever_broken(assessed.wiki, id)
+  claim every id, page in incident.wiki.pages {
+    was_ever_broken(incident.wiki, id)
       == any listed in result.broken_pages { listed.title == page.title }
   }
 
@@ -156,17 +168,17 @@ pub fn Report.of(assessed: Incident) -> Report {
   }
 
   claim every listed in result.broken_pages {
-    any page in 0..assessed.wiki.pages.size { describes(assessed, page, listed) }
+    any page in 0..incident.wiki.pages.size { describes(incident, page, listed) }
   }
 
   // A page that's shown has all of its spells. The others have none, and so keep no chains of
   // theirs.
   claim every rank, listed in result.broken_pages {
-    if assessed.pages_shown is some(limit) and rank >= limit {
+    if incident.pages_shown is some(limit) and rank >= limit {
       listed.spells.size == 0
     } else {
-      assessed.wiki.find(listed.title) is some(page)
-        and are_all_spells(assessed, page, listed.spells, listed.affected_views.bound(:least))
+      incident.wiki.find(listed.title) is some(page)
+        and are_all_spells(incident, page, listed.spells, listed.affected_views.bound(:least))
     }
   }
 
@@ -176,134 +188,134 @@ pub fn Report.of(assessed: Incident) -> Report {
       == result.broken_pages.sum(listed => listed.affected_views.bound(bound))
   }
 
-  claim result.logs_end == assessed.ends_at and result.views == assessed.views
-  claim are_views_of(assessed, :broken, result.affected_views)
-  claim are_views_of(assessed, :not_judged, result.unknown_views)
-  claim result.rendered_pages == assessed.wiki.pages.count(page => page.rendered_at.size > 0)
+  claim result.logs_end == incident.ends_at and result.views == incident.views
+  claim are_views_of(incident, :broken, result.affected_views)
+  claim are_views_of(incident, :not_judged, result.unknown_views)
+  claim result.rendered_pages == incident.wiki.pages.count(page => page.rendered_at.size > 0)
 
   // The most affected come first, and then they go by title.
   claim every j in 0..result.broken_pages.size, i in 0..j {
     comes_before(result.broken_pages[i], result.broken_pages[j])
   }
 
-  rendered = assessed.wiki.rendered_pages()
-  broken = rendered.filter(page => not assessed.spells[page].list.is_empty())
-  prove every page in 0..assessed.wiki.pages.size {
-    broken.has(page) == was_ever_broken(assessed.wiki, page)
+  rendered = incident.wiki.rendered_pages()
+  broken = rendered.filter(page => not incident.spells[page].list.is_empty())
+  prove every page in 0..incident.wiki.pages.size {
+    broken.has(page) == was_ever_broken(incident.wiki, page)
   } by {
-    has_a_spell_if_ever_broken(assessed, page)
+    has_a_spell_if_ever_broken(incident, page)
   }
 
   prove every j in 0..broken.size, i in 0..j {
-    assessed.wiki.pages[broken[i]].title < assessed.wiki.pages[broken[j]].title
+    incident.wiki.pages[broken[i]].title < incident.wiki.pages[broken[j]].title
   }
 
-  ranked = most_affected_first(assessed, broken)
-  var marks = Marks.of(assessed.wiki)
-  shown = assessed.pages_shown else ranked.size
+  ranked = most_affected_first(incident, broken)
+  var marks = Marks.of(incident.wiki)
+  shown = incident.pages_shown else ranked.size
   broken_pages = List.filled_by(
     ranked.size,
-    rank => broken_page(assessed, ranked[rank], rank < shown, edit marks),
+    rank => broken_page(incident, ranked[rank], rank < shown, edit marks),
   )
-  prove every id, page in assessed.wiki.pages {
+  prove every id, page in incident.wiki.pages {
     ranked.has(id) == any listed in broken_pages { listed.title == page.title }
   }
 
   prove every bound: Bound {
     broken_pages.sum(listed => listed.affected_views.bound(bound))
-      == tallied(assessed.affected_views, assessed.period, bound)
+      == tallied(incident.affected_views, incident.period, bound)
   } by {
-    broken_pages_have_every_view(assessed, rendered, bound)
+    broken_pages_have_every_view(incident, rendered, bound)
     prove broken_pages.sum(listed => listed.affected_views.bound(bound))
-      == ranked.sum(page => views_of(assessed, page, bound))
+      == ranked.sum(page => views_of(incident, page, bound))
   }
 
   // Each of the incident's tallies is right, and so gives the right figures.
-  proof figures_are_right(assessed, :broken, assessed.affected_views)
-  proof figures_are_right(assessed, :not_judged, assessed.unknown_views)
+  proof figures_are_right(incident, :broken, incident.affected_views)
+  proof figures_are_right(incident, :not_judged, incident.unknown_views)
 
   Report {
-    logs_end: assessed.ends_at,
+    logs_end: incident.ends_at,
     rendered_pages: rendered.size,
-    views: assessed.views,
-    affected_views: Views.of(assessed.affected_views, assessed.period),
-    unknown_views: Views.of(assessed.unknown_views, assessed.period),
+    views: incident.views,
+    affected_views: Views.of(incident.affected_views, incident.period),
+    unknown_views: Views.of(incident.unknown_views, incident.period),
     broken_pages,
   }
 }
 
-fn page_views(assessed: Incident, page: PageId) -> Views {
-  Views.of(assessed.spells[page].views, assessed.period)
+fn page_views(incident: Incident, page: PageId) -> Views {
+  Views.of(incident.spells[page].views, incident.period)
 }
 
-fn most_affected_first(assessed: Incident, pages: [PageId]) -> List<PageId> {
-  proved require every page in pages { page < assessed.wiki.pages.size }
+fn most_affected_first(incident: Incident, pages: [PageId]) -> List<PageId> {
+  proved require every page in pages { page < incident.wiki.pages.size }
   proved require every j in 0..pages.size, i in 0..j {
-    assessed.wiki.pages[pages[i]].title < assessed.wiki.pages[pages[j]].title
+    incident.wiki.pages[pages[i]].title < incident.wiki.pages[pages[j]].title
   }
 
   claim is_permutation(result, pages)
   claim every j in 0..result.size, i in 0..j {
-    of_i = page_views(assessed, result[i]).figures().estimate
-    of_j = page_views(assessed, result[j]).figures().estimate
+    of_i = page_views(incident, result[i]).figures().estimate
+    of_j = page_views(incident, result[j]).figures().estimate
     of_i > of_j
       or (of_i == of_j
-        and assessed.wiki.pages[result[i]].title < assessed.wiki.pages[result[j]].title)
+        and incident.wiki.pages[result[i]].title < incident.wiki.pages[result[j]].title)
   }
 
-  pages.sorted_by(page => -page_views(assessed, page).figures().estimate)
+  pages.sorted_by(page => -page_views(incident, page).figures().estimate)
 }
 
-fn broken_page(assessed: Incident, page: PageId, is_shown: Bool, edit marks: Marks) -> BrokenPage {
-  proved require marks.are_for(assessed.wiki), page < assessed.spells.size
-  claim marks.are_for(assessed.wiki)
-  claim describes(assessed, page, result)
+fn broken_page(incident: Incident, page: PageId, is_shown: Bool, edit marks: Marks) -> BrokenPage {
+  proved require marks.are_for(incident.wiki), page < incident.spells.size
+  claim marks.are_for(incident.wiki)
+  claim describes(incident, page, result)
   claim if is_shown {
-    are_all_spells(assessed, page, result.spells, result.affected_views.bound(:least))
+    are_all_spells(incident, page, result.spells, result.affected_views.bound(:least))
   } else {
     result.spells.size == 0
   }
 
-  claim result.affected_views == page_views(assessed, page)
+  claim result.affected_views == page_views(incident, page)
   claim every bound: Bound {
-    result.affected_views.bound(bound) == views_of(assessed, page, bound)
+    result.affected_views.bound(bound) == views_of(incident, page, bound)
   }
 
-  proof figures_are_right(assessed, :broken_page(page), assessed.spells[page].views)
-  (refresh, blocked_by) = match assessed.refresh_for(page, edit marks) {
+  proof figures_are_right(incident, :broken_page(page), incident.spells[page].views)
+  (refresh, blocked_by) = match incident.refresh_for(page, edit marks) {
     :not_needed => (Refresh.not_needed, List<Cause>())
     :would_mend => (Refresh.would_mend, List<Cause>())
-    :blocked_by(faults) => (Refresh.blocked, causes(assessed.wiki, faults))
+    :blocked_by(faults) => (Refresh.blocked, causes(incident.wiki, faults))
   }
 
   BrokenPage {
-    title: assessed.wiki.pages[page].title,
-    affected_views: page_views(assessed, page),
-    spells: if is_shown { spells_of(assessed, page, edit marks) } else { [] },
+    title: incident.wiki.pages[page].title,
+    affected_views: page_views(incident, page),
+    spells: if is_shown { listed_spells(incident, page, edit marks) } else { [] },
     refresh,
     blocked_by,
   }
 }
 
-fn spells_of(assessed: Incident, page: PageId, edit marks: Marks) -> List<Spell> {
-  proved require marks.are_for(assessed.wiki), page < assessed.spells.size
-  claim marks.are_for(assessed.wiki)
-  claim are_all_spells(assessed, page, result, assessed.spells[page].views.least)
+fn listed_spells(incident: Incident, page: PageId, edit marks: Marks) -> List<ListedSpell> {
+  proved require marks.are_for(incident.wiki), page < incident.spells.size
+  claim marks.are_for(incident.wiki)
+  claim are_all_spells(incident, page, result, incident.spells[page].views.least)
 
-  found = assessed.spells[page]
-  tallies = found.tallies(row_length(assessed.period))
-  proof figures_are_right(assessed, :broken_page(page), found.views)
+  found = incident.spells[page]
+  tallies = found.tallies(row_length(incident.period))
+  proof figures_are_right(incident, :broken_page(page), found.views)
   prove every i, spell in found.list {
-    if Views.of(tallies[i], assessed.period) returns views {
-      are_views_of(assessed, :spell(page, spell.from, spell.until), views)
+    if Views.of(tallies[i], incident.period) returns views {
+      are_views_of(incident, :spell(page, spell.from, spell.until), views)
     }
   }
 
-  spells = List.filled_by(found.list.size, i => Spell {
+  spells = List.filled_by(found.list.size, i => ListedSpell {
     from: found.list[i].from,
     until: found.list[i].until,
-    affected_views: Views.of(tallies[i], assessed.period),
-    stages: stages_of(assessed.wiki, page, found.list[i], edit marks),
+    affected_views: Views.of(tallies[i], incident.period),
+    stages: listed_stages(incident.wiki, page, found.list[i], edit marks),
   })
 
   prove every i, spell in spells {
@@ -314,87 +326,85 @@ fn spells_of(assessed: Incident, page: PageId, edit marks: Marks) -> List<Spell>
   spells
 }
 
-fn stages_of(history: Wiki, page: PageId, spell: spans.Spell, edit marks: Marks) -> List<Stage> {
-  proved require marks.are_for(history)
-  proved require every stage in spell.stages {
-    stage.faults == faults_afresh(history, page, stage.at)
-  }
+fn listed_stages(wiki: Wiki, page: PageId, spell: Spell, edit marks: Marks) -> List<ListedStage> {
+  proved require marks.are_for(wiki)
+  proved require every stage in spell.stages { stage.faults == faults_afresh(wiki, page, stage.at) }
 
-  claim marks.are_for(history)
-  claim are_same_stages(history, spell.stages, result)
+  claim marks.are_for(wiki)
+  claim are_same_stages(wiki, spell.stages, result)
 
-  spell.stages.map(stage => Stage {
+  spell.stages.map(stage => ListedStage {
     rendered_at: stage.at,
     faults: match stage.kept_faults {
-      some(faults) => causes(history, faults)
-      none => causes(history, faults_of(history, page, stage.at, edit marks))
+      some(faults) => causes(wiki, faults)
+      none => causes(wiki, faults_of(wiki, page, stage.at, edit marks))
     },
   })
 }
 
-fn causes(history: Wiki, faults: [Fault]) -> List<Cause> {
-  claim are_named(history, faults, result)
+fn causes(wiki: Wiki, faults: [Fault]) -> List<Cause> {
+  claim are_named(wiki, faults, result)
 
   faults.map(fault => Cause {
-    template: history.pages[fault.template()].title,
+    template: wiki.pages[fault.template()].title,
     revision: fault.revision,
-    chain: fault.chain.map(page => history.pages[page].title),
+    chain: fault.chain.map(page => wiki.pages[page].title),
   })
 }
 
-pub proof fn figures_are_right(assessed: Incident, scope: Scope, tally: Tally) {
+pub proof fn figures_are_right(incident: Incident, scope: Scope, tally: Tally) {
   require tally.counts()
-    == counts_of(assessed.wiki, scope, assessed.view_log, row_length(assessed.period))
-  claim are_views_of(assessed, scope, Views.of(tally, assessed.period))
+    == counts_of(incident.wiki, scope, incident.view_log, row_length(incident.period))
+  claim are_views_of(incident, scope, Views.of(tally, incident.period))
 
-  rows_of_an_instant_are_exact(assessed.wiki, scope, assessed.view_log)
-  weight_is_within_bounds(assessed.wiki, scope, assessed.view_log, row_length(assessed.period))
+  rows_of_an_instant_are_exact(incident.wiki, scope, incident.view_log)
+  weight_is_within_bounds(incident.wiki, scope, incident.view_log, row_length(incident.period))
 }
 
 spec fn tallied(tally: Tally, period: Period?, bound: Bound) -> Int {
   if bound is :least or period is none { tally.least } else { tally.most }
 }
 
-spec fn views_of(assessed: Incident, page: Int, bound: Bound) -> Int {
-  if 0 <= page < assessed.spells.size {
-    tallied(assessed.spells[page].views, assessed.period, bound)
+spec fn views_of(incident: Incident, page: Int, bound: Bound) -> Int {
+  if 0 <= page < incident.spells.size {
+    tallied(incident.spells[page].views, incident.period, bound)
   } else {
     0
   }
 }
 
-proof fn has_a_spell_if_ever_broken(assessed: Incident, page: PageId) {
-  require page < assessed.wiki.pages.size
-  claim (assessed.spells[page].list.size > 0) == was_ever_broken(assessed.wiki, page)
-  claim if assessed.spells[page].list.size > 0 { assessed.wiki.pages[page].rendered_at.size > 0 }
+proof fn has_a_spell_if_ever_broken(incident: Incident, page: PageId) {
+  require page < incident.wiki.pages.size
+  claim (incident.spells[page].list.size > 0) == was_ever_broken(incident.wiki, page)
+  claim if incident.spells[page].list.size > 0 { incident.wiki.pages[page].rendered_at.size > 0 }
 
-  if assessed.spells[page].list.first() is some(spell) { prove spell.covers(spell.from) }
+  if incident.spells[page].list.first() is some(spell) { prove spell.covers(spell.from) }
 }
 
 // Leaving out the pages that have no spell loses no view.
-proof fn broken_pages_have_every_view(assessed: Incident, rendered: [PageId], bound: Bound) {
+proof fn broken_pages_have_every_view(incident: Incident, rendered: [PageId], bound: Bound) {
   require is_permutation(
     rendered.map(id => Int(id)),
-    range_list(0, assessed.wiki.pages.size)
-      .filter(id => assessed.wiki.pages[id].rendered_at.size > 0),
+    range_list(0, incident.wiki.pages.size)
+      .filter(id => incident.wiki.pages[id].rendered_at.size > 0),
   )
-  require every page in rendered { page < assessed.spells.size }
+  require every page in rendered { page < incident.spells.size }
   claim rendered
-      .filter(page => not assessed.spells[page].list.is_empty())
-      .sum(page => views_of(assessed, page, bound))
-    == tallied(assessed.affected_views, assessed.period, bound)
+      .filter(page => not incident.spells[page].list.is_empty())
+      .sum(page => views_of(incident, page, bound))
+    == tallied(incident.affected_views, incident.period, bound)
 
-  all = range_list(0, assessed.wiki.pages.size)
-  kept = all.filter(id => assessed.wiki.pages[id].rendered_at.size > 0)
-  prove all.sum(page => views_of(assessed, page, bound))
-    == tallied(assessed.affected_views, assessed.period, bound)
+  all = range_list(0, incident.wiki.pages.size)
+  kept = all.filter(id => incident.wiki.pages[id].rendered_at.size > 0)
+  prove all.sum(page => views_of(incident, page, bound))
+    == tallied(incident.affected_views, incident.period, bound)
   prove every page in all {
-    if assessed.wiki.pages[page].rendered_at.size == 0 { views_of(assessed, page, bound) == 0 }
+    if incident.wiki.pages[page].rendered_at.size == 0 { views_of(incident, page, bound) == 0 }
   } by {
-    has_a_spell_if_ever_broken(assessed, page)
+    has_a_spell_if_ever_broken(incident, page)
   }
 
-  permutation_sum(rendered.map(id => Int(id)), kept, page => views_of(assessed, page, bound))
-  prove rendered.sum(page => views_of(assessed, page, bound))
-    == tallied(assessed.affected_views, assessed.period, bound)
+  permutation_sum(rendered.map(id => Int(id)), kept, page => views_of(incident, page, bound))
+  prove rendered.sum(page => views_of(incident, page, bound))
+    == tallied(incident.affected_views, incident.period, bound)
 }

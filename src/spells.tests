@@ -3,9 +3,9 @@ import ./fixtures { second }
 
 // Each character is a rendering, ten seconds after the last: a dot if it's clean, and otherwise the
 // name of its faulty revision.
-fn spells_of(history: Str) -> Spells {
+fn replayed(renderings: Str) -> Spells {
   var replay = Replay.new(keeps_faults: false)
-  for index, name in history.char_list() {
+  for index, name in renderings.char_list() {
     faults: List<Fault> = if name == '.' { [] } else { [Fault { revision: "{name}", chain: [0] }] }
     replay.add(Rendering { at: second(index * 10), faults })
   }
@@ -18,20 +18,20 @@ fn Spells.spans(self) -> List<(Int, Int?)> {
 }
 
 test "a spell lasts from a faulty rendering to the next clean one" {
-  expect spells_of("").spans().is_empty() and spells_of("..").spans().is_empty()
-  expect spells_of(".aa..b.").spans() == [(10, 30), (50, 60)]
-  expect spells_of("a.a").spans() == [(0, 10), (20, none)]
-  expect spells_of("a.a").is_ongoing() and not spells_of("a.").is_ongoing()
+  expect replayed("").spans().is_empty() and replayed("..").spans().is_empty()
+  expect replayed(".aa..b.").spans() == [(10, 30), (50, 60)]
+  expect replayed("a.a").spans() == [(0, 10), (20, none)]
+  expect replayed("a.a").is_ongoing() and not replayed("a.").is_ongoing()
 }
 
 test "another fault goes on with the spell, as a new stage" {
-  spells = spells_of("aabba.")
+  spells = replayed("aabba.")
   expect spells.spans() == [(0, 50)]
   expect spells.list[0].stages.map(stage => stage.at.seconds()) == [0, 20, 40]
 }
 
 test "a view at the moment of a rendering sees that rendering" {
-  var spells = spells_of(".a.a")
+  var spells = replayed(".a.a")
   expect spells.add_views(second(10) - 1us, 1us, 1) == 0s
   expect spells.add_views(second(10), 1us, 2) == 1us
   expect spells.add_views(second(20) - 1us, 1us, 4) == 1us
@@ -44,7 +44,7 @@ test "a view at the moment of a rendering sees that rendering" {
 fn Tally.figures(self, length: Duration) -> (Int, Int, Int) { (@least, @estimate(length), @most) }
 
 test "a row is in the most of each spell that it touches, but only once in the page's" {
-  var spells = spells_of("a.a.aa.a.a")
+  var spells = replayed("a.a.aa.a.a")
   expect spells.add_views(second(5), 70s, 700) == 40s
   expect spells.tallies(70s).map(tally => tally.figures(70s))
     == [(0, 50, 700), (0, 100, 700), (0, 200, 700), (0, 50, 700), (0, 0, 0)]
@@ -52,18 +52,18 @@ test "a row is in the most of each spell that it touches, but only once in the p
 }
 
 test "any rows among many spells give the tallies that go by each second" (seed: u64) {
-  var rng = random.new(seed), history = ""
-  for _ in 0..30 { history.add(["a", "."][rng.below(2)]) }
+  var rng = random.new(seed), renderings = ""
+  for _ in 0..30 { renderings.add(["a", "."][rng.below(2)]) }
 
   length = 1 + rng.below([10, 40, 300][rng.below(3)])
   rows = List.filled_by(20, _ => (rng.below(340) - 20, rng.below(100)))
-  var spells = spells_of(history)
+  var spells = replayed(renderings)
   for (at, count) in rows { _ = spells.add_views(second(at), 1s * length, count) }
 
   expect spells.tallies(1s * length)
     == spells.list.map(spell => by_seconds(rows, length, now => spell.covers(second(now))))
   expect spells.views
-    == by_seconds(rows, length, now => now >= 0 and history[min(now / 10, 29)] == 'a')
+    == by_seconds(rows, length, now => now >= 0 and renderings[min(now / 10, 29)] == 'a')
 }
 
 fn by_seconds(rows: [(Int, Int)], length: Int, is_inside: fn(Int) -> Bool) -> Tally {
@@ -79,7 +79,7 @@ fn by_seconds(rows: [(Int, Int)], length: Int, is_inside: fn(Int) -> Bool) -> Ta
 }
 
 test "a period has its first moment, and not its last" {
-  var spells = spells_of(".a.")
+  var spells = replayed(".a.")
   for (at, count) in [(0, 1), (10, 2), (20, 4)] { _ = spells.add_views(second(at), 10s, count) }
 
   expect spells.views.figures(10s) == (2, 2, 2) and spells.tallies(10s) == [spells.views]

@@ -12,17 +12,17 @@ spec fn names(unused: [Unused], title: Text, name: Text) -> Bool {
   any fault in unused { fault.template == title and fault.revision == name }
 }
 
-spec fn is_unused(assessed: Incident, title: Text, name: Text) -> Bool {
-  assessed.wiki.find(title) is some(id)
-    and assessed.wiki.pages[id].had_fault(name)
-    and not was_used(assessed.wiki, id, name)
+spec fn is_unused(incident: Incident, title: Text, name: Text) -> Bool {
+  incident.wiki.find(title) is some(id)
+    and incident.wiki.pages[id].had_fault(name)
+    and not was_used(incident.wiki, id, name)
 }
 
 // Lists them once each, by template and then by revision.
-pub fn unused_faults(assessed: Incident) -> List<Unused> {
+pub fn unused_faults(incident: Incident) -> List<Unused> {
   // Each faulty revision either went into a rendering or is named, and never both.
   claim every title: Text, name: Text {
-    names(result, title, name) == is_unused(assessed, title, name)
+    names(result, title, name) == is_unused(incident, title, name)
   }
 
   claim every j in 0..result.size, i in 0..j {
@@ -30,11 +30,11 @@ pub fn unused_faults(assessed: Incident) -> List<Unused> {
   }
 
   var unused = List<Unused>()
-  for id, page in assessed.wiki.pages {
+  for id, page in incident.wiki.pages {
     invariant every title: Text, name: Text {
       names(unused, title, name)
-        == (is_unused(assessed, title, name)
-          and assessed.wiki.find(title) is some(earlier)
+        == (is_unused(incident, title, name)
+          and incident.wiki.find(title) is some(earlier)
           and earlier < id)
     }
 
@@ -44,14 +44,14 @@ pub fn unused_faults(assessed: Incident) -> List<Unused> {
         names(unused, title, name)
           == (names(before, title, name)
             or (title == page.title
-              and not assessed.used_faults.has((id, name))
+              and not incident.used_faults.has((id, name))
               and any earlier in page.revisions.changes[..done] {
                 earlier.value.is_faulty and earlier.value.name == name
               }))
       }
 
       revision = change.value
-      if revision.is_faulty and not assessed.used_faults.has((id, revision.name)) {
+      if revision.is_faulty and not incident.used_faults.has((id, revision.name)) {
         unused.push(Unused { template: page.title, revision: revision.name })
       }
     }
