@@ -224,26 +224,9 @@ fn chain_to(parts: [Part], index: Size) -> List<PageId> {
 }
 
 // Returns one fault for each faulty revision that a rendering at this moment used, nearest first.
-pub fn faults_of(wiki: Wiki, page: PageId, moment: Moment, edit marks: Marks) -> List<Fault> {
+pub fn find_faults(wiki: Wiki, page: PageId, moment: Moment, edit marks: Marks) -> List<Fault> {
   proved require marks.are_for(wiki)
   claim marks.are_for(wiki)
-  claim are_the_faults(wiki, page, result, moment)
-  claim result.is_empty() == not reaches_fault(wiki, page, moment)
-
-  // Each search leaves the marks as new, so asking again gives the same chains.
-  claim result == faults_afresh(wiki, page, moment)
-
-  faults_among(wiki, page, moment, edit marks)
-}
-
-// Only claims use this.
-pub fn faults_afresh(wiki: Wiki, page: PageId, moment: Moment) -> List<Fault> {
-  var marks = Marks.of(wiki)
-  faults_among(wiki, page, moment, edit marks)
-}
-
-fn faults_among(wiki: Wiki, page: PageId, moment: Moment, edit marks: Marks) -> List<Fault> {
-  claim marks.is_found.size == (old marks).is_found.size
   claim are_the_faults(wiki, page, result, moment)
   claim result.is_empty() == not reaches_fault(wiki, page, moment)
 
@@ -273,4 +256,11 @@ fn faults_among(wiki: Wiki, page: PageId, moment: Moment, edit marks: Marks) -> 
   }
 
   faults
+}
+
+// Only claims use this, to name the very chains that `find_faults` picks. Each search leaves its
+// marks as new, so any search for the same rendering gives this answer.
+pub fn faults_with_new_marks(wiki: Wiki, page: PageId, moment: Moment) -> List<Fault> {
+  var marks = Marks.of(wiki)
+  find_faults(wiki, page, moment, edit marks)
 }

@@ -17,7 +17,8 @@ fn wiki_of(links: Str, faulty: [Str]) -> Wiki {
 
 fn chains_from(wiki: Wiki, title: Str, moment: Moment = Moment.epoch()) -> List<Text> {
   page = wiki.find(title) else panic("the test added that page")
-  faults_afresh(wiki, page, moment)
+  var marks = Marks.of(wiki)
+  find_faults(wiki, page, moment, edit marks)
     .map(fault => fault.chain.map(id => wiki.pages[id].title).join(">"))
 }
 

@@ -1,6 +1,6 @@
 // How far the breakage spread: every page's spells, the views that saw them, and what's left to do.
 import ./chains {
-  Fault, Marks, are_the_faults, faults_afresh, faults_of, has_fault, reaches_fault,
+  Fault, Marks, are_the_faults, faults_with_new_marks, find_faults, has_fault, reaches_fault,
   the_faults_are_those_used, uses_fault,
 }
 import ./counts { counts_of, is_in, micros_in, one_more_row }
@@ -114,7 +114,7 @@ pub spec fn have_true_faults(wiki: Wiki, page: PageId, spells: Spells) -> Bool {
   page < wiki.pages.size and every spell in spells.list, stage in spell.stages {
     wiki.pages[page].rendered_at.has(stage.at)
       and are_the_faults(wiki, page, stage.faults, stage.at)
-      and stage.faults == faults_afresh(wiki, page, stage.at)
+      and stage.faults == faults_with_new_marks(wiki, page, stage.at)
   }
 }
 
@@ -158,7 +158,7 @@ fn replay_page(
     invariant every i, rendering in replay.renderings {
       rendering.at == times[i]
         and are_the_faults(wiki, page, rendering.faults, rendering.at)
-        and rendering.faults == faults_afresh(wiki, page, rendering.at)
+        and rendering.faults == faults_with_new_marks(wiki, page, rendering.at)
         and rendering.is_faulty() == reaches_fault(wiki, page, rendering.at)
     }
 
@@ -168,7 +168,7 @@ fn replay_page(
           or any earlier in times[..done] { uses_fault(wiki, page, earlier, template, name) })
     }
 
-    faults = faults_of(wiki, page, at, edit marks)
+    faults = find_faults(wiki, page, at, edit marks)
     spec used_before = used_faults
     if faults != replay.latest_faults {
       for fault in faults { used_faults.add((fault.template(), fault.revision)) }
@@ -389,6 +389,6 @@ pub fn Incident.refresh_for(self, page: PageId, edit marks: Marks) -> Refresh {
 
   if not @spells[page].is_ongoing() { return :not_needed }
   now = @ends_at else panic("the logs have this page's rendering")
-  faults = faults_of(@wiki, page, now, edit marks)
+  faults = find_faults(@wiki, page, now, edit marks)
   if faults.is_empty() { :would_mend } else { :blocked_by(faults) }
 }

@@ -1,6 +1,6 @@
 // What the report says about an incident, with titles in place of page ids.
 import json { Json }
-import ./chains { Fault, Marks, are_the_faults, faults_afresh, faults_of, reaches_fault }
+import ./chains { Fault, Marks, are_the_faults, faults_with_new_marks, find_faults, reaches_fault }
 import ./counts {
   Scope, counts_of, exact_count, rows_of_an_instant_are_exact, weight_is_within_bounds,
 }
@@ -328,7 +328,9 @@ fn listed_spells(incident: Incident, page: PageId, edit marks: Marks) -> List<Li
 
 fn listed_stages(wiki: Wiki, page: PageId, spell: Spell, edit marks: Marks) -> List<ListedStage> {
   proved require marks.are_for(wiki)
-  proved require every stage in spell.stages { stage.faults == faults_afresh(wiki, page, stage.at) }
+  proved require every stage in spell.stages {
+    stage.faults == faults_with_new_marks(wiki, page, stage.at)
+  }
 
   claim marks.are_for(wiki)
   claim are_same_stages(wiki, spell.stages, result)
@@ -337,7 +339,7 @@ fn listed_stages(wiki: Wiki, page: PageId, spell: Spell, edit marks: Marks) -> L
     rendered_at: stage.at,
     faults: match stage.kept_faults {
       some(faults) => causes(wiki, faults)
-      none => causes(wiki, faults_of(wiki, page, stage.at, edit marks))
+      none => causes(wiki, find_faults(wiki, page, stage.at, edit marks))
     },
   })
 }
