@@ -170,10 +170,10 @@ pub fn parts_of(wiki: Wiki, page: PageId, moment: Moment, edit marks: Marks) -> 
       }
 
       invariant every earlier in inclusions[..done] {
-        if earlier.stands_at(moment) { lists(parts, earlier.template) }
+        if earlier.during.covers(moment) { lists(parts, earlier.template) }
       }
 
-      if inclusion.stands_at(moment) and not seen[inclusion.template] {
+      if inclusion.during.covers(moment) and not seen[inclusion.template] {
         seen[inclusion.template] = true
         parts.push(Part {
           page: inclusion.template,

@@ -57,7 +57,7 @@ pub spec fn have_true_views(
 ) -> Bool {
   spells.views.counts() == counts_of(wiki, :broken_page(page), log, length)
     and every i, spell in spells.list {
-      counts = counts_of(wiki, :spell(page, spell.from, spell.until), log, length)
+      counts = counts_of(wiki, :spell(page, spell.during.from, spell.during.until), log, length)
       counts_at(spells.list, i, length) == counts and spell.edge_views.least == counts.least
     }
 }
@@ -124,7 +124,7 @@ pub spec fn leave_out_no_rendering(wiki: Wiki, page: PageId, spells: Spells) -> 
   page < wiki.pages.size and every at in wiki.pages[page].rendered_at {
     if reaches_fault(wiki, page, at) {
       any spell in spells.list, stage in spell.stages {
-        spell.covers(at)
+        spell.during.covers(at)
           and is_current(spell, stage, at)
           and are_the_faults(wiki, page, stage.faults, at)
       }
@@ -299,11 +299,11 @@ proof fn row_of_another_page(
 
   prove micros_in(wiki, :broken_page(page), row, length) == 0
   prove every spell in spells.list {
-    counts_of(wiki, :spell(page, spell.from, spell.until), log + [row], length)
-      == counts_of(wiki, :spell(page, spell.from, spell.until), log, length)
+    counts_of(wiki, :spell(page, spell.during.from, spell.during.until), log + [row], length)
+      == counts_of(wiki, :spell(page, spell.during.from, spell.during.until), log, length)
   } by {
-    one_more_row(wiki, :spell(page, spell.from, spell.until), log, row, length)
-    prove micros_in(wiki, :spell(page, spell.from, spell.until), row, length) == 0
+    one_more_row(wiki, :spell(page, spell.during.from, spell.during.until), log, row, length)
+    prove micros_in(wiki, :spell(page, spell.during.from, spell.during.until), row, length) == 0
   }
 }
 
@@ -329,8 +329,8 @@ proof fn row_of_a_page(wiki: Wiki, page: PageId, spells: Spells, row: View, leng
 
 proof fn row_of_a_spell(wiki: Wiki, page: PageId, spell: Spell, row: View, length: Duration) {
   require is_period(row.at, length), wiki.find(row.title) == page
-  require if spell.until is some(until) { spell.from < until }
-  claim micros_in(wiki, :spell(page, spell.from, spell.until), row, length)
+  require if spell.during.until is some(until) { spell.during.from < until }
+  claim micros_in(wiki, :spell(page, spell.during.from, spell.during.until), row, length)
     == spell.overlap(row.at, length)
 }
 
@@ -361,8 +361,8 @@ proof fn row_of_this_page(
 
   one_more_row(wiki, :broken_page(page), log, row, length)
   prove every spell in before.list {
-    counts_of(wiki, :spell(page, spell.from, spell.until), log + [row], length)
-      == counts_of(wiki, :spell(page, spell.from, spell.until), log, length)
+    counts_of(wiki, :spell(page, spell.during.from, spell.during.until), log + [row], length)
+      == counts_of(wiki, :spell(page, spell.during.from, spell.during.until), log, length)
         .plus(row.count, spell.overlap(row.at, length), length)
   } by {
     row_of_a_spell(wiki, page, spell, row, length)

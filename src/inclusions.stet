@@ -1,22 +1,15 @@
 // When a page included which templates. Its history is cut into eras, so that a lookup takes about
 // as long however many inclusions had ended by then, or were still to come.
+import ./stretches { Stretch }
 import ./timeline { Change, Timeline }
 import ./wiki { PageId }
 
-// One stretch of time for which a page included a template.
-pub data Inclusion { template: PageId, from: Moment, until: Moment? }
-
-pub fn Inclusion.stands_at(self, moment: Moment) -> Bool {
-  @from <= moment and not @has_ended_by(moment)
-}
-
-fn Inclusion.has_ended_by(self, moment: Moment) -> Bool {
-  @until is some(until) and until <= moment
-}
+// A template that a page included for one stretch of time. It "stands" at each moment of that.
+pub data Inclusion { template: PageId, during: Stretch }
 
 pub spec fn any_stands(inclusions: [Inclusion], template: Int, moment: Moment) -> Bool {
   any inclusion in inclusions {
-    inclusion.template == template and inclusion.stands_at(moment)
+    inclusion.template == template and inclusion.during.covers(moment)
   }
 }
 
@@ -58,11 +51,13 @@ pub fn add_stretches(edit all: List<Inclusion>, template: PageId, is_included: T
     if change.value {
       since = since else change.at
     } else if since.take() is some(from) {
-      all.push(Inclusion { template, from, until: change.at })
+      all.push(Inclusion { template, during: Stretch { from, until: change.at } })
     }
   }
 
-  if since is some(from) { all.push(Inclusion { template, from, until: none }) }
+  if since is some(from) {
+    all.push(Inclusion { template, during: Stretch { from, until: none } })
+  }
 }
 
 // Gives each era the inclusions that stood at any time in it, in the order that they're given.
@@ -82,8 +77,8 @@ pub fn by_era(all: [Inclusion]) -> Timeline<List<Inclusion>> {
       if lasts_into(earlier, starts, i) { eras[i].value.has(earlier) }
     }
 
-    var index = starts.partition_point(start => start <= inclusion.from) - 1
-    while index < eras.size and not inclusion.has_ended_by(starts[index]) {
+    var index = starts.partition_point(start => start <= inclusion.during.from) - 1
+    while index < eras.size and not inclusion.during.has_ended_by(starts[index]) {
       invariant 0 <= index <= eras.size
       invariant eras.size == starts.size and every i, era in eras { era.at == starts[i] }
       invariant every era in eras, held in era.value { all.has(held) }
@@ -106,8 +101,8 @@ pub fn by_era(all: [Inclusion]) -> Timeline<List<Inclusion>> {
 // Whether the inclusion began before this era's end, and ended after its start.
 spec fn lasts_into(inclusion: Inclusion, starts: [Moment], era: Int) -> Bool {
   0 <= era < starts.size
-    and not inclusion.has_ended_by(starts[era])
-    and every later in era + 1..starts.size { inclusion.from < starts[later] }
+    and not inclusion.during.has_ended_by(starts[era])
+    and every later in era + 1..starts.size { inclusion.during.from < starts[later] }
 }
 
 // An era holds at most this many inclusions for each that stands at any of its moments, and a few
@@ -118,16 +113,16 @@ const held_anyway = 4
 
 fn era_starts(all: [Inclusion]) -> List<Moment> {
   claim every j in 0..result.size, i in 0..j { result[i] <= result[j] }
-  claim every inclusion in all { result.size > 0 and result[0] <= inclusion.from }
+  claim every inclusion in all { result.size > 0 and result[0] <= inclusion.during.from }
 
   var steps = List<Change<Int>>()
   for done, inclusion in all {
     invariant every earlier in all[..done] {
-      any step in steps { step.at == earlier.from }
+      any step in steps { step.at == earlier.during.from }
     }
 
-    steps.push(Change { at: inclusion.from, value: 1 })
-    if inclusion.until is some(until) { steps.push(Change { at: until, value: -1 }) }
+    steps.push(Change { at: inclusion.during.from, value: 1 })
+    if inclusion.during.until is some(until) { steps.push(Change { at: until, value: -1 }) }
   }
 
   steps.sort_by(step => step.at)

@@ -100,8 +100,8 @@ pub spec fn are_named(wiki: Wiki, faults: [Fault], causes: [Cause]) -> Bool {
 }
 
 pub spec fn is_same_spell(wiki: Wiki, found: Spell, listed: ListedSpell) -> Bool {
-  listed.from == found.from
-    and listed.until == found.until
+  listed.from == found.during.from
+    and listed.until == found.during.until
     and are_same_stages(wiki, found.stages, listed.stages)
 }
 
@@ -146,7 +146,11 @@ pub spec fn are_all_spells(
     and spells.size == incident.spells[page].list.size
     and (every i, spell in incident.spells[page].list {
       is_same_spell(incident.wiki, spell, spells[i])
-        and are_views_of(incident, :spell(page, spell.from, spell.until), spells[i].affected_views)
+        and are_views_of(
+          incident,
+          :spell(page, spell.during.from, spell.during.until),
+          spells[i].affected_views,
+        )
     })
     and least == spells.sum(spell => spell.affected_views.figures().least)
 }
@@ -307,13 +311,13 @@ fn listed_spells(incident: Incident, page: PageId, edit marks: Marks) -> List<Li
   proof figures_are_right(incident, :broken_page(page), found.views)
   prove every i, spell in found.list {
     if Views.of(tallies[i], incident.period) returns views {
-      are_views_of(incident, :spell(page, spell.from, spell.until), views)
+      are_views_of(incident, :spell(page, spell.during.from, spell.during.until), views)
     }
   }
 
   spells = List.filled_by(found.list.size, i => ListedSpell {
-    from: found.list[i].from,
-    until: found.list[i].until,
+    from: found.list[i].during.from,
+    until: found.list[i].during.until,
     affected_views: Views.of(tallies[i], incident.period),
     stages: listed_stages(incident.wiki, page, found.list[i], edit marks),
   })
@@ -380,7 +384,9 @@ proof fn has_a_spell_if_ever_broken(incident: Incident, page: PageId) {
   claim (incident.spells[page].list.size > 0) == was_ever_broken(incident.wiki, page)
   claim if incident.spells[page].list.size > 0 { incident.wiki.pages[page].rendered_at.size > 0 }
 
-  if incident.spells[page].list.first() is some(spell) { prove spell.covers(spell.from) }
+  if incident.spells[page].list.first() is some(spell) {
+    prove spell.during.covers(spell.during.from)
+  }
 }
 
 // Leaving out the pages that have no spell loses no view.

@@ -1,6 +1,7 @@
 // The spells for which one page was broken, and the views that fell in them.
 import ./chains { Fault }
 import ./periods { Counts, Tally }
+import ./stretches { Stretch }
 
 pub data Rendering { at: Moment, faults: List<Fault> }
 
@@ -23,8 +24,7 @@ fn Stage.of(rendering: Rendering, keeps_faults: Bool) -> Stage {
 }
 
 pub data Spell {
-  from: Moment,
-  until: Moment?,  // The clean rendering that ended it, if there has been one.
+  during: Stretch,  // From a faulty rendering until the next clean one, if there has been one.
   // The rendering that began it, and each later one whose faults or chains were different.
   stages: List<Stage>,
   broken_before: Duration,  // How long the page's earlier spells lasted in all.
@@ -34,24 +34,15 @@ pub data Spell {
   spanning_change: Int = 0,  // How many more views span this spell than the one before.
 }
 
-pub fn Spell.covers(self, moment: Moment) -> Bool { @from <= moment and not @has_ended_by(moment) }
-
-fn Spell.has_ended_by(self, moment: Moment) -> Bool { @until is some(until) and until <= moment }
-
-// How long the spell had lasted by this moment.
-fn Spell.lasted(self, moment: Moment) -> Duration {
-  max(min(moment, @until else moment) - @from, 0s)
-}
-
 pub type Spells {
   pub readonly list: List<Spell>,
-  starts: List<Moment>,  // Each spell's `from` again, since a search of these stays in the cache.
+  starts: List<Moment>,  // Each spell's start again, since a search of these stays in the cache.
   pub readonly views: Tally = Tally {},  // Those that fell in any of them.
 }
   // Spells are in order and never overlap.
   claim are_apart(@list)
   claim every spell in @list { has_sound_stages(spell) }
-  claim @starts.size == @list.size and every i, spell in @list { @starts[i] == spell.from }
+  claim @starts.size == @list.size and every i, spell in @list { @starts[i] == spell.during.from }
   claim know_time_broken(@list)
   // A period that was all broken lay in just one spell.
   claim @views.least == @list.sum(spell => spell.edge_views.least)
@@ -60,11 +51,12 @@ pub type Spells {
 // Whether each spell's `broken_before` is the length of those before it, and is far from overflow.
 spec fn know_time_broken(spells: [Spell]) -> Bool {
   (every spell in spells {
-    0 <= spell.broken_before.micros() <= spell.from.micros() + (1 << 59)
+    0 <= spell.broken_before.micros() <= spell.during.from.micros() + (1 << 59)
   })
     and (if spells.size > 0 { spells[0].broken_before == 0s })
     and every i in 1..spells.size {
-      spells[i].broken_before == spells[i - 1].broken_before + spells[i - 1].lasted(spells[i].from)
+      spells[i].broken_before
+        == spells[i - 1].broken_before + spells[i - 1].during.lasted(spells[i].during.from)
     }
 }
 
@@ -72,8 +64,8 @@ spec fn know_time_broken(spells: [Spell]) -> Bool {
 // They're in order, and none repeats the one before.
 pub spec fn has_sound_stages(spell: Spell) -> Bool {
   spell.stages.size > 0
-    and spell.stages[0].at == spell.from
-    and (every stage in spell.stages { spell.covers(stage.at) and stage.faults.size > 0 })
+    and spell.stages[0].at == spell.during.from
+    and (every stage in spell.stages { spell.during.covers(stage.at) and stage.faults.size > 0 })
     and (every j in 0..spell.stages.size, i in 0..j { spell.stages[i].at < spell.stages[j].at })
     and every i in 1..spell.stages.size { spell.stages[i - 1].faults != spell.stages[i].faults }
 }
@@ -81,7 +73,7 @@ pub spec fn has_sound_stages(spell: Spell) -> Bool {
 // Whether a spell covers the rendering, and its latest stage by then has that rendering's faults.
 pub spec fn accounts_for(spells: [Spell], rendering: Rendering) -> Bool {
   any spell in spells, stage in spell.stages {
-    spell.covers(rendering.at)
+    spell.during.covers(rendering.at)
       and is_current(spell, stage, rendering.at)
       and stage.faults == rendering.faults
   }
@@ -94,15 +86,15 @@ pub spec fn is_current(spell: Spell, stage: Stage, moment: Moment) -> Bool {
 
 pub spec fn are_apart(spells: [Spell]) -> Bool {
   (every spell in spells {
-    if spell.until is some(until) { spell.from < until }
+    if spell.during.until is some(until) { spell.during.from < until }
   })
     and every j in 0..spells.size, i in 0..j {
-      spells[i].until is some(until) and until < spells[j].from
+      spells[i].during.until is some(until) and until < spells[j].during.from
     }
 }
 
 pub spec fn any_covers(spells: [Spell], moment: Moment) -> Bool {
-  any spell in spells { spell.covers(moment) }
+  any spell in spells { spell.during.covers(moment) }
 }
 
 // The spec's rule: the page was rendered with a faulty revision, and hasn't been cleanly since.
@@ -132,7 +124,7 @@ pub type Replay {
 
 // Whether these are the faults of the last stage, if its spell goes on.
 spec fn has_latest_faults(spells: [Spell], faults: [Fault]) -> Bool {
-  if spells.last() is some(spell) and spell.until is none {
+  if spells.last() is some(spell) and spell.during.until is none {
     spell.stages.last() is some(stage) and stage.faults == faults
   }
 }
@@ -143,7 +135,7 @@ pub spec fn Spell.has_no_views(self) -> Bool { @edge_views == Tally {} and @span
 // them for stages, and have no views yet.
 pub spec fn are_spells_of(spells: [Spell], renderings: [Rendering]) -> Bool {
   (every moment: Moment { any_covers(spells, moment) == is_broken(renderings, moment) })
-    and (spells.last() is some(latest) and latest.until is none)
+    and (spells.last() is some(latest) and latest.during.until is none)
       == (renderings.last() is some(last) and last.is_faulty())
     and (every spell in spells { spell.has_no_views() })
     and (every spell in spells, stage in spell.stages {
@@ -179,15 +171,15 @@ pub fn Replay.add(edit self, take rendering: Rendering) {
 pub fn Replay.finish(take self) -> Spells {
   claim are_spells_of(result.list, old @renderings) and result.views == Tally {}
 
-  Spells { starts: @list.map(spell => spell.from), list: @list }
+  Spells { starts: @list.map(spell => spell.during.from), list: @list }
 }
 
 // Whether no spell begins, changes or ends after this moment.
 spec fn end_by(spells: [Spell], moment: Moment) -> Bool {
   every spell in spells {
-    spell.from <= moment
+    spell.during.from <= moment
       and (every stage in spell.stages { stage.at <= moment })
-      and if spell.until is some(until) { until <= moment }
+      and if spell.during.until is some(until) { until <= moment }
   }
 }
 
@@ -200,7 +192,8 @@ fn add_rendering(
   proved require has_latest_faults(list, latest_faults)
   proved require are_apart(list) and know_time_broken(list)
   proved require every spell in list {
-    spell.from < rendering.at and if spell.until is some(until) { until < rendering.at }
+    spell.during.from < rendering.at
+      and if spell.during.until is some(until) { until < rendering.at }
   }
 
   proved require every spell in list { has_sound_stages(spell) }
@@ -214,7 +207,7 @@ fn add_rendering(
 
   claim are_apart(list) and end_by(list, rendering.at)
   claim know_time_broken(list)
-  claim (list.last() is some(last) and last.until is none) == rendering.is_faulty()
+  claim (list.last() is some(last) and last.during.until is none) == rendering.is_faulty()
   claim if every spell in old list { spell.has_no_views() } {
     every spell in list { spell.has_no_views() }
   }
@@ -224,16 +217,18 @@ fn add_rendering(
       == if moment < rendering.at { any_covers(old list, moment) } else { rendering.is_faulty() }
   }
 
-  if edit list.last() is some(spell) and spell.until is none {
+  if edit list.last() is some(spell) and spell.during.until is none {
     if not rendering.is_faulty() {
-      spell.until = rendering.at
+      spell.during.until = rendering.at
     } else if rendering.faults != latest_faults {
       spell.stages.push(Stage.of(rendering, keeps_faults))
     }
   } else if rendering.is_faulty() {
-    broken_before = list.last().map(last => last.broken_before + last.lasted(rendering.at)) else 0s
+    broken_before =
+      list.last().map(last => last.broken_before + last.during.lasted(rendering.at)) else 0s
     stage = Stage.of(rendering, keeps_faults)
-    list.push(Spell { from: rendering.at, until: none, stages: [stage], broken_before })
+    during = Stretch { from: rendering.at, until: none }
+    list.push(Spell { during, stages: [stage], broken_before })
   }
 }
 
@@ -249,7 +244,7 @@ proof fn one_more_rendering(renderings: [Rendering], index: Int, moment: Moment)
     }
 }
 
-pub fn Spells.is_ongoing(self) -> Bool { @list.last() is some(last) and last.until is none }
+pub fn Spells.is_ongoing(self) -> Bool { @list.last() is some(last) and last.during.until is none }
 
 // Whether a period has a moment, and ends within the range of a Moment.
 pub spec fn is_period(at: Moment, length: Duration) -> Bool {
@@ -262,7 +257,7 @@ pub spec fn micros_covered(spells: [Spell], at: Moment, micros: Int) -> Int {
 }
 
 pub spec fn Spell.overlap(self, at: Moment, length: Duration) -> Int {
-  @lasted(at + length).micros() - @lasted(at).micros()
+  @during.lasted(at + length).micros() - @during.lasted(at).micros()
 }
 
 spec fn spanning_at(spells: [Spell], index: Int) -> Int {
@@ -276,15 +271,15 @@ pub spec fn counts_at(spells: [Spell], index: Int, length: Duration) -> Counts {
   require 0 <= index < spells.size
 
   spell = spells[index]
-  until = spell.until else return spell.edge_views.counts()
-  spell.edge_views.counts().plus(spanning_at(spells, index), (until - spell.from).micros(), length)
+  until = spell.during.until else return spell.edge_views.counts()
+  spell.edge_views.counts()
+    .plus(spanning_at(spells, index), (until - spell.during.from).micros(), length)
 }
 
 // Whether only the views differ.
 pub spec fn are_same_spells(a: [Spell], b: [Spell]) -> Bool {
   a.size == b.size and every i in 0..a.size {
-    a[i].from == b[i].from
-      and a[i].until == b[i].until
+    a[i].during == b[i].during
       and identical(a[i].stages, b[i].stages)
       and a[i].broken_before == b[i].broken_before
   }
@@ -319,22 +314,23 @@ pub fn Spells.add_views(edit self, at: Moment, length: Duration, count: Int) -> 
 
   end = at + length
   last = @starts.partition_point(from => from < end) - 1
-  if last < 0 or @list[last].has_ended_by(at) { return 0s }
+  if last < 0 or @list[last].during.has_ended_by(at) { return 0s }
 
   // Most rows lie wholly in one spell, and those with no period always do.
-  if @list[last].from <= at and not (@list[last].until is some(until) and until < end) {
+  if @list[last].during.from <= at
+      and not (@list[last].during.until is some(until) and until < end) {
     @list[last].edge_views.add(count, length, length)
     @views.add(count, length, length)
     return length
   }
 
-  first = @list.partition_point(spell => spell.has_ended_by(at))
+  first = @list.partition_point(spell => spell.during.has_ended_by(at))
 
   // What the two searches found.
   prove are_touched(@list, first, last, at, length)
 
-  broken = (@list[last].broken_before + @list[last].lasted(end))
-    - (@list[first].broken_before + @list[first].lasted(at))
+  broken = (@list[last].broken_before + @list[last].during.lasted(end))
+    - (@list[first].broken_before + @list[first].during.lasted(at))
   proof time_broken_in_period(@list, first, last, at, length)
   @views.add(count, broken, length)
   share_out(edit @list, first, last, at, length, count)
@@ -347,7 +343,8 @@ spec fn are_touched(spells: [Spell], first: Int, last: Int, at: Moment, length: 
     and is_period(at, length)
     and 0 <= first <= last < spells.size
     and every i, spell in spells {
-      spell.has_ended_by(at) == (i < first) and (spell.from < at + length) == (i <= last)
+      spell.during.has_ended_by(at) == (i < first)
+        and (spell.during.from < at + length) == (i <= last)
     }
 }
 
@@ -379,7 +376,7 @@ fn share_out(
 }
 
 fn Spell.add_views(edit self, at: Moment, length: Duration, count: Int) {
-  @edge_views.add(count, @lasted(at + length) - @lasted(at), length)
+  @edge_views.add(count, @during.lasted(at + length) - @during.lasted(at), length)
 }
 
 // Returns the views of each spell, given how long the rows were.
@@ -393,7 +390,7 @@ pub fn Spells.tallies(self, length: Duration) -> List<Tally> {
 
     var tally = spell.edge_views
     spanning += spell.spanning_change
-    if spell.until is some(until) { tally.add(spanning, until - spell.from, length) }
+    if spell.during.until is some(until) { tally.add(spanning, until - spell.during.from, length) }
     tallies.push(tally)
   }
 
@@ -401,7 +398,7 @@ pub fn Spells.tallies(self, length: Duration) -> List<Tally> {
 }
 
 spec fn micros_broken_by(spells: [Spell], moment: Moment) -> Int {
-  spells.sum(spell => spell.lasted(moment).micros())
+  spells.sum(spell => spell.during.lasted(moment).micros())
 }
 
 proof fn time_broken_in_period(
@@ -413,8 +410,8 @@ proof fn time_broken_in_period(
 ) {
   require are_touched(spells, first, last, at, length), know_time_broken(spells)
   claim micros_covered(spells, at, length.micros())
-    == (spells[last].broken_before + spells[last].lasted(at + length)).micros()
-      - (spells[first].broken_before + spells[first].lasted(at)).micros()
+    == (spells[last].broken_before + spells[last].during.lasted(at + length)).micros()
+      - (spells[first].broken_before + spells[first].during.lasted(at)).micros()
   claim (micros_covered(spells, at, length.micros()) == length.micros())
     == (spells[first].overlap(at, length) == length.micros())
 
@@ -422,7 +419,7 @@ proof fn time_broken_in_period(
   time_broken_at_spell(spells, first, at)
   time_broken_at_spell(spells, last, at + length)
   if last > first {
-    until = spells[first].until else never
+    until = spells[first].during.until else never
     spec gap = (until - at).micros()
     prove not any_covers(spells, at + 1us * gap)
     prove range_list(0, length.micros())[gap] == gap
@@ -451,10 +448,10 @@ proof fn one_more_microsecond(spells: [Spell], moment: Moment) {
 
 proof fn time_broken_at_spell(spells: [Spell], index: Int, moment: Moment) {
   require are_apart(spells), know_time_broken(spells), 0 <= index < spells.size
-  require every i in 0..index { spells[i].has_ended_by(moment) }
-  require every i in index + 1..spells.size { moment <= spells[i].from }
+  require every i in 0..index { spells[i].during.has_ended_by(moment) }
+  require every i in index + 1..spells.size { moment <= spells[i].during.from }
   claim micros_broken_by(spells, moment)
-    == (spells[index].broken_before + spells[index].lasted(moment)).micros()
+    == (spells[index].broken_before + spells[index].during.lasted(moment)).micros()
 
   time_broken_before(spells, index, moment)
   prove micros_broken_by(spells[index + 1..], moment) == 0
@@ -462,7 +459,7 @@ proof fn time_broken_at_spell(spells: [Spell], index: Int, moment: Moment) {
 
 proof fn time_broken_before(spells: [Spell], index: Int, moment: Moment) {
   require are_apart(spells), know_time_broken(spells), 0 <= index < spells.size
-  require every i in 0..index { spells[i].has_ended_by(moment) }
+  require every i in 0..index { spells[i].during.has_ended_by(moment) }
   claim micros_broken_by(spells[..index], moment) == spells[index].broken_before.micros()
 
   if index > 0 { time_broken_before(spells, index - 1, moment) }

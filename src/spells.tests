@@ -14,7 +14,9 @@ fn replayed(renderings: Str) -> Spells {
 }
 
 fn Spells.spans(self) -> List<(Int, Int?)> {
-  @list.map(spell => (spell.from.seconds(), spell.until.map(until => until.seconds())))
+  @list.map(
+    spell => (spell.during.from.seconds(), spell.during.until.map(until => until.seconds()))
+  )
 }
 
 test "a spell lasts from a faulty rendering to the next clean one" {
@@ -61,7 +63,7 @@ test "any rows among many spells give the tallies that go by each second" (seed:
   for (at, count) in rows { _ = spells.add_views(second(at), 1s * length, count) }
 
   expect spells.tallies(1s * length)
-    == spells.list.map(spell => by_seconds(rows, length, now => spell.covers(second(now))))
+    == spells.list.map(spell => by_seconds(rows, length, now => spell.during.covers(second(now))))
   expect spells.views
     == by_seconds(rows, length, now => now >= 0 and renderings[min(now / 10, 29)] == 'a')
 }

@@ -8,7 +8,7 @@ fn Wiki.page_named(self, title: Str) -> read Page {
 fn Wiki.templates_at(self, title: Str, moment: Moment) -> List<Text> {
   @page_named(title)
     .inclusions_around(moment)
-    .filter(inclusion => inclusion.stands_at(moment))
+    .filter(inclusion => inclusion.during.covers(moment))
     .map(inclusion => @pages[inclusion.template].title)
 }
 
