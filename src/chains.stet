@@ -1,5 +1,6 @@
 // Works out what went into one rendering of a page, and which faults it carried.
-import ./wiki { PageId, Wiki }
+import ./ids { PageId }
+import ./wiki { Wiki }
 
 // A page that went into a rendering. `parent` is the position of the part that included it, and is
 // none for the rendered page itself. `depth` is how many inclusions lie between them.

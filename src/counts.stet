@@ -1,7 +1,8 @@
 // What each count of views means, in terms of the rows of views. Only claims use this.
+import ./ids { PageId }
 import ./incident { View, was_broken }
 import ./periods { Counts }
-import ./wiki { PageId, Wiki }
+import ./wiki { Wiki }
 
 // The time in question, for each of the report's counts.
 pub spec type Scope =

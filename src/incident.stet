@@ -4,12 +4,13 @@ import ./chains {
   the_faults_are_those_used, uses_fault,
 }
 import ./counts { counts_of, is_in, micros_in, one_more_row }
+import ./ids { PageId }
 import ./periods { Period, Tally, row_end, row_length }
 import ./spells {
   Rendering, Replay, Spell, Spells, any_covers, are_same_spells, counts_at, have_shares, is_broken,
   is_current, is_period, micros_covered,
 }
-import ./wiki { Page, PageId, Wiki }
+import ./wiki { Page, Wiki }
 
 pub type Count = Int where it >= 0
 

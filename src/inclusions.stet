@@ -1,8 +1,8 @@
 // When a page included which templates. Its history is cut into eras, so that a lookup takes about
 // as long however many inclusions had ended by then, or were still to come.
+import ./ids { PageId }
 import ./stretches { Stretch }
 import ./timeline { Change, Timeline }
-import ./wiki { PageId }
 
 // A template that a page included for one stretch of time. It "stands" at each moment of that.
 pub data Inclusion { template: PageId, during: Stretch }

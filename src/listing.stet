@@ -1,8 +1,9 @@
 // Lists what went into each rendering, as CSV.
 import csv
 import ./chains { Marks, parts_of }
+import ./ids { PageId }
 import ./logs { Status }
-import ./wiki { PageId, Wiki }
+import ./wiki { Wiki }
 import ./words
 
 pub const header = "time,page,template,revision,status,included_by\n"

@@ -4,10 +4,11 @@ import ./chains { Fault, Marks, are_the_faults, faults_with_new_marks, find_faul
 import ./counts {
   Scope, counts_of, exact_count, rows_of_an_instant_are_exact, weight_is_within_bounds,
 }
+import ./ids { PageId }
 import ./incident { Incident, was_broken, was_last_rendered_faulty }
 import ./periods { Period, Tally, row_length }
 import ./spells { Spell, Stage }
-import ./wiki { PageId, Wiki }
+import ./wiki { Wiki }
 
 pub data Report {
   logs_end: Moment?,

@@ -1,8 +1,9 @@
 // What the rows of the logs say, in terms of titles. Only claims use this: they compare a `Wiki`
 // with the rows that it was built from.
 import ./chains { includes, is_faulty }
+import ./ids { PageId }
 import ./timeline { Change, follows, is_true_at, wins }
-import ./wiki { Page, PageId, Revision, Wiki }
+import ./wiki { Page, Revision, Wiki }
 
 pub data Row { at: Moment, title: Text, event: Event }
 

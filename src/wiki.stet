@@ -1,5 +1,6 @@
 // The encyclopedia's history: each page's revisions, inclusions and renderings. A template is just
 // a page that another one includes.
+import ./ids { PageId }
 import ./inclusions { Inclusion, add_stretches, any_stands, by_era }
 import ./rows {
   Row, has_given_inclusions, has_verdict, inclusions_in, is_as_given, is_built_from, is_end_of,
@@ -7,7 +8,6 @@ import ./rows {
 }
 import ./timeline { Change, Timeline, follows, is_true_at }
 
-pub type PageId = Size  // A position in `Wiki.pages`.
 pub data Revision { name: Text, is_faulty: Bool }
 
 pub data Page {
