@@ -105,12 +105,40 @@ spec fn lasts_into(inclusion: Inclusion, starts: [Moment], era: Int) -> Bool {
     and every later in era + 1..starts.size { inclusion.during.from < starts[later] }
 }
 
-// An era holds at most this many inclusions for each that stands at any of its moments, and a few
-// more. Shorter eras would take more memory, since an inclusion is copied to each that it lasts
-// into.
+// What's counted of the latest era, while the changes are gone through in order of time.
+data EraCounts {
+  standing: Int = 0,  // The inclusions that stand after the changes so far.
+  held: Int = 0,  // Those that the era has to hold: all that stood at its start, or began since.
+  fewest: Int = 0,  // The fewest that have stood at once in the era.
+}
+
+// A step is 1 where an inclusion begins, and -1 where one ends.
+fn EraCounts.add(edit self, step: Int) {
+  @standing += step
+  @held += max(step, 0)
+  @fewest = min(@fewest, @standing)
+}
+
+// A lookup goes through all that its era holds. So an era may hold just this many inclusions for
+// each that stands at its emptiest moment, and a few more.
 const held_per_standing = 3
 const held_anyway = 4
 
+fn EraCounts.is_overfull(self) -> Bool { @held > held_per_standing * @fewest + held_anyway }
+
+// The counts of an era that starts now, and so holds just what stands.
+fn EraCounts.restarted(self) -> EraCounts {
+  EraCounts { standing: @standing, held: @standing, fewest: @standing }
+}
+
+// Starts an era at the first change, and at each one that would leave the latest era overfull.
+//
+// An inclusion is copied to each era that it lasts into, but the eras still take memory in
+// proportion to the rows, since it takes many changes to overfill one. Each inclusion that an era
+// holds either stood at its emptiest moment, or began or ended in it, so `held` is at most `fewest`
+// plus its changes. Once `held` is over three times `fewest`, it's therefore under 1.5 times those
+// changes, each of which is a row. That covers every era but the last, which at worst holds each
+// inclusion once.
 fn era_starts(all: [Inclusion]) -> List<Moment> {
   claim every j in 0..result.size, i in 0..j { result[i] <= result[j] }
   claim every inclusion in all { result.size > 0 and result[0] <= inclusion.during.from }
@@ -126,16 +154,18 @@ fn era_starts(all: [Inclusion]) -> List<Moment> {
   }
 
   steps.sort_by(step => step.at)
-  var starts = List<Moment>(), standing = 0, held = 0, fewest = 0
+  var starts = List<Moment>(), era = EraCounts {}
   for done, step in steps {
     invariant every start in starts { done > 0 and start <= steps[done - 1].at }
     invariant if done > 0 { starts.size > 0 and starts[0] == steps[0].at }
 
-    standing += step.value
-    held += max(step.value, 0)
-    fewest = min(fewest, standing)
-    if starts.is_empty() or held > held_per_standing * fewest + held_anyway { starts.push(step.at) }
-    if starts.last() == step.at { (held, fewest) = (standing, standing) }
+    era.add(step.value)
+    if starts.is_empty() or era.is_overfull() { starts.push(step.at) }
+
+    // An era starts once all the changes of its first instant are made. No lookup sees what stood
+    // between two of them, so each starts the counts again, and not just the one that began the
+    // era.
+    if starts.last() == step.at { era = era.restarted() }
   }
 
   starts
