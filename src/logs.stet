@@ -33,25 +33,32 @@ const optional_columns: [Str; 1] = ["count"]
 // What the decoder drops from around a column's name. `trim` would drop line breaks too.
 const padding = ascii_set(" \t")
 
+// What a log was like, apart from its rows.
+pub data Outline {
+  name: Text,
+  missing_columns: List<Text>,  // Those that its rows are read for, and its header lacks.
+  ignored_columns: List<Text>,  // Those that its header has besides.
+  ends_with_line_break: Bool,
+}
+
 // A mistake in a log. The message names the file and the line.
 pub data BadLog { message: Text }
 
 // A row that's well formed, but can't be accepted.
 data Refusal { reason: Text }
 
-// Whether no open or read has failed, no line was malformed, and no row or header was refused.
+// Whether no open or read has failed, no line was malformed, and no row was refused.
 spec fn has_met_no_mistake() -> Bool {
   not csv.LineReader.add_line returned :invalid(_)
     and not csv.LineReader.end returned :invalid(_)
     and csv.LineReader.decode never failed
-    and check_header never failed
     and io.reader never failed
     and io.Reader.fill never failed
 }
 
-// The warnings are about logs that were accepted, but may not mean what they were taken to.
-pub fn read_wiki(folder: Path, edit warnings: List<Text>) -> Wiki {
-  claim if succeeds { each_row never failed and Builder.add_revision never failed }
+// Reads all but the views. Like `read_incident`, it also outlines each log, in the order read.
+pub fn read_wiki(folder: Path) -> (Wiki, List<Outline>) {
+  claim if succeeds { read_log never failed and Builder.add_revision never failed }
 
   // No row is left out, or passed on as something else.
   claim after csv.LineReader.decode<RevisionRow> returned row {
@@ -75,33 +82,30 @@ pub fn read_wiki(folder: Path, edit warnings: List<Text>) -> Wiki {
   }
 
   var builder = Builder.new()
-  _ = each_row<RevisionRow>(folder, "revisions.csv", edit warnings, row => {
+  revisions = read_log<RevisionRow>(folder, "revisions.csv", row => {
     revision = Revision { name: row.revision, is_faulty: row.status == :faulty }
     builder.add_revision(row.time, row.template, revision) catch _ {
       fail Refusal { reason: "{row.template} revision {row.revision} is both faulty and clean" }
     }
   })
 
-  _ = each_row<InclusionRow>(folder, "inclusions.csv", edit warnings, row => {
+  inclusions = read_log<InclusionRow>(folder, "inclusions.csv", row => {
     builder.set_inclusion(row.time, row.page, row.template, row.change == :add)
   })
 
-  _ = each_row<RenderingRow>(
-    folder,
-    "renderings.csv",
-    edit warnings,
-    row => builder.add_rendering(row.time, row.page),
-  )
-  builder.finish()
+  renderings = read_log<RenderingRow>(folder, "renderings.csv", row => {
+    builder.add_rendering(row.time, row.page)
+  })
+
+  (builder.finish(), [revisions, inclusions, renderings])
 }
 
 pub fn read_incident(
   folder: Path,
   period: Period?,
   pages_shown: Int?,
-  edit warnings: List<Text>,
-) -> Incident {
-  claim if succeeds { each_row never failed and Incident.add_views never failed }
+) -> (Incident, List<Outline>) {
+  claim if succeeds { read_log never failed and Incident.add_views never failed }
 
   // Each row of views is counted once, as it was given.
   claim if succeeds {
@@ -112,8 +116,9 @@ pub fn read_incident(
     Incident.add_views(at: row.time, title: row.page, count: row.count) called
   }
 
-  var incident = Incident.of(read_wiki(folder, edit warnings), period, pages_shown)
-  header = each_row<ViewRow>(folder, "views.csv", edit warnings, row => {
+  (wiki, outlines) = read_wiki(folder)
+  var incident = Incident.of(wiki, period, pages_shown)
+  views = read_log<ViewRow>(folder, "views.csv", row => {
     incident.add_views(row.time, row.page, row.count) catch _ {
       fail Refusal { reason: "the views add up to more than {Int.max_value()}" }
     }
@@ -123,16 +128,7 @@ pub fn read_incident(
     }
   })
 
-  if warning_about_counts(header) is some(warning) { warnings.push(warning) }
-  incident
-}
-
-// Without a count, any column that's ignored may be the counts under another name.
-fn warning_about_counts(header: [Text]) -> Text? {
-  ignored = header.filter(given => not csv.column_names<ViewRow>().has(given))
-  if header.has("count") or ignored.is_empty() { return none }
-  names = ignored.map(name => "\"{name}\"").join(", ")
-  "views.csv has no column called count, so each row is one view. Ignored: {names}"
+  (incident, outlines + [views])
 }
 
 fn bad_line(name: Str, line: Int, reason: Str) -> BadLog {
@@ -163,13 +159,16 @@ fn each_whole_line<E>(path: Path, handle: fn([u8]) fails E) -> Bool {
   searched == 0
 }
 
-// Returns the names of the log's columns.
-fn each_row<T: csv.Csv + Owned>(
-  folder: Path,
-  name: Str,
-  edit warnings: List<Text>,
-  accept: fn(T) fails Refusal,
-) -> List<Text> {
+// Passes each row to `accept`, and refuses a log whose header lacks a column.
+fn read_log<T: csv.Csv + Owned>(folder: Path, name: Str, accept: fn(T) fails Refusal) -> Outline {
+  claim if succeeds { read_rows never failed and check_header never failed }
+
+  outline = read_rows<T>(folder, name, accept)
+  check_header(outline)
+  outline
+}
+
+fn read_rows<T: csv.Csv + Owned>(folder: Path, name: Str, accept: fn(T) fails Refusal) -> Outline {
   claim if succeeds { has_met_no_mistake() }
 
   // A quote that's never closed would swallow the rest of the log, and only `end` notices that.
@@ -179,7 +178,7 @@ fn each_row<T: csv.Csv + Owned>(
   options = csv.RecordOptions { trim_cells: true, allow_missing: optional_columns }
   var rows = csv.named_line_reader(',')
   rows.max_row_bytes = system.no_limit
-  ends_whole = each_whole_line("{folder}/{name}", line => match rows.add_line(line) {
+  ends_with_line_break = each_whole_line("{folder}/{name}", line => match rows.add_line(line) {
     :need_input => {}
     :invalid(kind) => fail bad_line(name, rows.error_line(), "{kind.message()}")
     :row => {
@@ -191,26 +190,26 @@ fn each_row<T: csv.Csv + Owned>(
   if rows.end() is :invalid(kind) { fail bad_line(name, rows.error_line(), "{kind.message()}") }
 
   header = rows.names.map(given => copy given.trim_chars(padding))
-  for column in csv.column_names<T>() { check_header(name, header, column) }
-
-  if not ends_whole {
-    warnings.push("{name} doesn't end with a line break, so it may be cut off")
+  columns = csv.column_names<T>()
+  Outline {
+    name,
+    missing_columns: columns.filter(column => not header.has(column)),
+    ignored_columns: header.filter(given => not columns.has(given)),
+    ends_with_line_break,
   }
-
-  header
 }
 
-fn check_header(name: Str, header: [Text], column: Str) {
-  if header.has(column) { return }
+fn check_header(log: Outline) {
+  for column in log.missing_columns {
+    // Decoding checks the header only if a row follows it. Without this, an empty file or a lone
+    // row with no header would pass for a log in which nothing happened.
+    if not optional_columns.has(column) {
+      fail BadLog { message: "{log.name}: the header has no column called {column}" }
+    }
 
-  // Decoding checks the header only if a row follows it. Without this, an empty file or a lone row
-  // with no header would pass for a log in which nothing happened.
-  if not optional_columns.has(column) {
-    fail BadLog { message: "{name}: the header has no column called {column}" }
-  }
-
-  // If "Count" were ignored like any other column, each row would pass for one view.
-  if header.first_where(given => given.equals_no_case_ascii(column)) is some(given) {
-    fail BadLog { message: "{name}: the column {given} must be called {column}" }
+    // If "Count" were ignored like any other column, each row would pass for one view.
+    if log.ignored_columns.first_where(given => given.equals_no_case_ascii(column)) is some(given) {
+      fail BadLog { message: "{log.name}: the column {given} must be called {column}" }
+    }
   }
 }

@@ -6,11 +6,12 @@ import system
 import ./chains { Marks }
 import ./cut { Cut, Top }
 import ./listing
-import ./logs { BadLog }
+import ./logs { BadLog, Outline }
 import ./periods { Period }
 import ./prose
 import ./report { Report }
-import ./unused { unused_faults }
+import ./unused { Unused, unused_faults }
+import ./warnings { each_warning }
 
 // Reconstructs when pages displayed a faulty template. FOLDER holds revisions.csv, inclusions.csv,
 // renderings.csv and views.csv.
@@ -37,24 +38,24 @@ data NeverRendered { title: Text }
 
 const batch_bytes = 64 << 10
 
-// Writes a line for each cause. There may be one for each row of a log, so they go out in batches.
-// If they can't be written, there's nowhere left to say so.
-fn warn<T>(causes: [T], describe: fn(T) -> Text) {
+// Writes a line for each warning. There may be one for each row of a log, so they go out in
+// batches. If they can't be written, there's nowhere left to say so.
+fn warn(outlines: [Outline], unused: [Unused]) {
   var batch = ""
-  for index, cause in causes {
-    batch.add("breakage: warning: {system.unquoted_line(describe(cause)).unquoted()}\n")
-    if batch.size >= batch_bytes or index == causes.size - 1 {
+  each_warning(outlines, unused, warning => {
+    batch.add("breakage: warning: {system.unquoted_line(warning).unquoted()}\n")
+    if batch.size >= batch_bytes {
       _ = Stderr.write(batch)
       batch.clear()
     }
-  }
+  })
+
+  if not batch.is_empty() { _ = Stderr.write(batch) }
 }
 
 fn print_report(folder: Path, options: Reporting) {
-  var warnings = List<Text>()
-  incident = logs.read_incident(folder, options.period, options.top?.pages, edit warnings)
-  warn(warnings, warning => warning)
-  warn(unused_faults(incident), fault => fault.warning())
+  (incident, outlines) = logs.read_incident(folder, options.period, options.top?.pages)
+  warn(outlines, unused_faults(incident))
 
   // The incident isn't used after this, so that its memory is free for the output.
   report = Report.of(incident)
@@ -68,9 +69,8 @@ fn print_report(folder: Path, options: Reporting) {
 }
 
 fn list_renderings(folder: Path, title: Text?) {
-  var warnings = List<Text>()
-  wiki = logs.read_wiki(folder, edit warnings)
-  warn(warnings, warning => warning)
+  (wiki, outlines) = logs.read_wiki(folder)
+  warn(outlines, unused: [])
 
   pages = wiki.rendered_pages().filter(page => title is none or title == wiki.pages[page].title)
   if title is some(missing) and pages.is_empty() { fail NeverRendered { title: missing } }

@@ -3,11 +3,6 @@ import ./incident { Incident, was_used }
 
 pub data Unused { template: Str, revision: Str }
 
-pub fn Unused.warning(self) -> Text {
-  "no rendering used faulty revision {@revision} of {@template} "
-    + "(check its title, and where the renderings end)"
-}
-
 spec fn names(unused: [Unused], title: Text, name: Text) -> Bool {
   any fault in unused { fault.template == title and fault.revision == name }
 }
