@@ -2,7 +2,7 @@
 // say nothing of how the two are worked out, and nothing here is run.
 import ./counts { Scope, counts_of, is_in, micros_in, one_more_row }
 import ./incident { Count, View }
-import ./spells { is_period }
+import ./periods { is_period }
 import ./wiki { Wiki }
 
 // Some of a row's views, and when they really fell.

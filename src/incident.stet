@@ -5,10 +5,10 @@ import ./chains {
 }
 import ./counts { counts_of, is_in, micros_in, one_more_row }
 import ./ids { PageId }
-import ./periods { Period, Tally, row_end, row_length }
+import ./periods { Period, Tally, is_period, row_end, row_length }
+import ./replay { Rendering, Replay, is_broken }
 import ./spells {
-  Rendering, Replay, Spell, Spells, any_covers, are_same_spells, counts_at, have_shares, is_broken,
-  is_current, is_period, micros_covered,
+  Spell, Spells, any_covers, are_same_spells, counts_at, have_shares, is_current, micros_covered,
 }
 import ./wiki { Page, Wiki }
 

@@ -23,6 +23,15 @@ pub fn row_length(period: Period?) -> Duration { period?.length else 1us }
 // The end of a row's period, or else its time.
 pub fn row_end(at: Moment, period: Period?) -> Moment { at + (period?.length else 0s) }
 
+// A Moment is at most this many microseconds from 1970, which is about 18,000 years. Adding to one
+// stops at that limit, so a proof about a sum has to know that it stays within it.
+pub const max_moment_micros = 1 << 59
+
+// Whether a period has a moment, and ends within the range of a Moment.
+pub spec fn is_period(at: Moment, length: Duration) -> Bool {
+  length > 0s and at.micros() + length.micros() <= max_moment_micros
+}
+
 // What's known of the views that fell in some time, such as a spell.
 pub data Tally {
   least: Int = 0,
