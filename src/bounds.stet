@@ -1,8 +1,7 @@
 // Shows that a count's least and most are safe to quote, and as tight as they can be. These claims
 // say nothing of how the two are worked out, and nothing here is run.
 import ./counts { Scope, counts_of, is_in, micros_in, one_more_row }
-import ./incident { Count, View }
-import ./periods { is_period }
+import ./periods { Count, View, is_period }
 import ./wiki { Wiki }
 
 // Some of a row's views, and when they really fell.

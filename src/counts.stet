@@ -1,7 +1,7 @@
 // What each count of views means, in terms of the rows of views. Only claims use this.
+import ./damage { was_broken }
 import ./ids { PageId }
-import ./incident { View, was_broken }
-import ./periods { Counts }
+import ./periods { Counts, View }
 import ./wiki { Wiki }
 
 // The time in question, for each of the report's counts.

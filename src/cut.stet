@@ -1,8 +1,8 @@
 // Where `--top` cuts the report's list of pages, and what that leaves out.
 import ./counts { counts_of, micros_in, one_more_row, rows_of_an_instant_are_exact }
 import ./ids { PageId }
-import ./incident { Incident, View }
-import ./periods { Tally, row_length }
+import ./incident { Incident }
+import ./periods { Tally, View, row_length }
 import ./report { Bound, BrokenPage, Report, Views, are_views_of, describes, figures_are_right }
 import ./wiki { Wiki }
 

@@ -1,20 +1,12 @@
 // How far the breakage spread: every page's spells, the views that saw them, and what's left to do.
-import ./chains {
-  Fault, Marks, are_the_faults, faults_with_new_marks, find_faults, has_fault, reaches_fault,
-  the_faults_are_those_used, uses_fault,
-}
+import ./chains { Fault, Marks, are_the_faults, find_faults, reaches_fault }
 import ./counts { counts_of, is_in, micros_in, one_more_row }
+import ./damage { was_last_rendered_faulty, was_used, was_used_by }
 import ./ids { PageId }
-import ./periods { Period, Tally, is_period, row_end, row_length }
-import ./replay { Rendering, Replay, is_broken }
-import ./spells {
-  Spell, Spells, any_covers, are_same_spells, counts_at, have_shares, is_current, micros_covered,
-}
+import ./periods { Count, Period, Tally, View, is_period, row_end, row_length }
+import ./renderings { are_true_spells, have_true_faults, leave_out_no_rendering, replay_page }
+import ./spells { Spell, Spells, are_same_spells, counts_at, have_shares, micros_covered }
 import ./wiki { Page, Wiki }
-
-pub type Count = Int where it >= 0
-
-pub data View { at: Moment, title: Text, count: Count }
 
 pub type Incident {
   pub readonly wiki: Wiki,
@@ -75,121 +67,6 @@ pub spec fn is_end_of_logs(wiki: Wiki, log: [View], period: Period?, end: Moment
       and (every view in log { end_of(view, period) <= latest })
       and if wiki.ends_at is some(last_event) { last_event <= latest }
   }
-}
-
-// The spec's rule: the page was rendered with a faulty revision, and hasn't been cleanly since.
-pub spec fn was_broken(wiki: Wiki, page: PageId, moment: Moment) -> Bool {
-  page < wiki.pages.size and any bad in wiki.pages[page].rendered_at {
-    reaches_fault(wiki, page, bad)
-      and bad <= moment
-      and every later in wiki.pages[page].rendered_at {
-        if bad < later <= moment { reaches_fault(wiki, page, later) }
-      }
-  }
-}
-
-// Whether any logged rendering of any page used this faulty revision of the template.
-pub spec fn was_used(wiki: Wiki, template: PageId, name: Text) -> Bool {
-  any page in 0..wiki.pages.size { was_used_by(wiki, page, template, name) }
-}
-
-spec fn was_used_by(wiki: Wiki, page: PageId, template: PageId, name: Text) -> Bool {
-  page < wiki.pages.size
-    and any at in wiki.pages[page].rendered_at { uses_fault(wiki, page, at, template, name) }
-}
-
-pub spec fn was_last_rendered_faulty(wiki: Wiki, page: PageId) -> Bool {
-  page < wiki.pages.size
-    and wiki.pages[page].rendered_at.last() is some(last)
-    and reaches_fault(wiki, page, last)
-}
-
-pub spec fn are_true_spells(wiki: Wiki, page: PageId, spells: Spells) -> Bool {
-  spells.is_ongoing() == was_last_rendered_faulty(wiki, page) and every moment: Moment {
-    any_covers(spells.list, moment) == was_broken(wiki, page, moment)
-  }
-}
-
-// Whether each stage is one of the page's renderings, and names just the faults that it used.
-pub spec fn have_true_faults(wiki: Wiki, page: PageId, spells: Spells) -> Bool {
-  page < wiki.pages.size and every spell in spells.list, stage in spell.stages {
-    wiki.pages[page].rendered_at.has(stage.at)
-      and are_the_faults(wiki, page, stage.faults, stage.at)
-      and stage.faults == faults_with_new_marks(wiki, page, stage.at)
-  }
-}
-
-// Whether each faulty rendering, even one that isn't a stage, used just the faults of the latest
-// stage.
-pub spec fn leave_out_no_rendering(wiki: Wiki, page: PageId, spells: Spells) -> Bool {
-  page < wiki.pages.size and every at in wiki.pages[page].rendered_at {
-    if reaches_fault(wiki, page, at) {
-      any spell in spells.list, stage in spell.stages {
-        spell.during.covers(at)
-          and is_current(spell, stage, at)
-          and are_the_faults(wiki, page, stage.faults, at)
-      }
-    }
-  }
-}
-
-// Adds the faulty revisions that the page's renderings used to `used_faults`.
-fn replay_page(
-  wiki: Wiki,
-  page: PageId,
-  keeps_faults: Bool,
-  edit marks: Marks,
-  edit used_faults: Set<(PageId, Text)>,
-) -> Spells {
-  proved require marks.are_for(wiki)
-  claim marks.are_for(wiki)
-  claim are_true_spells(wiki, page, result)
-  claim have_true_faults(wiki, page, result)
-  claim leave_out_no_rendering(wiki, page, result)
-  claim result.views == Tally {} and every spell in result.list { spell.has_no_views() }
-  claim every template: PageId, name: Text {
-    used_faults.has((template, name))
-      == ((old used_faults).has((template, name)) or was_used_by(wiki, page, template, name))
-  }
-
-  times = wiki.pages[page].rendered_at
-  var replay = Replay.new(keeps_faults)
-  for done, at in times {
-    invariant replay.renderings.size == done
-    invariant every i, rendering in replay.renderings {
-      rendering.at == times[i]
-        and are_the_faults(wiki, page, rendering.faults, rendering.at)
-        and rendering.faults == faults_with_new_marks(wiki, page, rendering.at)
-        and rendering.is_faulty() == reaches_fault(wiki, page, rendering.at)
-    }
-
-    invariant every template: PageId, name: Text {
-      used_faults.has((template, name))
-        == ((old used_faults).has((template, name))
-          or any earlier in times[..done] { uses_fault(wiki, page, earlier, template, name) })
-    }
-
-    faults = find_faults(wiki, page, at, edit marks)
-    spec used_before = used_faults
-    if faults != replay.latest_faults {
-      for fault in faults { used_faults.add((fault.template(), fault.revision)) }
-    }
-
-    // Faults that haven't changed were added before, so either way just this rendering's are new.
-    proof the_faults_are_those_used(wiki, page, faults, at)
-    prove every template: PageId, name: Text {
-      used_faults.has((template, name))
-        == (used_before.has((template, name)) or has_fault(faults, template, name))
-    }
-
-    replay.add(Rendering { at, faults })
-  }
-
-  prove every moment: Moment {
-    is_broken(replay.renderings, moment) == was_broken(wiki, page, moment)
-  }
-
-  replay.finish()
 }
 
 // Replays the renderings. The views are added afterward, so that they needn't be kept in memory.

@@ -2,8 +2,8 @@
 import csv
 import io
 import system
-import ./incident { Count, Incident }
-import ./periods { Period, row_end }
+import ./incident { Incident }
+import ./periods { Count, Period, row_end }
 import ./wiki { Builder, Revision, Wiki }
 
 // An offset can push a time out of the years that RFC 3339 can write, and it would be printed

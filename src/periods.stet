@@ -1,5 +1,10 @@
 // Counts views that are only known to have fallen somewhere in a period.
 
+pub type Count = Int where it >= 0
+
+// A row of views.csv.
+pub data View { at: Moment, title: Text, count: Count }
+
 // How long each row of views lasts.
 pub data Period { length: Duration } where 1s <= length <= 24h * 366
 

@@ -4,8 +4,9 @@ import ./chains { Fault, Marks, are_the_faults, faults_with_new_marks, find_faul
 import ./counts {
   Scope, counts_of, exact_count, rows_of_an_instant_are_exact, weight_is_within_bounds,
 }
+import ./damage { was_ever_broken, was_last_rendered_faulty }
 import ./ids { PageId }
-import ./incident { Incident, was_broken, was_last_rendered_faulty }
+import ./incident { Incident }
 import ./periods { Period, Tally, row_length }
 import ./spells { Spell, Stage }
 import ./wiki { Wiki }
@@ -82,10 +83,6 @@ pub type Bound = least | most
 
 pub spec fn Views.bound(self, bound: Bound) -> Int {
   if bound is :least { @figures().least } else { @figures().most }
-}
-
-pub spec fn was_ever_broken(wiki: Wiki, page: PageId) -> Bool {
-  any moment: Moment { was_broken(wiki, page, moment) }
 }
 
 // Whether the causes are these faults, with titles in place of ids.

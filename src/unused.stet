@@ -1,5 +1,6 @@
 // The faulty revisions that no rendering used, which may mean that the logs missed their harm.
-import ./incident { Incident, was_used }
+import ./damage { was_used }
+import ./incident { Incident }
 
 pub data Unused { template: Str, revision: Str }
 
