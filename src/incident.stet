@@ -1,7 +1,7 @@
-// How far the breakage spread: every page's spells, the views that saw them, and what's left to do.
-import ./chains { Fault, Marks, are_the_faults, find_faults, reaches_fault }
+// How far the breakage spread: every page's spells, and the views that saw them.
+import ./chains { Marks }
 import ./counts { counts_of, is_in, micros_in, one_more_row }
-import ./damage { was_last_rendered_faulty, was_used, was_used_by }
+import ./damage { was_used, was_used_by }
 import ./ids { PageId }
 import ./periods { Count, Period, Tally, View, is_period, row_end, row_length }
 import ./renderings { are_true_spells, have_true_faults, leave_out_no_rendering, replay_page }
@@ -245,28 +245,4 @@ proof fn row_of_this_page(
   } by {
     row_of_a_spell(wiki, page, spell, row, length)
   }
-}
-
-pub type Refresh =
-  | not_needed
-  | would_mend
-  | blocked_by(List<Fault>)  // The page is broken, and rendering it again would use these.
-
-// Says whether the page is still broken when the logs end, and whether a refresh then would help.
-pub fn Incident.refresh_for(self, page: PageId, edit marks: Marks) -> Refresh {
-  proved require marks.are_for(@wiki)
-  claim marks.are_for(@wiki)
-  claim (result is :not_needed) == not was_last_rendered_faulty(@wiki, page)
-  claim if result is :would_mend {
-    @ends_at is some(end) and not reaches_fault(@wiki, page, end)
-  }
-
-  claim if result is :blocked_by(faults) {
-    @ends_at is some(end) and faults.size > 0 and are_the_faults(@wiki, page, faults, end)
-  }
-
-  if not @spells[page].is_ongoing() { return :not_needed }
-  now = @ends_at else panic("the logs have this page's rendering")
-  faults = find_faults(@wiki, page, now, edit marks)
-  if faults.is_empty() { :would_mend } else { :blocked_by(faults) }
 }

@@ -1,6 +1,7 @@
 import random
 import tasks
 import ./fixtures { second }
+import ./refresh { Advice, advice_for }
 import ./report { Figures, Report }
 import ./wiki { Builder, Revision }
 
@@ -21,11 +22,11 @@ fn Builder.mend_flag(edit self, at: Moment) {
   @add_revision(at, "Flag", Revision { name: "good", is_faulty: false })
 }
 
-fn refresh_for_paris(take builder: Builder) -> Refresh {
+fn advice_for_paris(take builder: Builder) -> Advice {
   incident = Incident.of(builder.finish())
   paris = incident.wiki.find("Paris") else panic("the test added that page")
   var marks = Marks.of(incident.wiki)
-  incident.refresh_for(paris, edit marks)
+  advice_for(incident, paris, edit marks)
 }
 
 test "views are affected from the faulty rendering on, even after the template is mended" {
@@ -58,13 +59,14 @@ test "a period's views are shared among the time not judged, the clean time and 
 test "a refresh helps once every chain to the fault is gone" {
   var builder = broken_paris()
   builder.set_inclusion(second(30), "Paris", "Flag", false)
-  expect refresh_for_paris(builder) is :blocked_by([fault]) and fault.chain.size == 3
+  expect advice_for_paris(builder) is Advice { refresh: :blocked, blocked_by: [fault] }
+    and fault.chain.size == 3
 
   builder.set_inclusion(second(31), "Box", "Flag", false)
-  expect refresh_for_paris(builder) == :would_mend
+  expect advice_for_paris(builder) == Advice { refresh: :would_mend }
 
   builder.add_rendering(second(32), "Paris")
-  expect refresh_for_paris(builder) == :not_needed
+  expect advice_for_paris(builder) == Advice { refresh: :not_needed }
 }
 
 test "a total that's too large is refused" {

@@ -8,6 +8,7 @@ import ./damage { was_ever_broken, was_last_rendered_faulty }
 import ./ids { PageId }
 import ./incident { Incident }
 import ./periods { Period, Tally, row_length }
+import ./refresh { Refresh, advice_for }
 import ./spells { Spell, Stage }
 import ./wiki { Wiki }
 
@@ -27,8 +28,6 @@ pub data BrokenPage {
   refresh: Refresh,
   blocked_by: List<Cause>,
 }
-
-pub type Refresh = not_needed | would_mend | blocked
 
 pub data ListedSpell {
   from: Moment,
@@ -284,18 +283,13 @@ fn broken_page(incident: Incident, page: PageId, is_shown: Bool, edit marks: Mar
   }
 
   proof figures_are_right(incident, :broken_page(page), incident.spells[page].views)
-  (refresh, blocked_by) = match incident.refresh_for(page, edit marks) {
-    :not_needed => (Refresh.not_needed, List<Cause>())
-    :would_mend => (Refresh.would_mend, List<Cause>())
-    :blocked_by(faults) => (Refresh.blocked, causes(incident.wiki, faults))
-  }
-
+  advice = advice_for(incident, page, edit marks)
   BrokenPage {
     title: incident.wiki.pages[page].title,
     affected_views: page_views(incident, page),
     spells: if is_shown { listed_spells(incident, page, edit marks) } else { [] },
-    refresh,
-    blocked_by,
+    refresh: advice.refresh,
+    blocked_by: causes(incident.wiki, advice.blocked_by),
   }
 }
 
