@@ -8,6 +8,8 @@ import ./renderings { are_true_spells, have_true_faults, leave_out_no_rendering,
 import ./spells { Spell, Spells, are_same_spells, counts_at, have_shares, micros_covered }
 import ./wiki { Page, Wiki }
 
+part proofs/incident
+
 pub type Incident {
   pub readonly wiki: Wiki,
   pub readonly period: Period?,
@@ -39,35 +41,6 @@ pub type Incident {
   claim @affected_views.least == @spells.sum(spells => spells.views.least)
   claim @affected_views.most == @spells.sum(spells => spells.views.most)
   claim is_end_of_logs(@wiki, @view_log, @period, @ends_at)
-
-// Whether the page and each of its spells have just the views that they should.
-pub spec fn have_true_views(
-  wiki: Wiki,
-  page: PageId,
-  spells: Spells,
-  log: [View],
-  length: Duration,
-) -> Bool {
-  spells.views.counts() == counts_of(wiki, :broken_page(page), log, length)
-    and every i, spell in spells.list {
-      counts = counts_of(wiki, :spell(page, spell.during.from, spell.during.until), log, length)
-      counts_at(spells.list, i, length) == counts and spell.edge_views.least == counts.least
-    }
-}
-
-spec fn end_of(row: View, period: Period?) -> Moment {
-  if period is some(Period { length }) { row.at + length } else { row.at }
-}
-
-// Whether `end` is the latest of the wiki's own end and the rows' ends, or none if there's neither.
-pub spec fn is_end_of_logs(wiki: Wiki, log: [View], period: Period?, end: Moment?) -> Bool {
-  match end {
-    none => wiki.ends_at is none and log.size == 0
-    some(latest) => (wiki.ends_at == latest or any view in log { end_of(view, period) == latest })
-      and (every view in log { end_of(view, period) <= latest })
-      and if wiki.ends_at is some(last_event) { last_event <= latest }
-  }
-}
 
 // Replays the renderings. The views are added afterward, so that they needn't be kept in memory.
 pub fn Incident.of(take wiki: Wiki, period: Period? = none, pages_shown: Int? = none) -> Incident {
@@ -107,30 +80,30 @@ pub fn Incident.add_views(edit self, at: Moment, title: Str, count: Count) {
   claim @view_log == if fails { old @view_log } else { old @view_log + [View { at, title, count }] }
 
   spec row = View { at, title, count }
-  spec log = @view_log
-  spec before = @spells
+  spec before = self
+  proof row_outside_its_page(before, row)
+
   @views = @views.checked_add(count) else fail TooManyViews {}
   @view_log = proof_only(@view_log + [View { at, title, count }])
   end = row_end(at, @period)
   @ends_at = max(@ends_at else end, end)
 
   length = row_length(@period)
-  proof one_more_row(@wiki, :broken, log, row, length)
-  proof one_more_row(@wiki, :not_judged, log, row, length)
-  prove every other, spells in before {
-    if @wiki.find(title) != other { have_true_views(@wiki, other, spells, log + [row], length) }
-  } by {
-    row_of_another_page(@wiki, other, spells, log, row, length)
-  }
-
-  proof row_of_no_page(@wiki, row, length)
   page = @wiki.find(title) else return @unknown_views.add(count, length, length)
   @affected_views.add(count, @spells[page].add_views(at, length, count), length)
   @unknown_views.add(count, time_unrendered(@wiki.pages[page], at, length), length)
 
-  proof row_of_a_page(@wiki, page, before[page], row, length)
-  proof row_of_this_page(@wiki, page, before[page], @spells[page], log, row, length)
-  proof views_change_no_spell(@wiki, page, before[page], @spells[page])
+  proof row_of_a_page(@wiki, page, before.spells[page], row, length)
+  proof row_of_this_page(
+    @wiki,
+    page,
+    before.spells[page],
+    @spells[page],
+    before.view_log,
+    row,
+    length,
+  )
+  proof views_change_no_spell(@wiki, page, before.spells[page], @spells[page])
 }
 
 // How much of a row's period came before the page's first rendering.
@@ -139,110 +112,33 @@ fn time_unrendered(page: Page, at: Moment, length: Duration) -> Duration {
   (first - at).clamp(0s, length)
 }
 
-proof fn no_views_at_first(wiki: Wiki, page: PageId, spells: Spells, length: Duration) {
-  require spells.views == Tally {}, every spell in spells.list { spell.has_no_views() }
-  claim have_true_views(wiki, page, spells, [], length)
-}
+// The rest is the terms that those claims use.
 
-proof fn views_change_no_spell(wiki: Wiki, page: PageId, before: Spells, after: Spells) {
-  require are_same_spells(after.list, before.list)
-  require are_true_spells(wiki, page, before),
-    have_true_faults(wiki, page, before),
-    leave_out_no_rendering(wiki, page, before)
-  claim are_true_spells(wiki, page, after)
-  claim have_true_faults(wiki, page, after)
-  claim leave_out_no_rendering(wiki, page, after)
-}
-
-proof fn row_of_no_page(wiki: Wiki, row: View, length: Duration) {
-  require length > 0s
-  claim if wiki.find(row.title) is none {
-    micros_in(wiki, :broken, row, length) == 0
-      and micros_in(wiki, :not_judged, row, length) == length.micros()
-  }
-}
-
-proof fn row_of_another_page(
+// Whether the page and each of its spells have just the views that they should.
+pub spec fn have_true_views(
   wiki: Wiki,
   page: PageId,
   spells: Spells,
   log: [View],
-  row: View,
   length: Duration,
-) {
-  require length > 0s,
-    wiki.find(row.title) != page,
-    have_true_views(wiki, page, spells, log, length)
-  claim have_true_views(wiki, page, spells, log + [row], length)
-
-  prove micros_in(wiki, :broken_page(page), row, length) == 0
-  prove every spell in spells.list {
-    counts_of(wiki, :spell(page, spell.during.from, spell.during.until), log + [row], length)
-      == counts_of(wiki, :spell(page, spell.during.from, spell.during.until), log, length)
-  } by {
-    one_more_row(wiki, :spell(page, spell.during.from, spell.during.until), log, row, length)
-    prove micros_in(wiki, :spell(page, spell.during.from, spell.during.until), row, length) == 0
-  }
+) -> Bool {
+  spells.views.counts() == counts_of(wiki, :broken_page(page), log, length)
+    and every i, spell in spells.list {
+      counts = counts_of(wiki, :spell(page, spell.during.from, spell.during.until), log, length)
+      counts_at(spells.list, i, length) == counts and spell.edge_views.least == counts.least
+    }
 }
 
-// The lengths of time that the code works out are the numbers of microseconds in each count.
-proof fn row_of_a_page(wiki: Wiki, page: PageId, spells: Spells, row: View, length: Duration) {
-  require is_period(row.at, length),
-    wiki.find(row.title) == page,
-    are_true_spells(wiki, page, spells)
-
-  spec covered = micros_covered(spells.list, row.at, length.micros())
-  claim micros_in(wiki, :broken, row, length) == covered
-  claim micros_in(wiki, :broken_page(page), row, length) == covered
-  claim micros_in(wiki, :not_judged, row, length)
-    == time_unrendered(wiki.pages[page], row.at, length).micros()
-
-  count_in_range(
-    length.micros(),
-    0,
-    time_unrendered(wiki.pages[page], row.at, length).micros(),
-    n => is_in(wiki, :not_judged, row.title, row.at + 1us * n),
-  )
+spec fn end_of(row: View, period: Period?) -> Moment {
+  if period is some(Period { length }) { row.at + length } else { row.at }
 }
 
-proof fn row_of_a_spell(wiki: Wiki, page: PageId, spell: Spell, row: View, length: Duration) {
-  require is_period(row.at, length), wiki.find(row.title) == page
-  require if spell.during.until is some(until) { spell.during.from < until }
-  claim micros_in(wiki, :spell(page, spell.during.from, spell.during.until), row, length)
-    == spell.overlap(row.at, length)
-}
-
-proof fn count_in_range(size: Int, low: Int, high: Int, holds: fn(Int) -> Bool) {
-  require 0 <= low <= high <= size, every n in 0..size { holds(n) == (low <= n < high) }
-  claim range_list(0, size).count(holds) == high - low
-
-  if size > 0 {
-    count_in_range(size - 1, min(low, size - 1), min(high, size - 1), holds)
-  }
-}
-
-proof fn row_of_this_page(
-  wiki: Wiki,
-  page: PageId,
-  before: Spells,
-  after: Spells,
-  log: [View],
-  row: View,
-  length: Duration,
-) {
-  require is_period(row.at, length), wiki.find(row.title) == page
-  require have_true_views(wiki, page, before, log, length), are_same_spells(after.list, before.list)
-  require after.views.counts() == before.views.counts()
-    .plus(row.count, micros_in(wiki, :broken_page(page), row, length), length)
-  require have_shares(after.list, before.list, row.at, length, row.count)
-  claim have_true_views(wiki, page, after, log + [row], length)
-
-  one_more_row(wiki, :broken_page(page), log, row, length)
-  prove every spell in before.list {
-    counts_of(wiki, :spell(page, spell.during.from, spell.during.until), log + [row], length)
-      == counts_of(wiki, :spell(page, spell.during.from, spell.during.until), log, length)
-        .plus(row.count, spell.overlap(row.at, length), length)
-  } by {
-    row_of_a_spell(wiki, page, spell, row, length)
+// Whether `end` is the latest of the wiki's own end and the rows' ends, or none if there's neither.
+pub spec fn is_end_of_logs(wiki: Wiki, log: [View], period: Period?, end: Moment?) -> Bool {
+  match end {
+    none => wiki.ends_at is none and log.size == 0
+    some(latest) => (wiki.ends_at == latest or any view in log { end_of(view, period) == latest })
+      and (every view in log { end_of(view, period) <= latest })
+      and if wiki.ends_at is some(last_event) { last_event <= latest }
   }
 }
