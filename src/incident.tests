@@ -1,8 +1,9 @@
 import random
 import tasks
+import ./figures { Figures }
 import ./fixtures { second }
 import ./refresh { Advice, advice_for }
-import ./report { Figures, Report }
+import ./report { Report }
 import ./wiki { Builder, Revision }
 
 // Paris reaches Flag by two chains. Flag is faulty from 10, and Paris is rendered at 5 and 20.

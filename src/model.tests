@@ -1,7 +1,8 @@
 // A slow, plain model of the spec. It lives through the events an instant at a time, keeps what
 // each page shows, and tries every chain. It shares only the report's data types with the program.
+import ./figures { Figures, Views }
 import ./histories { Event, History, Revision, Slot, cell, printed }
-import ./report { BrokenPage, Cause, Figures, Report, ListedSpell, ListedStage, Views }
+import ./report { BrokenPage, Cause, Report, ListedSpell, ListedStage }
 
 type Page {
   revision: Revision? = none,

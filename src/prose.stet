@@ -1,7 +1,8 @@
 // Writes the report for people to read.
 import printf
 import ./cut { Cut }
-import ./report { BrokenPage, Cause, Figures, Report, ListedSpell, Views }
+import ./figures { Figures, Views }
+import ./report { BrokenPage, Cause, Report, ListedSpell }
 import ./words { counted, duration, timestamp }
 
 pub fn write<E>(report: Report, cut: Cut?, add: fn([u8]) fails E) {

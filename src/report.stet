@@ -1,13 +1,12 @@
 // What the report says about an incident, with titles in place of page ids.
 import json { Json }
 import ./chains { Fault, Marks, are_the_faults, faults_with_new_marks, find_faults, reaches_fault }
-import ./counts {
-  Scope, counts_of, exact_count, rows_of_an_instant_are_exact, weight_is_within_bounds,
-}
 import ./damage { was_ever_broken, was_last_rendered_faulty }
+import ./figures { Bound, Views, are_views_of, figures_are_right }
 import ./ids { PageId }
 import ./incident { Incident }
-import ./periods { Period, Tally, row_length }
+import ./periods { row_length }
+import ./ranking { page_views, rank_broken_pages }
 import ./refresh { Refresh, advice_for }
 import ./spells { Spell, Stage }
 import ./wiki { Wiki }
@@ -39,50 +38,8 @@ pub data ListedSpell {
 pub data ListedStage { rendered_at: Moment, faults: List<Cause> }
 pub data Cause { template: Text, revision: Text, chain: List<Text> }
 
-// Views are counted exactly unless their rows have a period.
-pub type Views = exact(Int) | bounded(Figures)
-pub data Figures { least: Int, estimate: Int, most: Int }
-
-pub Views is Json { tag = :untagged }
 pub Report is Json { writes_null = true }
 pub ListedSpell is Json { writes_null = true }
-
-pub fn Views.of(tally: Tally, period: Period?) -> Views {
-  Period { length } = period else return :exact(tally.least)
-  :bounded(Figures { least: tally.least, estimate: tally.estimate(length), most: tally.most })
-}
-
-pub fn Views.figures(self) -> Figures {
-  claim if self is :exact(count) {
-    result.least == count and result.estimate == count and result.most == count
-  }
-
-  claim if self is :bounded(figures) { result == figures }
-
-  match self {
-    :exact(count) => Figures { least: count, estimate: count, most: count }
-    :bounded(figures) => figures
-  }
-}
-
-// Whether these are the right figures for the time in question.
-pub spec fn are_views_of(incident: Incident, scope: Scope, views: Views) -> Bool {
-  Period { length } = incident.period else return views is :exact(count)
-    and count == exact_count(incident.wiki, scope, incident.view_log)
-
-  counts = counts_of(incident.wiki, scope, incident.view_log, length)
-  views is :bounded(Figures { least, estimate, most })
-    and least == counts.least
-    and most == counts.most
-    and counts.rounds_to(estimate, length)
-    and least <= estimate <= most
-}
-
-pub type Bound = least | most
-
-pub spec fn Views.bound(self, bound: Bound) -> Int {
-  if bound is :least { @figures().least } else { @figures().most }
-}
 
 // Whether the causes are these faults, with titles in place of ids.
 pub spec fn are_named(wiki: Wiki, faults: [Fault], causes: [Cause]) -> Bool {
@@ -149,7 +106,7 @@ pub spec fn are_all_spells(
           spells[i].affected_views,
         )
     })
-    and least == spells.sum(spell => spell.affected_views.figures().least)
+    and least == spells.sum(spell => spell.affected_views.bound(:least))
 }
 
 pub spec fn comes_before(a: BrokenPage, b: BrokenPage) -> Bool {
@@ -199,19 +156,7 @@ pub fn Report.of(incident: Incident) -> Report {
     comes_before(result.broken_pages[i], result.broken_pages[j])
   }
 
-  rendered = incident.wiki.rendered_pages()
-  broken = rendered.filter(page => not incident.spells[page].list.is_empty())
-  prove every page in 0..incident.wiki.pages.size {
-    broken.has(page) == was_ever_broken(incident.wiki, page)
-  } by {
-    has_a_spell_if_ever_broken(incident, page)
-  }
-
-  prove every j in 0..broken.size, i in 0..j {
-    incident.wiki.pages[broken[i]].title < incident.wiki.pages[broken[j]].title
-  }
-
-  ranked = most_affected_first(incident, broken)
+  ranked = rank_broken_pages(incident)
   var marks = Marks.of(incident.wiki)
   shown = incident.pages_shown else ranked.size
   broken_pages = List.filled_by(
@@ -222,49 +167,18 @@ pub fn Report.of(incident: Incident) -> Report {
     ranked.has(id) == any listed in broken_pages { listed.title == page.title }
   }
 
-  prove every bound: Bound {
-    broken_pages.sum(listed => listed.affected_views.bound(bound))
-      == tallied(incident.affected_views, incident.period, bound)
-  } by {
-    broken_pages_have_every_view(incident, rendered, bound)
-    prove broken_pages.sum(listed => listed.affected_views.bound(bound))
-      == ranked.sum(page => views_of(incident, page, bound))
-  }
-
   // Each of the incident's tallies is right, and so gives the right figures.
   proof figures_are_right(incident, :broken, incident.affected_views)
   proof figures_are_right(incident, :not_judged, incident.unknown_views)
 
   Report {
     logs_end: incident.ends_at,
-    rendered_pages: rendered.size,
+    rendered_pages: incident.wiki.pages.count(page => page.rendered_at.size > 0),
     views: incident.views,
     affected_views: Views.of(incident.affected_views, incident.period),
     unknown_views: Views.of(incident.unknown_views, incident.period),
     broken_pages,
   }
-}
-
-fn page_views(incident: Incident, page: PageId) -> Views {
-  Views.of(incident.spells[page].views, incident.period)
-}
-
-fn most_affected_first(incident: Incident, pages: [PageId]) -> List<PageId> {
-  proved require every page in pages { page < incident.wiki.pages.size }
-  proved require every j in 0..pages.size, i in 0..j {
-    incident.wiki.pages[pages[i]].title < incident.wiki.pages[pages[j]].title
-  }
-
-  claim is_permutation(result, pages)
-  claim every j in 0..result.size, i in 0..j {
-    of_i = page_views(incident, result[i]).figures().estimate
-    of_j = page_views(incident, result[j]).figures().estimate
-    of_i > of_j
-      or (of_i == of_j
-        and incident.wiki.pages[result[i]].title < incident.wiki.pages[result[j]].title)
-  }
-
-  pages.sorted_by(page => -page_views(incident, page).figures().estimate)
 }
 
 fn broken_page(incident: Incident, page: PageId, is_shown: Bool, edit marks: Marks) -> BrokenPage {
@@ -278,9 +192,8 @@ fn broken_page(incident: Incident, page: PageId, is_shown: Bool, edit marks: Mar
   }
 
   claim result.affected_views == page_views(incident, page)
-  claim every bound: Bound {
-    result.affected_views.bound(bound) == views_of(incident, page, bound)
-  }
+  claim result.affected_views.bound(:least) == incident.spells[page].views.least
+  claim result.affected_views.bound(:most) == incident.spells[page].views.most
 
   proof figures_are_right(incident, :broken_page(page), incident.spells[page].views)
   advice = advice_for(incident, page, edit marks)
@@ -315,10 +228,10 @@ fn listed_spells(incident: Incident, page: PageId, edit marks: Marks) -> List<Li
   })
 
   prove every i, spell in spells {
-    spell.affected_views.figures().least == found.list[i].edge_views.least
+    spell.affected_views.bound(:least) == found.list[i].edge_views.least
   }
 
-  prove spells.sum(spell => spell.affected_views.figures().least) == found.views.least
+  prove spells.sum(spell => spell.affected_views.bound(:least)) == found.views.least
   spells
 }
 
@@ -348,63 +261,4 @@ fn causes(wiki: Wiki, faults: [Fault]) -> List<Cause> {
     revision: fault.revision,
     chain: fault.chain.map(page => wiki.pages[page].title),
   })
-}
-
-pub proof fn figures_are_right(incident: Incident, scope: Scope, tally: Tally) {
-  require tally.counts()
-    == counts_of(incident.wiki, scope, incident.view_log, row_length(incident.period))
-  claim are_views_of(incident, scope, Views.of(tally, incident.period))
-
-  rows_of_an_instant_are_exact(incident.wiki, scope, incident.view_log)
-  weight_is_within_bounds(incident.wiki, scope, incident.view_log, row_length(incident.period))
-}
-
-spec fn tallied(tally: Tally, period: Period?, bound: Bound) -> Int {
-  if bound is :least or period is none { tally.least } else { tally.most }
-}
-
-spec fn views_of(incident: Incident, page: Int, bound: Bound) -> Int {
-  if 0 <= page < incident.spells.size {
-    tallied(incident.spells[page].views, incident.period, bound)
-  } else {
-    0
-  }
-}
-
-proof fn has_a_spell_if_ever_broken(incident: Incident, page: PageId) {
-  require page < incident.wiki.pages.size
-  claim (incident.spells[page].list.size > 0) == was_ever_broken(incident.wiki, page)
-  claim if incident.spells[page].list.size > 0 { incident.wiki.pages[page].rendered_at.size > 0 }
-
-  if incident.spells[page].list.first() is some(spell) {
-    prove spell.during.covers(spell.during.from)
-  }
-}
-
-// Leaving out the pages that have no spell loses no view.
-proof fn broken_pages_have_every_view(incident: Incident, rendered: [PageId], bound: Bound) {
-  require is_permutation(
-    rendered.map(id => Int(id)),
-    range_list(0, incident.wiki.pages.size)
-      .filter(id => incident.wiki.pages[id].rendered_at.size > 0),
-  )
-  require every page in rendered { page < incident.spells.size }
-  claim rendered
-      .filter(page => not incident.spells[page].list.is_empty())
-      .sum(page => views_of(incident, page, bound))
-    == tallied(incident.affected_views, incident.period, bound)
-
-  all = range_list(0, incident.wiki.pages.size)
-  kept = all.filter(id => incident.wiki.pages[id].rendered_at.size > 0)
-  prove all.sum(page => views_of(incident, page, bound))
-    == tallied(incident.affected_views, incident.period, bound)
-  prove every page in all {
-    if incident.wiki.pages[page].rendered_at.size == 0 { views_of(incident, page, bound) == 0 }
-  } by {
-    has_a_spell_if_ever_broken(incident, page)
-  }
-
-  permutation_sum(rendered.map(id => Int(id)), kept, page => views_of(incident, page, bound))
-  prove rendered.sum(page => views_of(incident, page, bound))
-    == tallied(incident.affected_views, incident.period, bound)
 }

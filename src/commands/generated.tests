@@ -1,10 +1,11 @@
 // Compares all that the program prints with the model, on generated logs.
 import json
 import server/scenarios { CommandResult, run_command }
+import ../figures { Views }
 import ../histories { Event, History, periods }
 import ../main { with_logs }
 import ../model { World }
-import ../report { Report, Views }
+import ../report { Report }
 
 const end_of_9999 = Moment.from_seconds(253_402_300_799) + 999_999us
 
