@@ -1,10 +1,11 @@
 // Where `--top` cuts the report's list of pages, and what that leaves out.
 import ./counts { counts_of, micros_in, one_more_row, rows_of_an_instant_are_exact }
+import ./entries { BrokenPage, describes }
 import ./figures { Bound, Views, are_views_of, figures_are_right }
 import ./ids { PageId }
 import ./incident { Incident }
 import ./periods { Tally, View, row_length }
-import ./report { BrokenPage, Report, describes }
+import ./report { Report }
 import ./wiki { Wiki }
 
 const max_top = 1_000_000_000

@@ -1,8 +1,9 @@
 // A slow, plain model of the spec. It lives through the events an instant at a time, keeps what
 // each page shows, and tries every chain. It shares only the report's data types with the program.
+import ./entries { BrokenPage, Cause, ListedSpell, ListedStage }
 import ./figures { Figures, Views }
 import ./histories { Event, History, Revision, Slot, cell, printed }
-import ./report { BrokenPage, Cause, Report, ListedSpell, ListedStage }
+import ./report { Report }
 
 type Page {
   revision: Revision? = none,

@@ -1,8 +1,9 @@
 // Writes the report for people to read.
 import printf
 import ./cut { Cut }
+import ./entries { BrokenPage, Cause, ListedSpell }
 import ./figures { Figures, Views }
-import ./report { BrokenPage, Cause, Report, ListedSpell }
+import ./report { Report }
 import ./words { counted, duration, timestamp }
 
 pub fn write<E>(report: Report, cut: Cut?, add: fn([u8]) fails E) {

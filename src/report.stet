@@ -1,15 +1,11 @@
-// What the report says about an incident, with titles in place of page ids.
+// The whole report of an incident: the figures at its head, and an entry for each broken page.
 import json { Json }
-import ./chains { Fault, Marks, are_the_faults, faults_with_new_marks, find_faults, reaches_fault }
-import ./damage { was_ever_broken, was_last_rendered_faulty }
+import ./chains { Marks }
+import ./damage { was_ever_broken }
+import ./entries { BrokenPage, are_all_spells, describes, entry_for }
 import ./figures { Bound, Views, are_views_of, figures_are_right }
-import ./ids { PageId }
 import ./incident { Incident }
-import ./periods { row_length }
-import ./ranking { page_views, rank_broken_pages }
-import ./refresh { Refresh, advice_for }
-import ./spells { Spell, Stage }
-import ./wiki { Wiki }
+import ./ranking { rank_broken_pages }
 
 pub data Report {
   logs_end: Moment?,
@@ -20,118 +16,68 @@ pub data Report {
   broken_pages: List<BrokenPage>,  // Those with the most affected views first, and then by title.
 }
 
-pub data BrokenPage {
-  title: Text,
-  affected_views: Views,
-  spells: List<ListedSpell>,  // Empty if the page isn't shown.
-  refresh: Refresh,
-  blocked_by: List<Cause>,
-}
-
-pub data ListedSpell {
-  from: Moment,
-  until: Moment?,
-  affected_views: Views,
-  stages: List<ListedStage>,
-}
-
-pub data ListedStage { rendered_at: Moment, faults: List<Cause> }
-pub data Cause { template: Text, revision: Text, chain: List<Text> }
-
 pub Report is Json { writes_null = true }
-pub ListedSpell is Json { writes_null = true }
 
-// Whether the causes are these faults, with titles in place of ids.
-pub spec fn are_named(wiki: Wiki, faults: [Fault], causes: [Cause]) -> Bool {
-  causes.size == faults.size and every i, cause in causes {
-    cause.revision == faults[i].revision
-      and cause.chain.last() == cause.template
-      and cause.chain.size == faults[i].chain.size
-      and every link, page in faults[i].chain {
-        page < wiki.pages.size and cause.chain[link] == wiki.pages[page].title
-      }
+pub fn Report.of(incident: Incident) -> Report {
+  claim result.logs_end == incident.ends_at and result.views == incident.views
+  claim result.rendered_pages == incident.wiki.pages.count(page => page.rendered_at.size > 0)
+  claim are_views_of(incident, :broken, result.affected_views)
+  claim are_views_of(incident, :not_judged, result.unknown_views)
+  claim list_each_broken_page(incident, result.broken_pages) and are_ranked(result.broken_pages)
+  claim have_spells_if_shown(incident, result.broken_pages)
+  claim add_up_to(result.broken_pages, result.affected_views)
+
+  proof figures_are_right(incident, :broken, incident.affected_views)
+  proof figures_are_right(incident, :not_judged, incident.unknown_views)
+
+  Report {
+    logs_end: incident.ends_at,
+    rendered_pages: incident.wiki.pages.count(page => not page.rendered_at.is_empty()),
+    views: incident.views,
+    affected_views: Views.of(incident.affected_views, incident.period),
+    unknown_views: Views.of(incident.unknown_views, incident.period),
+    broken_pages: ranked_entries(incident),
   }
 }
 
-pub spec fn is_same_spell(wiki: Wiki, found: Spell, listed: ListedSpell) -> Bool {
-  listed.from == found.during.from
-    and listed.until == found.during.until
-    and are_same_stages(wiki, found.stages, listed.stages)
+fn ranked_entries(incident: Incident) -> List<BrokenPage> {
+  claim list_each_broken_page(incident, result) and are_ranked(result)
+  claim have_spells_if_shown(incident, result)
+  claim result.sum(listed => listed.affected_views.bound(:least)) == incident.affected_views.least
+  claim result.sum(listed => listed.affected_views.bound(:most)) == incident.affected_views.most
+
+  ranked = rank_broken_pages(incident)
+  var marks = Marks.of(incident.wiki)
+  shown = incident.pages_shown else ranked.size
+  List.filled_by(ranked.size, rank => entry_for(incident, ranked[rank], rank < shown, edit marks))
 }
 
-spec fn are_same_stages(wiki: Wiki, found: [Stage], listed: [ListedStage]) -> Bool {
-  listed.size == found.size and every i, stage in found {
-    listed[i].rendered_at == stage.at and are_named(wiki, stage.faults, listed[i].faults)
-  }
+// The rest is the terms that those claims use.
+
+// Whether every page that was ever broken is listed, once and rightly, and no other is.
+pub spec fn list_each_broken_page(incident: Incident, pages: [BrokenPage]) -> Bool {
+  (every id, page in incident.wiki.pages {
+    was_ever_broken(incident.wiki, id) == any listed in pages { listed.title == page.title }
+  })
+    and (every j in 0..pages.size, i in 0..j { pages[i].title != pages[j].title })
+    and every listed in pages {
+      any page in 0..incident.wiki.pages.size { describes(incident, page, listed) }
+    }
 }
 
-pub spec fn has_right_advice(incident: Incident, page: PageId, listed: BrokenPage) -> Bool {
-  if not was_last_rendered_faulty(incident.wiki, page) {
-    return listed.refresh == :not_needed and listed.blocked_by.size == 0
-  }
-
-  end = incident.ends_at else return false
-  if not reaches_fault(incident.wiki, page, end) {
-    return listed.refresh == :would_mend and listed.blocked_by.size == 0
-  }
-
-  listed.refresh == :blocked and any faults: List<Fault> {
-    are_the_faults(incident.wiki, page, faults, end)
-      and are_named(incident.wiki, faults, listed.blocked_by)
-  }
+// Whether the most affected come first, and then they go by title.
+pub spec fn are_ranked(pages: [BrokenPage]) -> Bool {
+  every j in 0..pages.size, i in 0..j { comes_before(pages[i], pages[j]) }
 }
 
-// Whether the entry has the page's title and views, and the right advice.
-pub spec fn describes(incident: Incident, page: PageId, listed: BrokenPage) -> Bool {
-  page < incident.wiki.pages.size
-    and listed.title == incident.wiki.pages[page].title
-    and are_views_of(incident, :broken_page(page), listed.affected_views)
-    and has_right_advice(incident, page, listed)
-}
-
-// Whether these are all of the page's spells, each with its views, whose leasts add up to this.
-pub spec fn are_all_spells(
-  incident: Incident,
-  page: PageId,
-  spells: [ListedSpell],
-  least: Int,
-) -> Bool {
-  page < incident.wiki.pages.size
-    and spells.size == incident.spells[page].list.size
-    and (every i, spell in incident.spells[page].list {
-      is_same_spell(incident.wiki, spell, spells[i])
-        and are_views_of(
-          incident,
-          :spell(page, spell.during.from, spell.during.until),
-          spells[i].affected_views,
-        )
-    })
-    and least == spells.sum(spell => spell.affected_views.bound(:least))
-}
-
-pub spec fn comes_before(a: BrokenPage, b: BrokenPage) -> Bool {
+spec fn comes_before(a: BrokenPage, b: BrokenPage) -> Bool {
   (of_a, of_b) = (a.affected_views.figures().estimate, b.affected_views.figures().estimate)
   of_a > of_b or (of_a == of_b and a.title < b.title)
 }
 
-pub fn Report.of(incident: Incident) -> Report {
-  // Every page that was ever broken is listed, once, and no other is.
-  claim every id, page in incident.wiki.pages {
-    was_ever_broken(incident.wiki, id)
-      == any listed in result.broken_pages { listed.title == page.title }
-  }
-
-  claim every j in 0..result.broken_pages.size, i in 0..j {
-    result.broken_pages[i].title != result.broken_pages[j].title
-  }
-
-  claim every listed in result.broken_pages {
-    any page in 0..incident.wiki.pages.size { describes(incident, page, listed) }
-  }
-
-  // A page that's shown has all of its spells. The others have none, and so keep no chains of
-  // theirs.
-  claim every rank, listed in result.broken_pages {
+// Whether a page that's shown has all of its spells. The others have none, and so keep no chains.
+pub spec fn have_spells_if_shown(incident: Incident, pages: [BrokenPage]) -> Bool {
+  every rank, listed in pages {
     if incident.pages_shown is some(limit) and rank >= limit {
       listed.spells.size == 0
     } else {
@@ -139,126 +85,11 @@ pub fn Report.of(incident: Incident) -> Report {
         and are_all_spells(incident, page, listed.spells, listed.affected_views.bound(:least))
     }
   }
-
-  // The pages' views add up to the total, apart from their estimates, which are rounded.
-  claim every bound: Bound {
-    result.affected_views.bound(bound)
-      == result.broken_pages.sum(listed => listed.affected_views.bound(bound))
-  }
-
-  claim result.logs_end == incident.ends_at and result.views == incident.views
-  claim are_views_of(incident, :broken, result.affected_views)
-  claim are_views_of(incident, :not_judged, result.unknown_views)
-  claim result.rendered_pages == incident.wiki.pages.count(page => page.rendered_at.size > 0)
-
-  // The most affected come first, and then they go by title.
-  claim every j in 0..result.broken_pages.size, i in 0..j {
-    comes_before(result.broken_pages[i], result.broken_pages[j])
-  }
-
-  ranked = rank_broken_pages(incident)
-  var marks = Marks.of(incident.wiki)
-  shown = incident.pages_shown else ranked.size
-  broken_pages = List.filled_by(
-    ranked.size,
-    rank => broken_page(incident, ranked[rank], rank < shown, edit marks),
-  )
-  prove every id, page in incident.wiki.pages {
-    ranked.has(id) == any listed in broken_pages { listed.title == page.title }
-  }
-
-  // Each of the incident's tallies is right, and so gives the right figures.
-  proof figures_are_right(incident, :broken, incident.affected_views)
-  proof figures_are_right(incident, :not_judged, incident.unknown_views)
-
-  Report {
-    logs_end: incident.ends_at,
-    rendered_pages: incident.wiki.pages.count(page => page.rendered_at.size > 0),
-    views: incident.views,
-    affected_views: Views.of(incident.affected_views, incident.period),
-    unknown_views: Views.of(incident.unknown_views, incident.period),
-    broken_pages,
-  }
 }
 
-fn broken_page(incident: Incident, page: PageId, is_shown: Bool, edit marks: Marks) -> BrokenPage {
-  proved require marks.are_for(incident.wiki), page < incident.spells.size
-  claim marks.are_for(incident.wiki)
-  claim describes(incident, page, result)
-  claim if is_shown {
-    are_all_spells(incident, page, result.spells, result.affected_views.bound(:least))
-  } else {
-    result.spells.size == 0
+// Whether the pages' views add up to the total, apart from their estimates, which are rounded.
+pub spec fn add_up_to(pages: [BrokenPage], total: Views) -> Bool {
+  every bound: Bound {
+    total.bound(bound) == pages.sum(listed => listed.affected_views.bound(bound))
   }
-
-  claim result.affected_views == page_views(incident, page)
-  claim result.affected_views.bound(:least) == incident.spells[page].views.least
-  claim result.affected_views.bound(:most) == incident.spells[page].views.most
-
-  proof figures_are_right(incident, :broken_page(page), incident.spells[page].views)
-  advice = advice_for(incident, page, edit marks)
-  BrokenPage {
-    title: incident.wiki.pages[page].title,
-    affected_views: page_views(incident, page),
-    spells: if is_shown { listed_spells(incident, page, edit marks) } else { [] },
-    refresh: advice.refresh,
-    blocked_by: causes(incident.wiki, advice.blocked_by),
-  }
-}
-
-fn listed_spells(incident: Incident, page: PageId, edit marks: Marks) -> List<ListedSpell> {
-  proved require marks.are_for(incident.wiki), page < incident.spells.size
-  claim marks.are_for(incident.wiki)
-  claim are_all_spells(incident, page, result, incident.spells[page].views.least)
-
-  found = incident.spells[page]
-  tallies = found.tallies(row_length(incident.period))
-  proof figures_are_right(incident, :broken_page(page), found.views)
-  prove every i, spell in found.list {
-    if Views.of(tallies[i], incident.period) returns views {
-      are_views_of(incident, :spell(page, spell.during.from, spell.during.until), views)
-    }
-  }
-
-  spells = List.filled_by(found.list.size, i => ListedSpell {
-    from: found.list[i].during.from,
-    until: found.list[i].during.until,
-    affected_views: Views.of(tallies[i], incident.period),
-    stages: listed_stages(incident.wiki, page, found.list[i], edit marks),
-  })
-
-  prove every i, spell in spells {
-    spell.affected_views.bound(:least) == found.list[i].edge_views.least
-  }
-
-  prove spells.sum(spell => spell.affected_views.bound(:least)) == found.views.least
-  spells
-}
-
-fn listed_stages(wiki: Wiki, page: PageId, spell: Spell, edit marks: Marks) -> List<ListedStage> {
-  proved require marks.are_for(wiki)
-  proved require every stage in spell.stages {
-    stage.faults == faults_with_new_marks(wiki, page, stage.at)
-  }
-
-  claim marks.are_for(wiki)
-  claim are_same_stages(wiki, spell.stages, result)
-
-  spell.stages.map(stage => ListedStage {
-    rendered_at: stage.at,
-    faults: match stage.kept_faults {
-      some(faults) => causes(wiki, faults)
-      none => causes(wiki, find_faults(wiki, page, stage.at, edit marks))
-    },
-  })
-}
-
-fn causes(wiki: Wiki, faults: [Fault]) -> List<Cause> {
-  claim are_named(wiki, faults, result)
-
-  faults.map(fault => Cause {
-    template: wiki.pages[fault.template()].title,
-    revision: fault.revision,
-    chain: fault.chain.map(page => wiki.pages[page].title),
-  })
 }

@@ -1,0 +1,189 @@
+// What the report says about one broken page, with titles in place of page ids.
+import json { Json }
+import ./chains { Fault, Marks, are_the_faults, faults_with_new_marks, find_faults, reaches_fault }
+import ./damage { was_last_rendered_faulty }
+import ./figures { Views, are_views_of, figures_are_right }
+import ./ids { PageId }
+import ./incident { Incident }
+import ./periods { row_length }
+import ./ranking { page_views }
+import ./refresh { Refresh, advice_for }
+import ./spells { Spell, Stage }
+import ./wiki { Wiki }
+
+pub data BrokenPage {
+  title: Text,
+  affected_views: Views,
+  spells: List<ListedSpell>,  // Empty if the page isn't shown.
+  refresh: Refresh,
+  blocked_by: List<Cause>,
+}
+
+pub data ListedSpell {
+  from: Moment,
+  until: Moment?,
+  affected_views: Views,
+  stages: List<ListedStage>,
+}
+
+pub data ListedStage { rendered_at: Moment, faults: List<Cause> }
+pub data Cause { template: Text, revision: Text, chain: List<Text> }
+
+pub ListedSpell is Json { writes_null = true }
+
+pub fn entry_for(
+  incident: Incident,
+  page: PageId,
+  is_shown: Bool,
+  edit marks: Marks,
+) -> BrokenPage {
+  proved require marks.are_for(incident.wiki), page < incident.spells.size
+  claim marks.are_for(incident.wiki)
+  claim describes(incident, page, result)
+  claim if is_shown {
+    are_all_spells(incident, page, result.spells, result.affected_views.bound(:least))
+  } else {
+    result.spells.size == 0
+  }
+
+  claim result.affected_views == page_views(incident, page)
+  claim result.affected_views.bound(:least) == incident.spells[page].views.least
+  claim result.affected_views.bound(:most) == incident.spells[page].views.most
+
+  proof figures_are_right(incident, :broken_page(page), incident.spells[page].views)
+  advice = advice_for(incident, page, edit marks)
+  BrokenPage {
+    title: incident.wiki.pages[page].title,
+    affected_views: page_views(incident, page),
+    spells: if is_shown { listed_spells(incident, page, edit marks) } else { [] },
+    refresh: advice.refresh,
+    blocked_by: causes(incident.wiki, advice.blocked_by),
+  }
+}
+
+fn listed_spells(incident: Incident, page: PageId, edit marks: Marks) -> List<ListedSpell> {
+  proved require marks.are_for(incident.wiki), page < incident.spells.size
+  claim marks.are_for(incident.wiki)
+  claim are_all_spells(incident, page, result, incident.spells[page].views.least)
+
+  found = incident.spells[page]
+  tallies = found.tallies(row_length(incident.period))
+  proof figures_are_right(incident, :broken_page(page), found.views)
+  prove every i, spell in found.list {
+    if Views.of(tallies[i], incident.period) returns views {
+      are_views_of(incident, :spell(page, spell.during.from, spell.during.until), views)
+    }
+  }
+
+  spells = List.filled_by(found.list.size, i => ListedSpell {
+    from: found.list[i].during.from,
+    until: found.list[i].during.until,
+    affected_views: Views.of(tallies[i], incident.period),
+    stages: listed_stages(incident.wiki, page, found.list[i], edit marks),
+  })
+
+  prove every i, spell in spells {
+    spell.affected_views.bound(:least) == found.list[i].edge_views.least
+  }
+
+  prove spells.sum(spell => spell.affected_views.bound(:least)) == found.views.least
+  spells
+}
+
+fn listed_stages(wiki: Wiki, page: PageId, spell: Spell, edit marks: Marks) -> List<ListedStage> {
+  proved require marks.are_for(wiki)
+  proved require every stage in spell.stages {
+    stage.faults == faults_with_new_marks(wiki, page, stage.at)
+  }
+
+  claim marks.are_for(wiki)
+  claim are_same_stages(wiki, spell.stages, result)
+
+  spell.stages.map(stage => ListedStage {
+    rendered_at: stage.at,
+    faults: match stage.kept_faults {
+      some(faults) => causes(wiki, faults)
+      none => causes(wiki, find_faults(wiki, page, stage.at, edit marks))
+    },
+  })
+}
+
+fn causes(wiki: Wiki, faults: [Fault]) -> List<Cause> {
+  claim are_named(wiki, faults, result)
+
+  faults.map(fault => Cause {
+    template: wiki.pages[fault.template()].title,
+    revision: fault.revision,
+    chain: fault.chain.map(page => wiki.pages[page].title),
+  })
+}
+
+// The rest is the terms that those claims use.
+
+// Whether the entry has the page's title and views, and the right advice.
+pub spec fn describes(incident: Incident, page: PageId, listed: BrokenPage) -> Bool {
+  page < incident.wiki.pages.size
+    and listed.title == incident.wiki.pages[page].title
+    and are_views_of(incident, :broken_page(page), listed.affected_views)
+    and has_right_advice(incident, page, listed)
+}
+
+pub spec fn has_right_advice(incident: Incident, page: PageId, listed: BrokenPage) -> Bool {
+  if not was_last_rendered_faulty(incident.wiki, page) {
+    return listed.refresh == :not_needed and listed.blocked_by.size == 0
+  }
+
+  end = incident.ends_at else return false
+  if not reaches_fault(incident.wiki, page, end) {
+    return listed.refresh == :would_mend and listed.blocked_by.size == 0
+  }
+
+  listed.refresh == :blocked and any faults: List<Fault> {
+    are_the_faults(incident.wiki, page, faults, end)
+      and are_named(incident.wiki, faults, listed.blocked_by)
+  }
+}
+
+// Whether these are all of the page's spells, each with its views, whose leasts add up to this.
+pub spec fn are_all_spells(
+  incident: Incident,
+  page: PageId,
+  spells: [ListedSpell],
+  least: Int,
+) -> Bool {
+  page < incident.wiki.pages.size
+    and spells.size == incident.spells[page].list.size
+    and (every i, spell in incident.spells[page].list {
+      is_same_spell(incident.wiki, spell, spells[i])
+        and are_views_of(
+          incident,
+          :spell(page, spell.during.from, spell.during.until),
+          spells[i].affected_views,
+        )
+    })
+    and least == spells.sum(spell => spell.affected_views.bound(:least))
+}
+
+pub spec fn is_same_spell(wiki: Wiki, found: Spell, listed: ListedSpell) -> Bool {
+  listed.from == found.during.from
+    and listed.until == found.during.until
+    and are_same_stages(wiki, found.stages, listed.stages)
+}
+
+spec fn are_same_stages(wiki: Wiki, found: [Stage], listed: [ListedStage]) -> Bool {
+  listed.size == found.size and every i, stage in found {
+    listed[i].rendered_at == stage.at and are_named(wiki, stage.faults, listed[i].faults)
+  }
+}
+
+// Whether the causes are these faults, with titles in place of ids.
+pub spec fn are_named(wiki: Wiki, faults: [Fault], causes: [Cause]) -> Bool {
+  causes.size == faults.size and every i, cause in causes {
+    cause.revision == faults[i].revision
+      and cause.chain.last() == cause.template
+      and cause.chain.size == faults[i].chain.size
+      and every link, page in faults[i].chain {
+        page < wiki.pages.size and cause.chain[link] == wiki.pages[page].title
+      }
+  }
+}
