@@ -6,37 +6,22 @@ import ./ids { PageId }
 import ./incident { Incident }
 import ./periods { Tally, View, row_length }
 import ./report { Report }
+import ./top
 import ./wiki { Wiki }
-
-const max_top = 1_000_000_000
-
-// How many pages to show at most.
-pub data Top { pages: Int } where 1 <= pages <= max_top
-
-pub Top is Shown, FromText {
-  misfit = "must be digits alone, from 1 to 1000000000"
-
-  fn text(self) -> Text { "{@pages}" }
-
-  fn read(text: Str) -> Top? {
-    pages = try text.parse_digits(10)
-    if 1 <= pages <= max_top { Top { pages } } else { none }
-  }
-}
 
 pub data Cut { pages_shown: Int, pages_not_shown: Int, views_not_shown: Views }
 
 // Returns none if every page is to be shown.
-pub fn Cut.of(incident: Incident, report: Report, top: Top?) -> Cut? {
+pub fn Cut.of(incident: Incident, report: Report) -> Cut? {
   spec pages = report.broken_pages
   proved require are_pages_of(incident, pages)
   proved require every bound: Bound {
     report.affected_views.bound(bound) == pages.sum(listed => listed.affected_views.bound(bound))
   }
 
-  claim (result is not none) == (top is some(limit) and pages.size > limit.pages)
+  claim (result is not none) == (incident.top is some(limit) and pages.size > limit.pages)
   claim if result is some(cut) {
-    cut.pages_shown == top?.pages and cut.pages_shown + cut.pages_not_shown == pages.size
+    cut.pages_shown == incident.top?.pages and cut.pages_shown + cut.pages_not_shown == pages.size
   }
 
   // The figures are those of the rows of just the pages that come after the cut.
@@ -53,8 +38,8 @@ pub fn Cut.of(incident: Incident, report: Report, top: Top?) -> Cut? {
     }
   }
 
-  Top { pages: pages_shown } = try top
-  if report.broken_pages.size <= pages_shown { return none }
+  pages_shown = top.pages_shown(incident.top, report.broken_pages.size)
+  if pages_shown == report.broken_pages.size { return none }
 
   rest = report.broken_pages[pages_shown..]
   Cut { pages_shown, pages_not_shown: rest.size, views_not_shown: views_together(incident, rest) }

@@ -1,6 +1,6 @@
 // What the report says about one broken page, with titles in place of page ids.
 import json { Json }
-import ./chains { Fault, Marks, are_the_faults, faults_with_new_marks, find_faults, reaches_fault }
+import ./chains { Fault, Marks, are_the_faults, faults_with_new_marks, reaches_fault }
 import ./damage { was_last_rendered_faulty }
 import ./figures { Views, are_views_of, figures_are_right }
 import ./ids { PageId }
@@ -8,7 +8,8 @@ import ./incident { Incident }
 import ./periods { row_length }
 import ./ranking { page_views }
 import ./refresh { Refresh, advice_for }
-import ./spells { Spell, Stage }
+import ./spells { Spell }
+import ./top { Stage }
 import ./wiki { Wiki }
 
 pub data BrokenPage {
@@ -101,10 +102,7 @@ fn listed_stages(wiki: Wiki, page: PageId, spell: Spell, edit marks: Marks) -> L
 
   spell.stages.map(stage => ListedStage {
     rendered_at: stage.at,
-    faults: match stage.kept_faults {
-      some(faults) => causes(wiki, faults)
-      none => causes(wiki, find_faults(wiki, page, stage.at, edit marks))
-    },
+    faults: stage.with_faults(wiki, page, edit marks, faults => causes(wiki, faults)),
   })
 }
 

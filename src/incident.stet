@@ -6,6 +6,7 @@ import ./ids { PageId }
 import ./periods { Count, Period, Tally, View, is_period, row_end, row_length }
 import ./renderings { are_true_spells, have_true_faults, leave_out_no_rendering, replay_page }
 import ./spells { Spell, Spells, are_same_spells, counts_at, have_shares, micros_covered }
+import ./top { ChainPolicy, Top }
 import ./wiki { Page, Wiki }
 
 part proofs/incident
@@ -13,7 +14,7 @@ part proofs/incident
 pub type Incident {
   pub readonly wiki: Wiki,
   pub readonly period: Period?,
-  pub readonly pages_shown: Int?,  // How many pages' spells the report has, if there's a limit.
+  pub readonly top: Top?,
   pub readonly spells: List<Spells>,  // One for each of the wiki's pages.
   pub readonly used_faults: Set<(PageId, Text)>,  // The faulty revisions that any rendering used.
   pub readonly ends_at: Moment?,  // The last event or end of a row of views, if there's any.
@@ -43,14 +44,11 @@ pub type Incident {
   claim is_end_of_logs(@wiki, @view_log, @period, @ends_at)
 
 // Replays the renderings. The views are added afterward, so that they needn't be kept in memory.
-pub fn Incident.of(take wiki: Wiki, period: Period? = none, pages_shown: Int? = none) -> Incident {
+pub fn Incident.of(take wiki: Wiki, period: Period? = none, top: Top? = none) -> Incident {
   claim identical(result.wiki, old wiki) and result.period == period and result.view_log.size == 0
-  claim result.pages_shown == pages_shown
+  claim result.top == top
 
-  // Only the views will tell which pages are shown. Unless all will be, no chain is kept, and those
-  // of the pages that are shown are found again.
-  keeps_faults =
-    not (pages_shown is some(limit) and limit < wiki.pages.count(page => page.rendered_at.size > 0))
+  policy = ChainPolicy.of(top, wiki)
   var marks = Marks.of(wiki), used_faults = Set<(PageId, Text)>()
   spells = List.filled_by(wiki.pages.size, page => {
     invariant every template: PageId, name: Text {
@@ -58,7 +56,7 @@ pub fn Incident.of(take wiki: Wiki, period: Period? = none, pages_shown: Int? = 
         == any earlier in 0..page { was_used_by(wiki, earlier, template, name) }
     }
 
-    replay_page(wiki, page, keeps_faults, edit marks, edit used_faults)
+    replay_page(wiki, page, policy, edit marks, edit used_faults)
   })
 
   prove every page, found in spells {
@@ -67,7 +65,7 @@ pub fn Incident.of(take wiki: Wiki, period: Period? = none, pages_shown: Int? = 
     no_views_at_first(wiki, page, found, row_length(period))
   }
 
-  Incident { ends_at: wiki.ends_at, spells, used_faults, wiki, period, pages_shown }
+  Incident { ends_at: wiki.ends_at, spells, used_faults, wiki, period, top }
 }
 
 // The views add up to more than an Int holds.

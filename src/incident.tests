@@ -4,6 +4,7 @@ import ./figures { Figures }
 import ./fixtures { second }
 import ./refresh { Advice, advice_for }
 import ./report { Report }
+import ./top { kept_faults }
 import ./wiki { Builder, Revision }
 
 // Paris reaches Flag by two chains. Flag is faulty from 10, and Paris is rendered at 5 and 20.
@@ -90,7 +91,7 @@ test "a busy page with many faults is replayed in little memory" {
   main = wiki.find("Main") else panic("the test added that page")
   expect incident.spells[main].list is [spell]
     and spell.stages is [stage]
-    and stage.kept_faults?.size == 100
+    and kept_faults(stage)?.size == 100
 }
 
 // Twenty pages, whose revisions and inclusions change at the start of each of four hours. The first

@@ -4,6 +4,7 @@ import io
 import system
 import ./incident { Incident }
 import ./periods { Count, Period, row_end }
+import ./top { Top }
 import ./wiki { Builder, Revision, Wiki }
 
 // An offset can push a time out of the years that RFC 3339 can write, and it would be printed
@@ -100,11 +101,7 @@ pub fn read_wiki(folder: Path) -> (Wiki, List<Outline>) {
   (builder.finish(), [revisions, inclusions, renderings])
 }
 
-pub fn read_incident(
-  folder: Path,
-  period: Period?,
-  pages_shown: Int?,
-) -> (Incident, List<Outline>) {
+pub fn read_incident(folder: Path, period: Period?, top: Top?) -> (Incident, List<Outline>) {
   claim if succeeds { read_log never failed and Incident.add_views never failed }
 
   // Each row of views is counted once, as it was given.
@@ -117,7 +114,7 @@ pub fn read_incident(
   }
 
   (wiki, outlines) = read_wiki(folder)
-  var incident = Incident.of(wiki, period, pages_shown)
+  var incident = Incident.of(wiki, period, top)
   views = read_log<ViewRow>(folder, "views.csv", row => {
     incident.add_views(row.time, row.page, row.count) catch _ {
       fail Refusal { reason: "the views add up to more than {Int.max_value()}" }

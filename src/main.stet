@@ -4,12 +4,13 @@ import io
 import json
 import system
 import ./chains { Marks }
-import ./cut { Cut, Top }
+import ./cut { Cut }
 import ./listing
 import ./logs { BadLog, Outline }
 import ./periods { Period }
 import ./prose
 import ./report { Report }
+import ./top { Top }
 import ./unused { Unused, unused_faults }
 import ./warnings { each_warning }
 
@@ -54,12 +55,12 @@ fn warn(outlines: [Outline], unused: [Unused]) {
 }
 
 fn print_report(folder: Path, options: Reporting) {
-  (incident, outlines) = logs.read_incident(folder, options.period, options.top?.pages)
+  (incident, outlines) = logs.read_incident(folder, options.period, options.top)
   warn(outlines, unused_faults(incident))
 
   // The incident isn't used after this, so that its memory is free for the output.
   report = Report.of(incident)
-  cut = Cut.of(incident, report, options.top)
+  cut = Cut.of(incident, report)
   io.with_stdout(add => if options.json {
     add(json.encode(report))
     add("\n")

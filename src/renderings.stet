@@ -8,13 +8,14 @@ import ./ids { PageId }
 import ./periods { Tally }
 import ./replay { Rendering, Replay, is_broken }
 import ./spells { Spells, any_covers, is_current }
+import ./top { ChainPolicy }
 import ./wiki { Wiki }
 
 // Adds the faulty revisions that the page's renderings used to `used_faults`.
 pub fn replay_page(
   wiki: Wiki,
   page: PageId,
-  keeps_faults: Bool,
+  policy: ChainPolicy,
   edit marks: Marks,
   edit used_faults: Set<(PageId, Text)>,
 ) -> Spells {
@@ -30,7 +31,7 @@ pub fn replay_page(
   }
 
   times = wiki.pages[page].rendered_at
-  var replay = Replay.new(keeps_faults)
+  var replay = Replay.new(policy)
   for done, at in times {
     invariant replay.renderings.size == done
     invariant every i, rendering in replay.renderings {

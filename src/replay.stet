@@ -2,9 +2,10 @@
 import ./chains { Fault }
 import ./periods { Tally }
 import ./spells {
-  Spell, Spells, Stage, any_covers, are_apart, has_sound_stages, is_current, know_time_broken,
+  Spell, Spells, any_covers, are_apart, has_sound_stages, is_current, know_time_broken,
 }
 import ./stretches { Stretch }
+import ./top { ChainPolicy }
 
 part proofs/replay
 
@@ -14,7 +15,7 @@ pub fn Rendering.is_faulty(self) -> Bool { not @faults.is_empty() }
 
 // Works out a page's spells a rendering at a time, so that only those that become stages are kept.
 pub type Replay {
-  keeps_faults: Bool,  // Whether the stages keep theirs.
+  policy: ChainPolicy,
   list: List<Spell> = [],
   pub readonly latest_faults: List<Fault> = [],  // Those of the last rendering.
   pub readonly renderings: ProofOnly<List<Rendering>> = proof_only([]),  // All that were added.
@@ -28,17 +29,17 @@ pub type Replay {
   claim every i in 1..@renderings.size { @renderings[i - 1].at < @renderings[i].at }
   claim if @renderings.last() is some(last) { end_by(@list, last.at) } else { @list.size == 0 }
 
-pub fn Replay.new(keeps_faults: Bool) -> Replay {
+pub fn Replay.new(policy: ChainPolicy) -> Replay {
   claim result.renderings.size == 0
 
-  Replay { keeps_faults }
+  Replay { policy }
 }
 
 pub fn Replay.add(edit self, take rendering: Rendering) {
   proved require if @renderings.last() is some(last) { last.at < rendering.at }
   claim @renderings == old @renderings + [old rendering]
 
-  add_rendering(edit @list, rendering, @latest_faults, @keeps_faults)
+  add_rendering(edit @list, rendering, @latest_faults, @policy)
   @renderings = proof_only(@renderings + [rendering])
   @latest_faults = rendering.faults
 
@@ -58,7 +59,7 @@ fn add_rendering(
   edit list: List<Spell>,
   rendering: Rendering,
   latest_faults: [Fault],
-  keeps_faults: Bool,
+  policy: ChainPolicy,
 ) {
   proved require has_latest_faults(list, latest_faults)
   proved require are_apart(list) and know_time_broken(list)
@@ -92,12 +93,12 @@ fn add_rendering(
     if not rendering.is_faulty() {
       spell.during.until = rendering.at
     } else if rendering.faults != latest_faults {
-      spell.stages.push(Stage.of(rendering.at, rendering.faults, keeps_faults))
+      spell.stages.push(policy.stage(rendering.at, rendering.faults))
     }
   } else if rendering.is_faulty() {
     broken_before =
       list.last().map(last => last.broken_before + last.during.lasted(rendering.at)) else 0s
-    stage = Stage.of(rendering.at, rendering.faults, keeps_faults)
+    stage = policy.stage(rendering.at, rendering.faults)
     during = Stretch { from: rendering.at, until: none }
     list.push(Spell { during, stages: [stage], broken_before })
   }

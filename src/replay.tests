@@ -3,7 +3,7 @@ import ./fixtures { second }
 // Each character is a rendering, ten seconds after the last: a dot if it's clean, and otherwise the
 // name of its faulty revision.
 pub fn replayed(renderings: Str) -> Spells {
-  var replay = Replay.new(keeps_faults: false)
+  var replay = Replay.new(:find_again)
   for index, name in renderings.char_list() {
     faults: List<Fault> = if name == '.' { [] } else { [Fault { revision: "{name}", chain: [0] }] }
     replay.add(Rendering { at: second(index * 10), faults })

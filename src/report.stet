@@ -6,6 +6,7 @@ import ./entries { BrokenPage, are_all_spells, describes, entry_for }
 import ./figures { Bound, Views, are_views_of, figures_are_right }
 import ./incident { Incident }
 import ./ranking { rank_broken_pages }
+import ./top { pages_shown }
 
 pub data Report {
   logs_end: Moment?,
@@ -48,7 +49,7 @@ fn ranked_entries(incident: Incident) -> List<BrokenPage> {
 
   ranked = rank_broken_pages(incident)
   var marks = Marks.of(incident.wiki)
-  shown = incident.pages_shown else ranked.size
+  shown = pages_shown(incident.top, ranked.size)
   List.filled_by(ranked.size, rank => entry_for(incident, ranked[rank], rank < shown, edit marks))
 }
 
@@ -78,7 +79,7 @@ spec fn comes_before(a: BrokenPage, b: BrokenPage) -> Bool {
 // Whether a page that's shown has all of its spells. The others have none, and so keep no chains.
 pub spec fn have_spells_if_shown(incident: Incident, pages: [BrokenPage]) -> Bool {
   every rank, listed in pages {
-    if incident.pages_shown is some(limit) and rank >= limit {
+    if incident.top is some(limit) and rank >= limit.pages {
       listed.spells.size == 0
     } else {
       incident.wiki.find(listed.title) is some(page)

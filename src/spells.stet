@@ -1,25 +1,9 @@
 // One page's spells, and how its views are shared out among them.
-import ./chains { Fault }
 import ./periods { Counts, Tally, is_period, max_moment_micros }
 import ./stretches { Stretch }
+import ./top { Stage }
 
 part proofs/spells
-
-// A rendering that a report would show. If its faults weren't kept, they have to be found again.
-pub type Stage {
-  pub readonly at: Moment,
-  pub readonly faults: ProofOnly<List<Fault>>,
-  pub readonly kept_faults: List<Fault>?,
-}
-  claim if @kept_faults is some(kept) { kept == @faults }
-
-pub fn Stage.of(at: Moment, faults: [Fault], keeps_faults: Bool) -> Stage {
-  Stage {
-    at,
-    faults: proof_only(faults),
-    kept_faults: if keeps_faults { some(copy faults) } else { none },
-  }
-}
 
 pub data Spell {
   during: Stretch,  // From a faulty rendering until the next clean one, if there has been one.

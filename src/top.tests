@@ -1,3 +1,5 @@
+pub fn kept_faults(stage: Stage) -> List<Fault>? { stage.kept_faults }
+
 test "N is digits alone, from 1 to 1000000000" {
   expect Top.read("1") == Top { pages: 1 }
   expect Top.read("010") == Top { pages: 10 }
