@@ -1,67 +1,30 @@
-// Where `--top` cuts the report's list of pages, and what that leaves out.
+// Sums up the pages that `--top` leaves out.
 import ./counts { counts_of, micros_in, one_more_row, rows_of_an_instant_are_exact }
-import ./entries { BrokenPage, describes }
-import ./figures { Bound, Views, are_views_of, figures_are_right }
+import ./entries { BrokenPage, add_up_to, describes }
+import ./figures { Views, are_views_of, figures_are_right }
 import ./ids { PageId }
 import ./incident { Incident }
 import ./periods { Tally, View, row_length }
-import ./report { Report }
-import ./top
 import ./wiki { Wiki }
 
-pub data Cut { pages_shown: Int, pages_not_shown: Int, views_not_shown: Views }
+part proofs/cut
 
-// Returns none if every page is to be shown.
-pub fn Cut.of(incident: Incident, report: Report) -> Cut? {
-  spec pages = report.broken_pages
-  proved require are_pages_of(incident, pages)
-  proved require every bound: Bound {
-    report.affected_views.bound(bound) == pages.sum(listed => listed.affected_views.bound(bound))
-  }
+pub data Cut { pages: Int, affected_views: Views }
 
-  claim (result is not none) == (incident.top is some(limit) and pages.size > limit.pages)
-  claim if result is some(cut) {
-    cut.pages_shown == incident.top?.pages and cut.pages_shown + cut.pages_not_shown == pages.size
-  }
+// Returns none if no page is left out.
+pub fn Cut.of(incident: Incident, not_shown: [BrokenPage]) -> Cut? {
+  proved require are_pages_of(incident, not_shown)
+  claim sums_up(incident, not_shown, result)
 
-  // The figures are those of the rows of just the pages that come after the cut.
-  claim if result is some(cut) {
-    are_views_of(incident, :broken_among(titles_of(pages[cut.pages_shown..])), cut.views_not_shown)
-  }
-
-  // The cut loses no view, and counts none twice.
-  claim if result is some(cut) {
-    every bound: Bound {
-      pages[..cut.pages_shown].sum(listed => listed.affected_views.bound(bound))
-          + cut.views_not_shown.bound(bound)
-        == report.affected_views.bound(bound)
-    }
-  }
-
-  pages_shown = top.pages_shown(incident.top, report.broken_pages.size)
-  if pages_shown == report.broken_pages.size { return none }
-
-  rest = report.broken_pages[pages_shown..]
-  Cut { pages_shown, pages_not_shown: rest.size, views_not_shown: views_together(incident, rest) }
+  if not_shown.is_empty() { return none }
+  Cut { pages: not_shown.size, affected_views: views_together(incident, not_shown) }
 }
-
-// Whether each entry is right for a page of the incident, and no two are for the same one.
-spec fn are_pages_of(incident: Incident, pages: [BrokenPage]) -> Bool {
-  (every j in 0..pages.size, i in 0..j { pages[i].title != pages[j].title })
-    and every listed in pages {
-      any page in 0..incident.wiki.pages.size { describes(incident, page, listed) }
-    }
-}
-
-spec fn titles_of(pages: [BrokenPage]) -> List<Text> { pages.map(listed => listed.title) }
 
 // The pages' estimates are already rounded, so this adds up the incident's tallies.
 fn views_together(incident: Incident, pages: [BrokenPage]) -> Views {
   proved require are_pages_of(incident, pages)
   claim are_views_of(incident, :broken_among(titles_of(pages)), result)
-  claim every bound: Bound {
-    result.bound(bound) == pages.sum(listed => listed.affected_views.bound(bound))
-  }
+  claim add_up_to(pages, result)
 
   spec length = row_length(incident.period)
   proof no_pages(incident.wiki, incident.view_log, length)
@@ -93,42 +56,23 @@ fn views_together(incident: Incident, pages: [BrokenPage]) -> Views {
   Views.of(tally, incident.period)
 }
 
-proof fn no_pages(wiki: Wiki, log: [View], length: Duration) {
-  require length > 0s
-  claim counts_of(wiki, :broken_among([]), log, length) == Tally {}.counts()
+// The rest is the terms that those claims use.
 
-  prove every row in log { micros_in(wiki, :broken_among([]), row, length) == 0 }
+// Whether the cut counts these pages, and its figures are those of just their rows.
+pub spec fn sums_up(incident: Incident, pages: [BrokenPage], cut: Cut?) -> Bool {
+  Cut { pages: count, affected_views } = cut else return pages.size == 0
+  count == pages.size
+    and count > 0
+    and are_views_of(incident, :broken_among(titles_of(pages)), affected_views)
+    and add_up_to(pages, affected_views)
 }
 
-// A row is of just one page, so even its part in the least and the most adds up over pages.
-proof fn one_more_page(
-  wiki: Wiki,
-  titles: List<Text>,
-  page: PageId,
-  log: [View],
-  length: Duration,
-) {
-  require length > 0s, page < wiki.pages.size, not titles.has(wiki.pages[page].title)
-
-  spec more = titles + [wiki.pages[page].title]
-  claim counts_of(wiki, :broken_among(more), log, length)
-    == counts_of(wiki, :broken_among(titles), log, length)
-      .plus_all(counts_of(wiki, :broken_page(page), log, length))
-
-  if log.last() is some(row) {
-    earlier = log[..log.size - 1]
-    one_more_page(wiki, titles, page, earlier, length)
-    one_more_row(wiki, :broken_among(more), earlier, row, length)
-    one_more_row(wiki, :broken_among(titles), earlier, row, length)
-    one_more_row(wiki, :broken_page(page), earlier, row, length)
-    if row.title == wiki.pages[page].title {
-      prove micros_in(wiki, :broken_among(titles), row, length) == 0
-      prove micros_in(wiki, :broken_among(more), row, length)
-        == micros_in(wiki, :broken_page(page), row, length)
-    } else {
-      prove micros_in(wiki, :broken_page(page), row, length) == 0
-      prove micros_in(wiki, :broken_among(more), row, length)
-        == micros_in(wiki, :broken_among(titles), row, length)
+// Whether each entry is right for a page of the incident, and no two are for the same one.
+pub spec fn are_pages_of(incident: Incident, pages: [BrokenPage]) -> Bool {
+  (every j in 0..pages.size, i in 0..j { pages[i].title != pages[j].title })
+    and every listed in pages {
+      any page in 0..incident.wiki.pages.size { describes(incident, page, listed) }
     }
-  }
 }
+
+spec fn titles_of(pages: [BrokenPage]) -> List<Text> { pages.map(listed => listed.title) }

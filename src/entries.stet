@@ -2,7 +2,7 @@
 import json { Json }
 import ./chains { Fault, Marks, are_the_faults, faults_with_new_marks, reaches_fault }
 import ./damage { was_last_rendered_faulty }
-import ./figures { Views, are_views_of, figures_are_right }
+import ./figures { Bound, Views, are_views_of, figures_are_right }
 import ./ids { PageId }
 import ./incident { Incident }
 import ./periods { row_length }
@@ -15,7 +15,8 @@ import ./wiki { Wiki }
 pub data BrokenPage {
   title: Text,
   affected_views: Views,
-  spells: List<ListedSpell>,  // Empty if the page isn't shown.
+  // This is none if `--top` leaves the page out. It's still counted, and listed for a refresh.
+  shown_spells: List<ListedSpell>?,
   refresh: Refresh,
   blocked_by: List<Cause>,
 }
@@ -30,6 +31,7 @@ pub data ListedSpell {
 pub data ListedStage { rendered_at: Moment, faults: List<Cause> }
 pub data Cause { template: Text, revision: Text, chain: List<Text> }
 
+pub BrokenPage is Json { shown_spells as "spells" }  // `--top` is refused with `--json`.
 pub ListedSpell is Json { writes_null = true }
 
 pub fn entry_for(
@@ -41,12 +43,7 @@ pub fn entry_for(
   proved require marks.are_for(incident.wiki), page < incident.spells.size
   claim marks.are_for(incident.wiki)
   claim describes(incident, page, result)
-  claim if is_shown {
-    are_all_spells(incident, page, result.spells, result.affected_views.bound(:least))
-  } else {
-    result.spells.size == 0
-  }
-
+  claim has_spells_if(incident, page, result, is_shown)
   claim result.affected_views == page_views(incident, page)
   claim result.affected_views.bound(:least) == incident.spells[page].views.least
   claim result.affected_views.bound(:most) == incident.spells[page].views.most
@@ -56,7 +53,7 @@ pub fn entry_for(
   BrokenPage {
     title: incident.wiki.pages[page].title,
     affected_views: page_views(incident, page),
-    spells: if is_shown { listed_spells(incident, page, edit marks) } else { [] },
+    shown_spells: if is_shown { some(listed_spells(incident, page, edit marks)) } else { none },
     refresh: advice.refresh,
     blocked_by: causes(incident.wiki, advice.blocked_by),
   }
@@ -142,8 +139,22 @@ pub spec fn has_right_advice(incident: Incident, page: PageId, listed: BrokenPag
   }
 }
 
+// Whether the entry has all of the page's spells if it's to be shown, and otherwise none.
+pub spec fn has_spells_if(
+  incident: Incident,
+  page: PageId,
+  listed: BrokenPage,
+  is_shown: Bool,
+) -> Bool {
+  match listed.shown_spells {
+    some(spells) =>
+      is_shown and are_all_spells(incident, page, spells, listed.affected_views.bound(:least))
+    none => not is_shown
+  }
+}
+
 // Whether these are all of the page's spells, each with its views, whose leasts add up to this.
-pub spec fn are_all_spells(
+spec fn are_all_spells(
   incident: Incident,
   page: PageId,
   spells: [ListedSpell],
@@ -183,5 +194,12 @@ pub spec fn are_named(wiki: Wiki, faults: [Fault], causes: [Cause]) -> Bool {
       and every link, page in faults[i].chain {
         page < wiki.pages.size and cause.chain[link] == wiki.pages[page].title
       }
+  }
+}
+
+// Whether the pages' views add up to the total, apart from their estimates, which are rounded.
+pub spec fn add_up_to(pages: [BrokenPage], total: Views) -> Bool {
+  every bound: Bound {
+    total.bound(bound) == pages.sum(listed => listed.affected_views.bound(bound))
   }
 }

@@ -4,7 +4,6 @@ import io
 import json
 import system
 import ./chains { Marks }
-import ./cut { Cut }
 import ./listing
 import ./logs { BadLog, Outline }
 import ./periods { Period }
@@ -60,12 +59,11 @@ fn print_report(folder: Path, options: Reporting) {
 
   // The incident isn't used after this, so that its memory is free for the output.
   report = Report.of(incident)
-  cut = Cut.of(incident, report)
   io.with_stdout(add => if options.json {
     add(json.encode(report))
     add("\n")
   } else {
-    prose.write(report, cut, add)
+    prose.write(report, add)
   })
 }
 

@@ -213,7 +213,7 @@ pub fn World.report(self) -> Report {
         page.spells.sum(spell => best_guess(spell.affected_views)),
         (viewed, sight) => viewed == title and sight is :spell(_),
       ),
-      spells: List.filled_by(page.spells.size, number => ListedSpell {
+      shown_spells: List.filled_by(page.spells.size, number => ListedSpell {
         ..page.spells[number],
         affected_views: @views_of(
           best_guess(page.spells[number].affected_views),
@@ -241,6 +241,10 @@ pub fn World.report(self) -> Report {
       page => (-best_guess(page.affected_views), byte_order(page.title))
     ),
   }
+}
+
+pub fn spells_in(page: BrokenPage) -> List<ListedSpell> {
+  page.shown_spells else panic("the model's report has every page in full")
 }
 
 // What `renderings` prints for these pages.
@@ -330,7 +334,7 @@ pub fn World.text(self, top: Int? = none) -> Text {
   var not_shown = List<BrokenPage>()
   for rank, page in found.broken_pages {
     var lines: List<Text> = ["{page.title}: {view_count(page.affected_views, "affected ")}"]
-    for spell in page.spells { lines.append(spell_lines(spell, end)) }
+    for spell in spells_in(page) { lines.append(spell_lines(spell, end)) }
 
     if top is some(n) and rank >= n { not_shown.push(page) } else { paragraphs.push(lines) }
     if page.refresh == :would_mend { ready.push("  {page.title}") }

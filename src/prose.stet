@@ -1,20 +1,19 @@
 // Writes the report for people to read.
 import printf
-import ./cut { Cut }
 import ./entries { BrokenPage, Cause, ListedSpell }
 import ./figures { Figures, Views }
 import ./report { Report }
 import ./words { counted, duration, timestamp }
 
-pub fn write<E>(report: Report, cut: Cut?, add: fn([u8]) fails E) {
-  each_line(report, cut, line => {
+pub fn write<E>(report: Report, add: fn([u8]) fails E) {
+  each_line(report, line => {
     // Titles are other people's text, which mustn't control the terminal or forge a line.
     add(printf.replace_control_chars(line))
     add("\n")
   })
 }
 
-fn each_line<E>(report: Report, cut: Cut?, say: fn(Str) fails E) {
+fn each_line<E>(report: Report, say: fn(Str) fails E) {
   logs_end = report.logs_end else return say("The logs are empty.")
   pages = report.broken_pages
   say("Logs end:          {timestamp(logs_end)}")
@@ -25,15 +24,17 @@ fn each_line<E>(report: Report, cut: Cut?, say: fn(Str) fails E) {
     say("Views not judged:  {amount(report.unknown_views)}, with no earlier rendering logged")
   }
 
-  for page in pages[..(cut?.pages_shown else pages.size)] {
-    say("")
-    write_page(page, logs_end, say)
+  for page in pages {
+    if page.shown_spells is some(spells) {
+      say("")
+      write_page(page, spells, logs_end, say)
+    }
   }
 
-  if cut is some(Cut { pages_not_shown, views_not_shown, .. }) {
-    views = amount_of(views_not_shown, "affected view")
+  if report.cut is some(cut) {
+    views = amount_of(cut.affected_views, "affected view")
     say("")
-    say("Not shown: {counted(pages_not_shown, "more page")}, with {views}")
+    say("Not shown: {counted(cut.pages, "more page")}, with {views}")
   }
 
   // These lists are never cut, since a page that was left off them would stay broken.
@@ -54,9 +55,9 @@ fn each_line<E>(report: Report, cut: Cut?, say: fn(Str) fails E) {
   }
 }
 
-fn write_page<E>(page: BrokenPage, logs_end: Moment, say: fn(Str) fails E) {
+fn write_page<E>(page: BrokenPage, spells: [ListedSpell], logs_end: Moment, say: fn(Str) fails E) {
   say("{page.title}: {amount_of(page.affected_views, "affected view")}")
-  for spell in page.spells {
+  for spell in spells {
     say("  Broken {span(spell, logs_end)}, {amount_of(spell.affected_views, "view")}")
     for stage in spell.stages {
       for cause in stage.faults { say("    {timestamp(stage.rendered_at)}  {describe(cause)}") }

@@ -10,14 +10,7 @@ pub fn page_views(incident: Incident, page: PageId) -> Views {
 
 // Lists the pages that were ever broken: the most affected first, and then by title.
 pub fn rank_broken_pages(incident: Incident) -> List<PageId> {
-  claim are_the_broken_pages(incident, result)
-  claim every j in 0..result.size, i in 0..j {
-    of_i = page_views(incident, result[i]).figures().estimate
-    of_j = page_views(incident, result[j]).figures().estimate
-    of_i > of_j
-      or (of_i == of_j
-        and incident.wiki.pages[result[i]].title < incident.wiki.pages[result[j]].title)
-  }
+  claim are_the_broken_pages(incident, result) and are_in_rank_order(incident, result)
 
   broken_by_title(incident).sorted_by(page => -page_views(incident, page).figures().estimate)
 }
@@ -58,6 +51,16 @@ pub spec fn are_the_broken_pages(incident: Incident, pages: [PageId]) -> Bool {
     })
     and pages.sum(page => incident.spells[page].views.least) == incident.affected_views.least
     and pages.sum(page => incident.spells[page].views.most) == incident.affected_views.most
+}
+
+pub spec fn are_in_rank_order(incident: Incident, pages: [PageId]) -> Bool {
+  every j in 0..pages.size, i in 0..j {
+    of_i = page_views(incident, pages[i]).figures().estimate
+    of_j = page_views(incident, pages[j]).figures().estimate
+    of_i > of_j
+      or (of_i == of_j
+        and incident.wiki.pages[pages[i]].title < incident.wiki.pages[pages[j]].title)
+  }
 }
 
 proof fn has_a_spell_if_ever_broken(incident: Incident, page: PageId) {

@@ -1,11 +1,13 @@
 // The whole report of an incident: the figures at its head, and an entry for each broken page.
 import json { Json }
 import ./chains { Marks }
+import ./cut { Cut, are_pages_of, sums_up }
 import ./damage { was_ever_broken }
-import ./entries { BrokenPage, are_all_spells, describes, entry_for }
+import ./entries { BrokenPage, add_up_to, entry_for, has_spells_if }
 import ./figures { Bound, Views, are_views_of, figures_are_right }
+import ./ids { PageId }
 import ./incident { Incident }
-import ./ranking { rank_broken_pages }
+import ./ranking { are_in_rank_order, are_the_broken_pages, rank_broken_pages }
 import ./top { pages_shown }
 
 pub data Report {
@@ -15,9 +17,13 @@ pub data Report {
   affected_views: Views,
   unknown_views: Views,
   broken_pages: List<BrokenPage>,  // Those with the most affected views first, and then by title.
+  cut: Cut? = none,                // The sum of those that aren't shown, if there are any.
 }
 
-pub Report is Json { writes_null = true }
+pub Report is Json {
+  writes_null = true
+  skip cut
+}
 
 pub fn Report.of(incident: Incident) -> Report {
   claim result.logs_end == incident.ends_at and result.views == incident.views
@@ -25,49 +31,48 @@ pub fn Report.of(incident: Incident) -> Report {
   claim are_views_of(incident, :broken, result.affected_views)
   claim are_views_of(incident, :not_judged, result.unknown_views)
   claim list_each_broken_page(incident, result.broken_pages) and are_ranked(result.broken_pages)
-  claim have_spells_if_shown(incident, result.broken_pages)
   claim add_up_to(result.broken_pages, result.affected_views)
+  claim is_cut_at_top(incident, result) and cut_loses_no_view(result)
 
   proof figures_are_right(incident, :broken, incident.affected_views)
   proof figures_are_right(incident, :not_judged, incident.unknown_views)
 
+  ranked = rank_broken_pages(incident)
+  shown = pages_shown(incident.top, ranked.size)
+  broken_pages = entries_for(incident, ranked, shown)
   Report {
     logs_end: incident.ends_at,
     rendered_pages: incident.wiki.pages.count(page => not page.rendered_at.is_empty()),
     views: incident.views,
     affected_views: Views.of(incident.affected_views, incident.period),
     unknown_views: Views.of(incident.unknown_views, incident.period),
-    broken_pages: ranked_entries(incident),
+    cut: Cut.of(incident, broken_pages[shown..]),
+    broken_pages,
   }
 }
 
-fn ranked_entries(incident: Incident) -> List<BrokenPage> {
+fn entries_for(incident: Incident, ranked: [PageId], shown: Int) -> List<BrokenPage> {
+  proved require are_the_broken_pages(incident, ranked), are_in_rank_order(incident, ranked)
   claim list_each_broken_page(incident, result) and are_ranked(result)
-  claim have_spells_if_shown(incident, result)
+  claim result.size == ranked.size and show_the_first(incident, result, shown)
   claim result.sum(listed => listed.affected_views.bound(:least)) == incident.affected_views.least
   claim result.sum(listed => listed.affected_views.bound(:most)) == incident.affected_views.most
 
-  ranked = rank_broken_pages(incident)
   var marks = Marks.of(incident.wiki)
-  shown = pages_shown(incident.top, ranked.size)
   List.filled_by(ranked.size, rank => entry_for(incident, ranked[rank], rank < shown, edit marks))
 }
 
 // The rest is the terms that those claims use.
 
 // Whether every page that was ever broken is listed, once and rightly, and no other is.
-pub spec fn list_each_broken_page(incident: Incident, pages: [BrokenPage]) -> Bool {
+spec fn list_each_broken_page(incident: Incident, pages: [BrokenPage]) -> Bool {
   (every id, page in incident.wiki.pages {
     was_ever_broken(incident.wiki, id) == any listed in pages { listed.title == page.title }
-  })
-    and (every j in 0..pages.size, i in 0..j { pages[i].title != pages[j].title })
-    and every listed in pages {
-      any page in 0..incident.wiki.pages.size { describes(incident, page, listed) }
-    }
+  }) and are_pages_of(incident, pages)
 }
 
 // Whether the most affected come first, and then they go by title.
-pub spec fn are_ranked(pages: [BrokenPage]) -> Bool {
+spec fn are_ranked(pages: [BrokenPage]) -> Bool {
   every j in 0..pages.size, i in 0..j { comes_before(pages[i], pages[j]) }
 }
 
@@ -76,21 +81,32 @@ spec fn comes_before(a: BrokenPage, b: BrokenPage) -> Bool {
   of_a > of_b or (of_a == of_b and a.title < b.title)
 }
 
-// Whether a page that's shown has all of its spells. The others have none, and so keep no chains.
-pub spec fn have_spells_if_shown(incident: Incident, pages: [BrokenPage]) -> Bool {
+// Whether the first N pages are shown in full, and the cut sums up just the others.
+spec fn is_cut_at_top(incident: Incident, report: Report) -> Bool {
+  pages = report.broken_pages
+  shown = if incident.top is some(limit) and pages.size > limit.pages {
+    limit.pages
+  } else {
+    pages.size
+  }
+
+  show_the_first(incident, pages, shown) and sums_up(incident, pages[shown..], report.cut)
+}
+
+spec fn show_the_first(incident: Incident, pages: [BrokenPage], shown: Int) -> Bool {
   every rank, listed in pages {
-    if incident.top is some(limit) and rank >= limit.pages {
-      listed.spells.size == 0
-    } else {
-      incident.wiki.find(listed.title) is some(page)
-        and are_all_spells(incident, page, listed.spells, listed.affected_views.bound(:least))
-    }
+    incident.wiki.find(listed.title) is some(page)
+      and has_spells_if(incident, page, listed, rank < shown)
   }
 }
 
-// Whether the pages' views add up to the total, apart from their estimates, which are rounded.
-pub spec fn add_up_to(pages: [BrokenPage], total: Views) -> Bool {
-  every bound: Bound {
-    total.bound(bound) == pages.sum(listed => listed.affected_views.bound(bound))
+// Whether the views of the pages that are shown, and those of the cut, add up to the total.
+spec fn cut_loses_no_view(report: Report) -> Bool {
+  cut = report.cut else return true
+  shown = report.broken_pages.size - cut.pages
+  0 <= shown <= report.broken_pages.size and every bound: Bound {
+    report.broken_pages[..shown].sum(listed => listed.affected_views.bound(bound))
+        + cut.affected_views.bound(bound)
+      == report.affected_views.bound(bound)
   }
 }

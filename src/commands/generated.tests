@@ -4,7 +4,7 @@ import server/scenarios { CommandResult, run_command }
 import ../figures { Views }
 import ../histories { Event, History, periods }
 import ../main { with_logs }
-import ../model { World }
+import ../model { World, spells_in }
 import ../report { Report }
 
 const end_of_9999 = Moment.from_seconds(253_402_300_799) + 999_999us
@@ -66,11 +66,11 @@ test "the steady seeds reach the rarer parts of a report" {
   found = List.filled_by(steady_seeds, seed => World.after(History.busy(u64(seed))).report())
   pages =
     found.filter(report => report.broken_pages.size >= 4).flat_map(report => report.broken_pages)
-  spells = pages.flat_map(page => page.spells)
+  spells = pages.flat_map(page => spells_in(page))
   expect pages.any(page => page.refresh == :not_needed)
   expect pages.any(page => page.refresh == :would_mend)
   expect pages.any(page => page.blocked_by.size > 1)
-  expect pages.any(page => page.spells.size > 1)
+  expect pages.any(page => spells_in(page).size > 1)
   expect spells.any(spell => spell.stages.size > 2)
   expect spells.any(spell => spell.stages.any(stage => stage.faults.size > 2))
 }
@@ -105,7 +105,8 @@ test "the steady seeds reach the rarer figures" {
   )
   expect pages.any(page => 0 < page.affected_views.figures().least < most_of(page.affected_views))
   expect pages.any(
-    page => page.spells.sum(spell => most_of(spell.affected_views)) > most_of(page.affected_views)
+    page => spells_in(page).sum(spell => most_of(spell.affected_views))
+      > most_of(page.affected_views)
   )
 }
 
