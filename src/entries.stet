@@ -1,11 +1,12 @@
 // What the report says about one broken page, with titles in place of page ids.
 import json { Json }
 import ./chains { Fault, Marks, are_the_faults, faults_with_new_marks, reaches_fault }
+import ./counts { Scope, counts_of }
 import ./damage { was_last_rendered_faulty }
 import ./figures { Bound, Views, are_views_of, figures_are_right }
 import ./ids { PageId }
 import ./incident { Incident }
-import ./periods { row_length }
+import ./periods { Tally, row_length }
 import ./ranking { page_views }
 import ./refresh { Refresh, advice_for }
 import ./spells { Spell }
@@ -66,34 +67,43 @@ fn listed_spells(incident: Incident, page: PageId, edit marks: Marks) -> List<Li
 
   found = incident.spells[page]
   tallies = found.tallies(row_length(incident.period))
-  proof figures_are_right(incident, :broken_page(page), found.views)
-  prove every i, spell in found.list {
-    if Views.of(tallies[i], incident.period) returns views {
-      are_views_of(incident, :spell(page, spell.during.from, spell.during.until), views)
-    }
-  }
-
-  spells = List.filled_by(found.list.size, i => ListedSpell {
-    from: found.list[i].during.from,
-    until: found.list[i].during.until,
-    affected_views: Views.of(tallies[i], incident.period),
-    stages: listed_stages(incident.wiki, page, found.list[i], edit marks),
-  })
-
+  spells = List.filled_by(
+    found.list.size,
+    i => listed_spell(incident, page, found.list[i], tallies[i], edit marks),
+  )
   prove every i, spell in spells {
     spell.affected_views.bound(:least) == found.list[i].edge_views.least
   }
 
-  prove spells.sum(spell => spell.affected_views.bound(:least)) == found.views.least
   spells
 }
 
-fn listed_stages(wiki: Wiki, page: PageId, spell: Spell, edit marks: Marks) -> List<ListedStage> {
-  proved require marks.are_for(wiki)
-  proved require every stage in spell.stages {
-    stage.faults == faults_with_new_marks(wiki, page, stage.at)
-  }
+fn listed_spell(
+  incident: Incident,
+  page: PageId,
+  spell: Spell,
+  tally: Tally,
+  edit marks: Marks,
+) -> ListedSpell {
+  spec scope = Scope.spell(page, spell.during.from, spell.during.until)
+  proved require marks.are_for(incident.wiki), can_be_found_again(incident.wiki, page, spell)
+  proved require tally.counts()
+    == counts_of(incident.wiki, scope, incident.view_log, row_length(incident.period))
+  claim marks.are_for(incident.wiki) and is_same_spell(incident.wiki, spell, result)
+  claim are_views_of(incident, scope, result.affected_views)
+  claim result.affected_views.bound(:least) == tally.least
 
+  proof figures_are_right(incident, scope, tally)
+  ListedSpell {
+    from: spell.during.from,
+    until: spell.during.until,
+    affected_views: Views.of(tally, incident.period),
+    stages: listed_stages(incident.wiki, page, spell, edit marks),
+  }
+}
+
+fn listed_stages(wiki: Wiki, page: PageId, spell: Spell, edit marks: Marks) -> List<ListedStage> {
+  proved require marks.are_for(wiki), can_be_found_again(wiki, page, spell)
   claim marks.are_for(wiki)
   claim are_same_stages(wiki, spell.stages, result)
 
@@ -123,7 +133,7 @@ pub spec fn describes(incident: Incident, page: PageId, listed: BrokenPage) -> B
     and has_right_advice(incident, page, listed)
 }
 
-pub spec fn has_right_advice(incident: Incident, page: PageId, listed: BrokenPage) -> Bool {
+spec fn has_right_advice(incident: Incident, page: PageId, listed: BrokenPage) -> Bool {
   if not was_last_rendered_faulty(incident.wiki, page) {
     return listed.refresh == :not_needed and listed.blocked_by.size == 0
   }
@@ -173,7 +183,11 @@ spec fn are_all_spells(
     and least == spells.sum(spell => spell.affected_views.bound(:least))
 }
 
-pub spec fn is_same_spell(wiki: Wiki, found: Spell, listed: ListedSpell) -> Bool {
+spec fn can_be_found_again(wiki: Wiki, page: PageId, spell: Spell) -> Bool {
+  every stage in spell.stages { stage.faults == faults_with_new_marks(wiki, page, stage.at) }
+}
+
+spec fn is_same_spell(wiki: Wiki, found: Spell, listed: ListedSpell) -> Bool {
   listed.from == found.during.from
     and listed.until == found.during.until
     and are_same_stages(wiki, found.stages, listed.stages)
@@ -186,7 +200,7 @@ spec fn are_same_stages(wiki: Wiki, found: [Stage], listed: [ListedStage]) -> Bo
 }
 
 // Whether the causes are these faults, with titles in place of ids.
-pub spec fn are_named(wiki: Wiki, faults: [Fault], causes: [Cause]) -> Bool {
+spec fn are_named(wiki: Wiki, faults: [Fault], causes: [Cause]) -> Bool {
   causes.size == faults.size and every i, cause in causes {
     cause.revision == faults[i].revision
       and cause.chain.last() == cause.template

@@ -4,6 +4,8 @@ import ./figures { Views }
 import ./ids { PageId }
 import ./incident { Incident }
 
+part proofs/ranking
+
 pub fn page_views(incident: Incident, page: PageId) -> Views {
   Views.of(incident.spells[page].views, incident.period)
 }
@@ -21,27 +23,26 @@ fn broken_by_title(incident: Incident) -> List<PageId> {
     incident.wiki.pages[result[i]].title < incident.wiki.pages[result[j]].title
   }
 
-  var broken = List<PageId>()
-  for page, spells in incident.spells {
-    invariant every j in 0..broken.size, i in 0..j { broken[i] < broken[j] }
-    invariant every earlier in broken { earlier < page }
-    invariant every earlier in 0..page {
-      broken.has(earlier) == was_ever_broken(incident.wiki, earlier)
-    }
-
-    invariant broken.sum(earlier => incident.spells[earlier].views.least)
-      == incident.spells[..page].sum(earlier => earlier.views.least)
-    invariant broken.sum(earlier => incident.spells[earlier].views.most)
-      == incident.spells[..page].sum(earlier => earlier.views.most)
-
-    proof has_a_spell_if_ever_broken(incident, page)
-    if not spells.list.is_empty() { broken.push(page) }
+  rendered = incident.wiki.rendered_pages()
+  broken = rendered.filter(page => not incident.spells[page].list.is_empty())
+  prove every page in 0..incident.spells.size {
+    broken.has(page) == was_ever_broken(incident.wiki, page)
+  } by {
+    has_a_spell_if_ever_broken(incident, page)
   }
 
-  broken.sorted_by(page => incident.wiki.pages[page].title[..])
+  spec leasts = incident.spells.map(spells => spells.views.least)
+  spec mosts = incident.spells.map(spells => spells.views.most)
+  proof broken_pages_have_every_view(incident, rendered, leasts)
+  proof broken_pages_have_every_view(incident, rendered, mosts)
+  prove broken.sum(page => incident.spells[page].views.least)
+    == broken.sum(page => leasts.get(page) else 0)
+  prove broken.sum(page => incident.spells[page].views.most)
+    == broken.sum(page => mosts.get(page) else 0)
+  broken
 }
 
-// The rest is for claims.
+// The rest is the terms that those claims use.
 
 // Whether these are just the pages that were ever broken, and they have every affected view.
 pub spec fn are_the_broken_pages(incident: Incident, pages: [PageId]) -> Bool {
@@ -60,14 +61,5 @@ pub spec fn are_in_rank_order(incident: Incident, pages: [PageId]) -> Bool {
     of_i > of_j
       or (of_i == of_j
         and incident.wiki.pages[pages[i]].title < incident.wiki.pages[pages[j]].title)
-  }
-}
-
-proof fn has_a_spell_if_ever_broken(incident: Incident, page: PageId) {
-  require page < incident.wiki.pages.size
-  claim (incident.spells[page].list.size > 0) == was_ever_broken(incident.wiki, page)
-
-  if incident.spells[page].list.first() is some(spell) {
-    prove spell.during.covers(spell.during.from)
   }
 }

@@ -3,7 +3,7 @@ import json { Json }
 import ./chains { Marks }
 import ./cut { Cut, are_pages_of, sums_up }
 import ./damage { was_ever_broken }
-import ./entries { BrokenPage, add_up_to, entry_for, has_spells_if }
+import ./entries { BrokenPage, add_up_to, describes, entry_for, has_spells_if }
 import ./figures { Bound, Views, are_views_of, figures_are_right }
 import ./ids { PageId }
 import ./incident { Incident }
@@ -59,7 +59,18 @@ fn entries_for(incident: Incident, ranked: [PageId], shown: Int) -> List<BrokenP
   claim result.sum(listed => listed.affected_views.bound(:most)) == incident.affected_views.most
 
   var marks = Marks.of(incident.wiki)
-  List.filled_by(ranked.size, rank => entry_for(incident, ranked[rank], rank < shown, edit marks))
+  pages =
+    List.filled_by(ranked.size, rank => entry_for(incident, ranked[rank], rank < shown, edit marks))
+  prove every rank, listed in pages {
+    describes(incident, ranked[rank], listed)
+      and has_spells_if(incident, ranked[rank], listed, rank < shown)
+  }
+
+  prove every id, page in incident.wiki.pages {
+    ranked.has(id) == any listed in pages { listed.title == page.title }
+  }
+
+  pages
 }
 
 // The rest is the terms that those claims use.
