@@ -91,7 +91,6 @@ pub proof fn no_bound_could_be_tighter(
   if log.size > 0 {
     last = log.size - 1
     no_bound_could_be_tighter(wiki, scope, log[..last], length, is_most)
-    one_more_row(wiki, scope, log[..last], log[last], length)
     extreme_moment(wiki, scope, log[last], length, is_most)
   }
 }

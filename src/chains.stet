@@ -155,6 +155,8 @@ pub fn parts_of(wiki: Wiki, page: PageId, moment: Moment, edit marks: Marks) -> 
     // Parts are found in order of depth.
     invariant every j in 0..parts.size, i in 0..j { parts[i].depth <= parts[j].depth }
     invariant every i, part in parts { 0 <= part.depth <= i }
+
+    // None is more than one step deeper than the next, so what that includes keeps the order.
     invariant if next < parts.size {
       every part in parts { part.depth <= parts[next].depth + 1 }
     }
@@ -162,8 +164,6 @@ pub fn parts_of(wiki: Wiki, page: PageId, moment: Moment, edit marks: Marks) -> 
     inclusions = wiki.pages[parts[next].page].inclusions_around(moment)
     proof pigeonhole_in_range(parts[..next + 1], part => Int(part.page), 0, wiki.pages.size)
     for done, inclusion in inclusions {
-      invariant every i in 0..parts.size, j in 0..i { parts[i].page != parts[j].page }
-      invariant every id, is_seen in seen { is_seen == lists(parts, id) }
       invariant every j in 0..parts.size, i in 0..j { parts[i].depth <= parts[j].depth }
       invariant every i, part in parts { 0 <= part.depth <= i }
       invariant if next < parts.size {

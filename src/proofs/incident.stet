@@ -21,8 +21,8 @@ proof fn row_outside_its_page(incident: Incident, row: View) {
     row_of_another_page(wiki, other, spells, log, row, length)
   }
 
-  one_more_row(wiki, :broken, log, row, length)
-  one_more_row(wiki, :not_judged, log, row, length)
+  one_more_row(wiki, :broken, log, row, length)      // The affected views gain the row's share.
+  one_more_row(wiki, :not_judged, log, row, length)  // So do those not judged.
   row_of_no_page(wiki, row, length)
 }
 
