@@ -74,7 +74,7 @@ pub data TooManyViews {}
 pub fn Incident.add_views(edit self, at: Moment, title: Str, count: Count) {
   proved require is_period(at, row_length(@period))
   claim fails == (old @views + count > Int.max_value())
-  claim identical(@wiki, old @wiki) and @period == old @period
+  claim identical(@wiki, old @wiki) and @period == old @period and @top == old @top
   claim @view_log == if fails { old @view_log } else { old @view_log + [View { at, title, count }] }
 
   spec row = View { at, title, count }

@@ -25,20 +25,7 @@ fn broken_by_title(incident: Incident) -> List<PageId> {
 
   rendered = incident.wiki.rendered_pages()
   broken = rendered.filter(page => not incident.spells[page].list.is_empty())
-  prove every page in 0..incident.spells.size {
-    broken.has(page) == was_ever_broken(incident.wiki, page)
-  } by {
-    has_a_spell_if_ever_broken(incident, page)
-  }
-
-  spec leasts = incident.spells.map(spells => spells.views.least)
-  spec mosts = incident.spells.map(spells => spells.views.most)
-  proof broken_pages_have_every_view(incident, rendered, leasts)
-  proof broken_pages_have_every_view(incident, rendered, mosts)
-  prove broken.sum(page => incident.spells[page].views.least)
-    == broken.sum(page => leasts.get(page) else 0)
-  prove broken.sum(page => incident.spells[page].views.most)
-    == broken.sum(page => mosts.get(page) else 0)
+  proof spells_mark_the_broken_pages(incident, rendered, broken)
   broken
 }
 

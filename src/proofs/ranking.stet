@@ -1,6 +1,36 @@
 // Why the rendered pages that have a spell are just the broken pages, and have every affected view.
 part of ranking
 
+proof fn spells_mark_the_broken_pages(incident: Incident, rendered: [PageId], broken: [PageId]) {
+  require is_permutation(
+    rendered.map(id => Int(id)),
+    range_list(0, incident.wiki.pages.size)
+      .filter(id => incident.wiki.pages[id].rendered_at.size > 0),
+  )
+  require every page in rendered { page < incident.spells.size }
+  require every id, page in incident.wiki.pages {
+    if page.rendered_at.size > 0 { rendered.has(id) }
+  }
+
+  require broken == rendered.filter(page => not incident.spells[page].list.is_empty())
+  claim are_the_broken_pages(incident, broken)
+
+  prove every page in 0..incident.spells.size {
+    broken.has(page) == was_ever_broken(incident.wiki, page)
+  } by {
+    has_a_spell_if_ever_broken(incident, page)
+  }
+
+  spec leasts = incident.spells.map(spells => spells.views.least)
+  spec mosts = incident.spells.map(spells => spells.views.most)
+  broken_pages_have_every_view(incident, rendered, leasts)
+  broken_pages_have_every_view(incident, rendered, mosts)
+  prove broken.sum(page => incident.spells[page].views.least)
+    == broken.sum(page => leasts.get(page) else 0)
+  prove broken.sum(page => incident.spells[page].views.most)
+    == broken.sum(page => mosts.get(page) else 0)
+}
+
 proof fn has_a_spell_if_ever_broken(incident: Incident, page: PageId) {
   require page < incident.wiki.pages.size
   claim (incident.spells[page].list.size > 0) == was_ever_broken(incident.wiki, page)
