@@ -14,6 +14,18 @@ test "reads CSV as spreadsheets and databases write it" with scenarios {
   })
 }
 
+test "two stray quotes make one cell of the rows between them, even in an ignored column"
+    with scenarios {
+  with_logs(example(), () => {
+    write_log(
+      :renderings,
+      "time,page,note\n{noon},A,\"Tidy up\n{noon},B,\n{noon},C,Resize to 12\"\n",
+    )
+    result = run_command("renderings logs")
+    expect result.stdout.lines()[1..] == ["{noon},A,A,,unknown,"] and result.stderr == ""
+  })
+}
+
 test "a line break in a title is kept as it was written" with scenarios {
   (crlf, lf) = ("\"A\r\nB\"", "\"A\nB\"")
   with_logs(example(), () => {
