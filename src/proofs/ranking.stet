@@ -25,6 +25,8 @@ proof fn spells_mark_the_broken_pages(incident: Incident, rendered: [PageId], br
   spec mosts = incident.spells.map(spells => spells.views.most)
   broken_pages_have_every_view(incident, rendered, leasts)
   broken_pages_have_every_view(incident, rendered, mosts)
+
+  // Those lists hold the pages' own leasts and mosts.
   prove broken.sum(page => incident.spells[page].views.least)
     == broken.sum(page => leasts.get(page) else 0)
   prove broken.sum(page => incident.spells[page].views.most)
