@@ -98,19 +98,19 @@ fn listed_spell(
     from: spell.during.from,
     until: spell.during.until,
     affected_views: Views.of(tally, incident.period),
-    stages: listed_stages(incident.wiki, page, spell, edit marks),
+    stages: spell.stages.map(stage => listed_stage(incident.wiki, page, stage, edit marks)),
   }
 }
 
-fn listed_stages(wiki: Wiki, page: PageId, spell: Spell, edit marks: Marks) -> List<ListedStage> {
-  proved require marks.are_for(wiki), can_be_found_again(wiki, page, spell)
+fn listed_stage(wiki: Wiki, page: PageId, stage: Stage, edit marks: Marks) -> ListedStage {
+  proved require marks.are_for(wiki), stage.faults == faults_with_new_marks(wiki, page, stage.at)
   claim marks.are_for(wiki)
-  claim are_same_stages(wiki, spell.stages, result)
+  claim result.rendered_at == stage.at and are_named(wiki, stage.faults, result.faults)
 
-  spell.stages.map(stage => ListedStage {
+  ListedStage {
     rendered_at: stage.at,
     faults: stage.with_faults(wiki, page, edit marks, faults => causes(wiki, faults)),
-  })
+  }
 }
 
 fn causes(wiki: Wiki, faults: [Fault]) -> List<Cause> {
