@@ -43,7 +43,10 @@ const batch_bytes = 64 << 10
 fn warn(outlines: [Outline], unused: [Unused]) {
   var batch = ""
   each_warning(outlines, unused, warning => {
-    batch.add("breakage: warning: {system.unquoted_line(warning).unquoted()}\n")
+    // Adding the pieces in turn saves making a text for each line.
+    batch.add("breakage: warning: ")
+    batch.add(system.unquoted_line(warning).unquoted())
+    batch.add("\n")
     if batch.size >= batch_bytes {
       _ = Stderr.write(batch)
       batch.clear()
